@@ -1,0 +1,17 @@
+# Notes
+
+## Open questions about the spec
+- **How long is the grace period?** SPEC.md calls it "stated" but gives no length. It's 500 ms from when the contact lands, and the caller can state another.
+- **What about a hand that only gives itself away after the grace period?** It can't be told from a finger stroke that has to be kept, so it's forwarded until it lifts.
+- **What about a hand that brushes the glass and lifts before anything gives it away?** It has been released, and a contact ends only once, so its mark stays. The alternative is to hold back every release, which would make every tap late.
+
+## Rules that must always hold
+1. What I do with the pen always reaches the application, unchanged and at once.
+2. Every stroke that begins ends exactly once, by a release or a cancellation, and nothing is heard of it afterward.
+3. Once my hand is judged to be a palm, it draws nothing until I lift it.
+4. A finger stroke is never taken back after the grace period.
+5. A fingertip on its own, with no pen about, always works.
+6. A contact that's plainly as large as a palm leaves no mark, unless rule 4 protects it.
+7. One odd stroke doesn't change which hand I'm thought to write with.
+
+## Other rules
