@@ -15,3 +15,5 @@
 7. One odd stroke doesn't change which hand I'm thought to write with.
 
 ## Other rules
+- The grace period ends at the first report, of anything, that's stamped at least that long after the landing. So a grace period of 0 means that nothing is taken back.
+- A report that's stamped a whole grace period before a landing also ends that grace period, since the clock must have jumped.

@@ -6,22 +6,23 @@ pub module
 
 must only panic explicitly
 
+import ./evidence { Trace }
 import ./input
+import ./track as tracking { Track }
 
 pub type Point = input.Point
 pub type ContactId = input.ContactId
 pub type Contact = input.Contact
 pub type Pen = input.Pen
-
-// Names the marks of one forwarded contact. Unlike a ContactId, a Sorter never uses one twice, so
-// taking back a stroke's marks can't erase those of an earlier one.
-pub type StrokeId = distinct Int
+pub type StrokeId = tracking.StrokeId
+pub type Verdict = tracking.Verdict
 
 pub type Event =
   | pen(Pen)
   | began(StrokeId, Contact)
   | moved(StrokeId, Contact)
   | released(StrokeId)  // The stroke is finished, and its marks stay.
+  | canceled(StrokeId)  // The stroke was made by a resting hand, so take its marks back.
 
 // A contact's position or size wasn't a finite number, or its size was negative.
 pub data InvalidContact { id: ContactId }
@@ -32,33 +33,91 @@ InvalidContact is Shown {
   }
 }
 
-pub type Sorter { strokes: Map<ContactId, StrokeId>, stroke_count: Int }
+// How long after a contact lands its stroke may still be taken back.
+pub type Grace = Duration where it >= 0s
 
-pub fn Sorter.new() -> Sorter { Sorter { strokes: Map(), stroke_count: 0 } }
+pub const default_grace: Grace = 500ms
+
+// Sorts one tablet's reports. Each `time` is when the report was made, counted from any fixed start
+// on a clock that the pen and the contacts share.
+pub type Sorter { pub readonly grace: Grace, tracks: Map<ContactId, Track>, stroke_count: Int }
+
+pub fn Sorter.new(grace: Grace = default_grace) -> Sorter {
+  Sorter { grace, tracks: Map(), stroke_count: 0 }
+}
+
+// What a contact is taken to be as of the last report, or none if it isn't on the glass.
+pub fn Sorter.verdict(self, id: ContactId) -> Verdict? { @tracks.get(id)?.verdict }
 
 // Takes a report of the pen. The first event is always that report.
-pub fn Sorter.pen(edit self, pen: Pen) -> List<Event> { [:pen(pen)] }
+pub fn Sorter.pen(edit self, time: Duration, pen: Pen) -> List<Event> {
+  var events: List<Event> = [:pen(pen)]
+  events.append(@review(time))
+  events
+}
 
 // Takes a report of a contact, which has just landed unless its id is already on the glass.
-pub fn Sorter.touch(edit self, contact: Contact) -> List<Event> fails InvalidContact {
+pub fn Sorter.touch(edit self, time: Duration, contact: Contact) -> List<Event>
+    fails InvalidContact {
   if not contact.is_valid() { fail InvalidContact { id: contact.id } }
-  if @strokes.get(contact.id) is some(stroke) { return [:moved(stroke, contact)] }
-
-  stroke = StrokeId(@stroke_count)
-  @stroke_count += 1
-  @strokes[contact.id] = stroke
-  [:began(stroke, contact)]
+  if @tracks.has(contact.id) { @follow(time, contact) } else { @land(time, contact) }
 }
 
 // Takes the report that a contact has left the glass. An id that isn't on the glass does nothing.
 pub fn Sorter.lift(edit self, id: ContactId) -> List<Event> {
-  stroke = @strokes.swap_remove(id) else return []
+  track = @tracks.swap_remove(id) else return []
+  stroke = track.verdict.stroke() else return []
   [:released(stroke)]
 }
 
 // Lifts every contact. Call it when reports stop coming, as when the window loses the focus.
 pub fn Sorter.lift_all(edit self) -> List<Event> {
   var events = List<Event>()
-  for id in @strokes.keys() { events.append(@lift(id)) }
+  for id in @tracks.keys() { events.append(@lift(id)) }
   events
+}
+
+fn Sorter.land(edit self, time: Duration, contact: Contact) -> List<Event> {
+  trace = Trace(time, contact)
+  var events = List<Event>()
+  if evidence.is_palm(trace) {
+    @tracks[contact.id] = Track.rejected(trace)
+  } else {
+    stroke = StrokeId(@stroke_count)
+    @stroke_count += 1
+    @tracks[contact.id] = Track.forwarded(trace, stroke)
+    events.push(:began(stroke, contact))
+  }
+
+  events.append(@review(time))
+  events
+}
+
+fn Sorter.follow(edit self, time: Duration, contact: Contact) -> List<Event> {
+  require @tracks.has(contact.id)
+
+  // The review comes before the move, so that a report that gives a palm away draws nothing.
+  @tracks[contact.id].trace.follow(contact)
+  var events = @review(time)
+  if @tracks[contact.id].verdict.stroke() is some(stroke) { events.push(:moved(stroke, contact)) }
+  events
+}
+
+// Judges each provisional contact again, and cancels the strokes of those that are palms.
+fn Sorter.review(edit self, time: Duration) -> List<Event> {
+  var events = List<Event>()
+  for id in @tracks.keys() {
+    @tracks[id].settle(time, @grace)
+    if @is_mistaken(id) and @tracks[id].reject() is some(stroke) { events.push(:canceled(stroke)) }
+  }
+
+  events
+}
+
+// Whether a contact that's still provisional now looks like a palm.
+fn Sorter.is_mistaken(self, id: ContactId) -> Bool {
+  require @tracks.has(id)
+
+  track = @tracks[id]
+  track.verdict is :provisional(_) and evidence.is_palm(track.trace)
 }

@@ -1,0 +1,44 @@
+// The life of one contact. A verdict changes only here, and only while it's provisional.
+
+import ./evidence { Trace }
+
+// Names the marks of one forwarded contact. Unlike a ContactId, a Sorter never uses one twice, so
+// taking back a stroke's marks can't erase those of an earlier one.
+pub type StrokeId = distinct Int
+
+pub type Verdict =
+  | provisional(StrokeId)  // It's forwarded as a finger, but may still be taken back.
+  | finger(StrokeId)       // Its grace period is over, so it's forwarded until it lifts.
+  | palm                   // It's ignored until it lifts.
+
+// The stroke that the contact is drawing, unless it's been rejected.
+pub fn Verdict.stroke(self) -> StrokeId? {
+  match self {
+    :provisional(stroke) | :finger(stroke) => stroke
+    :palm => none
+  }
+}
+
+pub type Track { pub trace: Trace, pub readonly verdict: Verdict }
+
+pub fn Track.forwarded(trace: Trace, stroke: StrokeId) -> Track {
+  Track { trace, verdict: :provisional(stroke) }
+}
+
+pub fn Track.rejected(trace: Trace) -> Track { Track { trace, verdict: :palm } }
+
+// Ends the grace period if its time is up. That's recorded, so that a report that comes late can't
+// reopen it. A time long before the landing ends it too, since the clock has then jumped, and the
+// stroke's real age is unknown.
+pub fn Track.settle(edit self, time: Duration, grace: Duration) {
+  if @verdict is :provisional(stroke) and (time - @trace.landed).abs() >= grace {
+    @verdict = :finger(stroke)
+  }
+}
+
+// Rejects the contact unless its verdict is final, and returns the stroke to take back.
+pub fn Track.reject(edit self) -> StrokeId? {
+  :provisional(stroke) = @verdict else return none
+  @verdict = :palm
+  stroke
+}
