@@ -5,6 +5,11 @@ pub data Point { x: F64, y: F64 }
 
 pub fn Point.is_finite(self) -> Bool { @x.is_finite() and @y.is_finite() }
 
+pub fn Point.distance_to(self, other: Point) -> F64 {
+  (across, down) = (other.x - @x, other.y - @y)
+  (across * across + down * down).sqrt()
+}
+
 // The tablet's number for a contact. It may be used again once that contact has lifted.
 pub type ContactId = Int
 

@@ -1,9 +1,7 @@
-const first = StrokeId(0)
-const second = StrokeId(1)
+// How strokes begin and end.
 
-fn contact(id: ContactId, x: F64, y: F64, size: F64 = 9.0) -> Contact {
-  Contact { id, at: Point { x, y }, size }
-}
+import palmrest { Event, InvalidContact, Pen, Sorter, default_grace }
+import ./helpers { contact, first, second }
 
 test "a finger is forwarded as it lands, moves and lifts" {
   var sorter = Sorter()
