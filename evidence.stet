@@ -4,7 +4,7 @@
 // Each sign is worth some points, and a contact that reaches palm_points is a palm. Lengths are in
 // millimeters.
 
-import ./input { Contact, Point }
+import ./input { Contact, ContactId, Point }
 
 const palm_points = 100
 
@@ -24,8 +24,10 @@ expect [0.0, 10.0, 15.0, 20.0, F64.infinity()].map(x => ramp(x, 10.0, 20.0)) == 
 
 // What's been measured of a contact since it landed.
 pub type Trace {
+  id: ContactId,
   pub readonly landed: Duration,
   start: Point,
+  at: Point,
   first_size: F64,
   largest_size: F64,
   farthest: F64,  // The farthest that it has been from its start.
@@ -33,8 +35,10 @@ pub type Trace {
 
 pub fn Trace.new(time: Duration, contact: Contact) -> Trace {
   Trace {
+    id: contact.id,
     landed: time,
     start: contact.at,
+    at: contact.at,
     first_size: contact.size,
     largest_size: contact.size,
     farthest: 0.0,
@@ -42,6 +46,7 @@ pub fn Trace.new(time: Duration, contact: Contact) -> Trace {
 }
 
 pub fn Trace.follow(edit self, contact: Contact) {
+  @at = contact.at
   if contact.size > @largest_size { @largest_size = contact.size }
   distance = @start.distance_to(contact.at)
   if distance > @farthest { @farthest = distance }
@@ -58,7 +63,38 @@ fn Trace.growth_points(self) -> Int { 60 * ramp(@growth(), 4.0, 12.0) / 100 }
 // spreads, so that much of its movement doesn't count.
 fn Trace.movement_points(self) -> Int { -60 * ramp(@farthest - @growth(), 2.0, 10.0) / 100 }
 
-pub fn is_palm(trace: Trace) -> Bool {
-  points = trace.size_points() + trace.growth_points() + trace.movement_points()
+fn Trace.shape_points(self) -> Int { @size_points() + @growth_points() }
+
+// Whether it looks like a palm by itself. Only such a contact counts against those near it, so that
+// one wrong guess can't spread from finger to finger.
+fn Trace.is_palm_shaped(self) -> Bool { @shape_points() >= palm_points }
+
+// Knuckles and the little finger rest close to the edge of the palm.
+fn Trace.points_beside(self, other: Trace) -> Int {
+  if not other.is_palm_shaped() { return 0 }
+  gap = @at.distance_to(other.at) - other.largest_size / 2.0
+  100 - ramp(gap, 25.0, 55.0)
+}
+
+fn Trace.landed_with(self, other: Trace) -> Bool {
+  (@landed - other.landed).abs() <= 150ms and @start.distance_to(other.start) <= 35.0
+}
+
+// The side of a hand often lands as several patches at once. So do the fingers of a gesture, which
+// is why no crowd is enough by itself.
+fn Trace.cluster_points(self, traces: [Trace]) -> Int {
+  var beside_palm = 0, companions = 0
+  for other in traces {
+    if other.id == @id { continue }
+    beside_palm = max(beside_palm, @points_beside(other))
+    if @landed_with(other) { companions += 1 }
+  }
+
+  beside_palm + 20 * min(companions, 2)
+}
+
+// Judges one contact among all that are on the glass, which may include it.
+pub fn is_palm(trace: Trace, traces: [Trace]) -> Bool {
+  points = trace.shape_points() + trace.movement_points() + trace.cluster_points(traces)
   trace.largest_size >= palm_size or points >= palm_points
 }

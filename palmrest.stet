@@ -80,7 +80,7 @@ pub fn Sorter.lift_all(edit self) -> List<Event> {
 fn Sorter.land(edit self, time: Duration, contact: Contact) -> List<Event> {
   trace = Trace(time, contact)
   var events = List<Event>()
-  if evidence.is_palm(trace) {
+  if evidence.is_palm(trace, @traces()) {
     @tracks[contact.id] = Track.rejected(trace)
   } else {
     stroke = StrokeId(@stroke_count)
@@ -105,19 +105,16 @@ fn Sorter.follow(edit self, time: Duration, contact: Contact) -> List<Event> {
 
 // Judges each provisional contact again, and cancels the strokes of those that are palms.
 fn Sorter.review(edit self, time: Duration) -> List<Event> {
+  traces = @traces()
   var events = List<Event>()
-  for id in @tracks.keys() {
-    @tracks[id].settle(time, @grace)
-    if @is_mistaken(id) and @tracks[id].reject() is some(stroke) { events.push(:canceled(stroke)) }
+  for _, edit track in @tracks {
+    track.settle(time, @grace)
+    if track.verdict is :provisional(_) and evidence.is_palm(track.trace, traces) {
+      if track.reject() is some(stroke) { events.push(:canceled(stroke)) }
+    }
   }
 
   events
 }
 
-// Whether a contact that's still provisional now looks like a palm.
-fn Sorter.is_mistaken(self, id: ContactId) -> Bool {
-  require @tracks.has(id)
-
-  track = @tracks[id]
-  track.verdict is :provisional(_) and evidence.is_palm(track.trace)
-}
+fn Sorter.traces(self) -> List<Trace> { @tracks.map((_, track) => track.trace) }

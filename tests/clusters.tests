@@ -1,0 +1,66 @@
+// What the other contacts say about one.
+
+import palmrest { Sorter }
+import ./helpers { contact, first, second }
+
+test "a knuckle that lands beside a palm is never forwarded, and a finger farther off is" {
+  var sorter = Sorter()
+  _ = sorter.touch(0s, contact(1, 100.0, 100.0, 40.0))
+  expect sorter.touch(5s, contact(2, 100.0, 60.0)) == []
+  expect sorter.touch(5s, contact(3, 30.0, 100.0)) == [:began(first, contact(3, 30.0, 100.0))]
+}
+
+test "a knuckle that landed first is taken back when the palm lands" {
+  var sorter = Sorter()
+  _ = sorter.touch(0s, contact(1, 100.0, 60.0))
+  expect sorter.touch(300ms, contact(2, 100.0, 100.0, 40.0)) == [:canceled(first)]
+}
+
+test "a patch that turns out to be a palm takes its neighbor with it at once" {
+  var sorter = Sorter()
+  _ = sorter.touch(0s, contact(1, 100.0, 60.0))
+  _ = sorter.touch(0s, contact(2, 100.0, 100.0))
+  events = sorter.touch(50ms, contact(2, 100.0, 100.0, 40.0))
+  expect events == [:canceled(first), :canceled(second)]
+}
+
+test "a palm doesn't take back a stroke whose grace period is over" {
+  var sorter = Sorter()
+  _ = sorter.touch(0s, contact(1, 100.0, 60.0))
+  expect sorter.touch(500ms, contact(2, 100.0, 100.0, 40.0)) == []
+  expect sorter.lift(1) == [:released(first)]
+}
+
+test "a rejection doesn't spread from one small contact to the next" {
+  var sorter = Sorter()
+  _ = sorter.touch(0s, contact(1, 100.0, 100.0, 40.0))
+  expect sorter.touch(1s, contact(2, 140.0, 100.0)) == []
+  expect sorter.touch(1s, contact(3, 170.0, 100.0)) == [:began(first, contact(3, 170.0, 100.0))]
+}
+
+test "a palm that has lifted counts against nothing" {
+  var sorter = Sorter()
+  _ = sorter.touch(0s, contact(1, 100.0, 100.0, 40.0))
+  _ = sorter.lift(1)
+  expect sorter.touch(0s, contact(2, 100.0, 100.0)) == [:began(first, contact(2, 100.0, 100.0))]
+}
+
+test "middling patches are a hand if they land together, and thumbs if they land in turn" {
+  pause = each(10ms, 200ms)
+  var sorter = Sorter()
+  for id in 0..3 {
+    _ = sorter.touch(id * pause, contact(id, 100.0, F64(id) * 15.0, 25.0))
+  }
+
+  for id in 0..3 { expect (sorter.verdict(id) == :palm) == (pause == 10ms) }
+}
+
+test "a gesture may have five fingers close together" {
+  var sorter = Sorter()
+  for id in 0..5 { _ = sorter.touch(0s, contact(id, F64(id) * 16.0, 50.0, 8.0)) }
+  for id in 0..5 {
+    _ = sorter.touch(50ms, contact(id, F64(id) * 16.0, 50.0, 16.0))
+  }
+
+  expect sorter.lift_all().count(event => event is :released(_)) == 5
+}
