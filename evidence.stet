@@ -5,6 +5,7 @@
 // millimeters.
 
 import ./input { Contact, ContactId, Point }
+import ./pen_memory { Tip }
 
 const palm_points = 100
 
@@ -93,8 +94,24 @@ fn Trace.cluster_points(self, traces: [Trace]) -> Int {
   beside_palm + 20 * min(companions, 2)
 }
 
-// Judges one contact among all that are on the glass, which may include it.
-pub fn is_palm(trace: Trace, traces: [Trace]) -> Bool {
-  points = trace.shape_points() + trace.movement_points() + trace.cluster_points(traces)
+// How far a point is within the reach of the hand that holds the pen. The hand rests beside the tip
+// or nearer the writer, and only a little beyond it, even if it's hooked.
+fn within_reach(at: Point, tip: Point) -> Percent {
+  (100 - ramp(tip.distance_to(at), 110.0, 160.0)) * ramp(at.y - tip.y, -80.0, -40.0) / 100
+}
+
+// A contact within reach of a hovering pen is suspect, and one beside a pen that's writing is a
+// palm.
+fn Trace.pen_points(self, tip: Tip) -> Int {
+  points = if tip.is_down { 100 } else { 70 }
+  points * within_reach(@at, tip.at) / 100
+}
+
+// All that a contact is judged against. The traces may include its own.
+pub data Scene { traces: List<Trace>, tip: Tip? }
+
+pub fn Scene.is_palm(self, trace: Trace) -> Bool {
+  var points = trace.shape_points() + trace.movement_points() + trace.cluster_points(@traces)
+  if @tip is some(tip) { points += trace.pen_points(tip) }
   trace.largest_size >= palm_size or points >= palm_points
 }

@@ -6,8 +6,9 @@ pub module
 
 must only panic explicitly
 
-import ./evidence { Trace }
+import ./evidence { Scene, Trace }
 import ./input
+import ./pen_memory { PenMemory }
 import ./track as tracking { Track }
 
 pub type Point = input.Point
@@ -40,10 +41,15 @@ pub const default_grace: Grace = 500ms
 
 // Sorts one tablet's reports. Each `time` is when the report was made, counted from any fixed start
 // on a clock that the pen and the contacts share.
-pub type Sorter { pub readonly grace: Grace, tracks: Map<ContactId, Track>, stroke_count: Int }
+pub type Sorter {
+  pub readonly grace: Grace,
+  tracks: Map<ContactId, Track>,
+  stroke_count: Int,
+  pen_memory: PenMemory,
+}
 
 pub fn Sorter.new(grace: Grace = default_grace) -> Sorter {
-  Sorter { grace, tracks: Map(), stroke_count: 0 }
+  Sorter { grace, tracks: Map(), stroke_count: 0, pen_memory: PenMemory() }
 }
 
 // What a contact is taken to be as of the last report, or none if it isn't on the glass.
@@ -51,6 +57,7 @@ pub fn Sorter.verdict(self, id: ContactId) -> Verdict? { @tracks.get(id)?.verdic
 
 // Takes a report of the pen. The first event is always that report.
 pub fn Sorter.pen(edit self, time: Duration, pen: Pen) -> List<Event> {
+  @pen_memory.see(time, pen)
   var events: List<Event> = [:pen(pen)]
   events.append(@review(time))
   events
@@ -80,7 +87,7 @@ pub fn Sorter.lift_all(edit self) -> List<Event> {
 fn Sorter.land(edit self, time: Duration, contact: Contact) -> List<Event> {
   trace = Trace(time, contact)
   var events = List<Event>()
-  if evidence.is_palm(trace, @traces()) {
+  if @scene(time).is_palm(trace) {
     @tracks[contact.id] = Track.rejected(trace)
   } else {
     stroke = StrokeId(@stroke_count)
@@ -105,11 +112,11 @@ fn Sorter.follow(edit self, time: Duration, contact: Contact) -> List<Event> {
 
 // Judges each provisional contact again, and cancels the strokes of those that are palms.
 fn Sorter.review(edit self, time: Duration) -> List<Event> {
-  traces = @traces()
+  scene = @scene(time)
   var events = List<Event>()
   for _, edit track in @tracks {
     track.settle(time, @grace)
-    if track.verdict is :provisional(_) and evidence.is_palm(track.trace, traces) {
+    if track.verdict is :provisional(_) and scene.is_palm(track.trace) {
       if track.reject() is some(stroke) { events.push(:canceled(stroke)) }
     }
   }
@@ -117,4 +124,6 @@ fn Sorter.review(edit self, time: Duration) -> List<Event> {
   events
 }
 
-fn Sorter.traces(self) -> List<Trace> { @tracks.map((_, track) => track.trace) }
+fn Sorter.scene(self, time: Duration) -> Scene {
+  Scene { traces: @tracks.map((_, track) => track.trace), tip: @pen_memory.tip(time) }
+}

@@ -1,0 +1,46 @@
+// Remembers where the pen is, for as long as that says where the writing hand is.
+
+import ./input { Pen, Point }
+
+// The hand stays put while the pen is raised between strokes, which is out of range on a tablet
+// that can't sense hover.
+const memory_after_leaving = 500ms
+
+// A pen that's held still may send no reports. But the report that it left can be lost too, and
+// then its last position mustn't keep fingers out for good.
+const memory_in_range = 2s
+
+pub data Tip { at: Point, is_down: Bool }
+
+type Sighting { tip: Tip, time: Duration, is_in_range: Bool }
+
+pub type PenMemory { last: Sighting? = none }
+
+pub fn PenMemory.new() -> PenMemory { PenMemory {} }
+
+pub fn PenMemory.see(edit self, time: Duration, pen: Pen) {
+  match pen {
+    :hover(at) | :down(at) => {
+      // A position that isn't a number says nothing about where the hand is.
+      if at.is_finite() {
+        @last = Sighting { tip: Tip { at, is_down: pen is :down(_) }, time, is_in_range: true }
+      }
+    }
+    :away => {
+      if @last is some(last) and last.is_in_range and last.is_fresh(time) {
+        @last = Sighting { tip: Tip { at: last.tip.at, is_down: false }, time, is_in_range: false }
+      }
+    }
+  }
+}
+
+// Where the pen is or just was, or none if it hasn't been seen lately.
+pub fn PenMemory.tip(self, time: Duration) -> Tip? {
+  last = try @last
+  if last.is_fresh(time) { last.tip } else { none }
+}
+
+// The pen's reports and the contacts' may be a little out of order, so an age can be negative.
+fn Sighting.is_fresh(self, time: Duration) -> Bool {
+  (time - @time).abs() < if @is_in_range { memory_in_range } else { memory_after_leaving }
+}

@@ -1,0 +1,73 @@
+// What the pen's position says about a contact.
+
+import palmrest { Point, Sorter }
+import ./helpers { contact, first }
+
+const tip = Point { x: 200.0, y: 100.0 }
+
+// Whether a patch where a hand would rest is rejected. Its size is too little by itself, but is
+// enough beside a hovering pen.
+fn rejects_patch(take sorter: Sorter, time: Duration) -> Bool {
+  sorter.touch(time, contact(1, 240.0, 150.0, 21.0)).is_empty()
+}
+
+test "a hand that landed first is taken back when the pen lands, after the pen's own event" {
+  var sorter = Sorter()
+  _ = sorter.touch(0s, contact(1, each(160.0, 240.0), 150.0))
+  expect sorter.pen(200ms, :hover(tip)) == [:pen(:hover(tip))]
+  expect sorter.pen(300ms, :down(tip)) == [:pen(:down(tip)), :canceled(first)]
+}
+
+test "the pen doesn't take back a stroke whose grace period is over" {
+  var sorter = Sorter()
+  _ = sorter.touch(0s, contact(1, 240.0, 150.0))
+  expect sorter.pen(500ms, :down(tip)) == [:pen(:down(tip))]
+  expect sorter.lift(1) == [:released(first)]
+}
+
+test "the pen doesn't take back a finger that's going somewhere" {
+  var sorter = Sorter()
+  _ = sorter.touch(0s, contact(1, 240.0, 170.0))
+  _ = sorter.touch(100ms, contact(1, 240.0, 150.0))
+  expect sorter.pen(200ms, :down(tip)) == [:pen(:down(tip))]
+}
+
+test "a finger works while the pen writes, if it's far off or well beyond the tip" {
+  finger = each(contact(1, 30.0, 100.0), contact(1, 200.0, 10.0))
+  var sorter = Sorter()
+  _ = sorter.pen(0s, :down(tip))
+  expect sorter.touch(10ms, finger) == [:began(first, finger)]
+}
+
+test "a pen that has left is remembered for half a second, however often that's reported" {
+  var sorter = Sorter()
+  _ = sorter.pen(0s, :down(tip))
+  _ = sorter.pen(1s, :away)
+  _ = sorter.pen(1.4s, :away)
+  expect rejects_patch(sorter, 1499ms)
+  expect not rejects_patch(sorter, 1.5s)
+}
+
+test "a silent pen is forgotten after two seconds, and isn't brought back by leaving" {
+  var sorter = Sorter()
+  _ = sorter.pen(0s, :hover(tip))
+  expect rejects_patch(sorter, 1999ms)
+  expect not rejects_patch(sorter, 2s)
+  _ = sorter.pen(9s, :away)
+  expect not rejects_patch(sorter, 9s)
+}
+
+test "a pen report counts if it's stamped just after the contact, and not if it's far ahead" {
+  var sorter = Sorter()
+  _ = sorter.pen(1h, :hover(tip))
+  expect rejects_patch(sorter, 1h - 10ms)
+  expect not rejects_patch(sorter, 0s)
+}
+
+test "a pen position that isn't a number is forwarded, and changes nothing" {
+  var sorter = Sorter()
+  _ = sorter.pen(0s, :hover(tip))
+  events = sorter.pen(10ms, :down(Point { x: each(0.0 / 0.0, F64.infinity()), y: 0.0 }))
+  expect events is [:pen(:down(_))]
+  expect rejects_patch(sorter, 20ms)
+}
