@@ -4,6 +4,7 @@
 // Each sign is worth some points, and a contact that reaches palm_points is a palm. Lengths are in
 // millimeters.
 
+import ./handedness { Hand, Lean }
 import ./input { Contact, ContactId, Point }
 import ./pen_memory { Tip }
 
@@ -100,18 +101,29 @@ fn within_reach(at: Point, tip: Point) -> Percent {
   (100 - ramp(tip.distance_to(at), 110.0, 160.0)) * ramp(at.y - tip.y, -80.0, -40.0) / 100
 }
 
-// A contact within reach of a hovering pen is suspect, and one beside a pen that's writing is a
-// palm.
-fn Trace.pen_points(self, tip: Tip) -> Int {
-  points = if tip.is_down { 100 } else { 70 }
+// With the hand unknown, a contact within reach is suspect beside a hovering pen, and a palm beside
+// one that's writing. As the hand is learned, hovering becomes enough on its side, and the other
+// side is freed for the other hand's fingers.
+fn Trace.pen_points(self, tip: Tip, lean: Lean) -> Int {
+  rightward = 2 * ramp(@at.x - tip.at.x, -20.0, 20.0) - 100
+  points = (if tip.is_down { 100 } else { 70 }) + 10 * lean * rightward / 100
   points * within_reach(@at, tip.at) / 100
 }
 
 // All that a contact is judged against. The traces may include its own.
-pub data Scene { traces: List<Trace>, tip: Tip? }
+pub data Scene { traces: List<Trace>, tip: Tip?, lean: Lean }
 
 pub fn Scene.is_palm(self, trace: Trace) -> Bool {
   var points = trace.shape_points() + trace.movement_points() + trace.cluster_points(@traces)
-  if @tip is some(tip) { points += trace.pen_points(tip) }
+  if @tip is some(tip) { points += trace.pen_points(tip, @lean) }
   trace.largest_size >= palm_size or points >= palm_points
+}
+
+// The side of the tip that the nearest palm is on, if that's clear. It goes by shape alone, since a
+// contact that was rejected for its side would only confirm what's already believed.
+pub fn Scene.palm_side(self, tip: Point) -> Hand? {
+  palms = @traces.filter(trace => trace.is_palm_shaped() and within_reach(trace.at, tip) == 100)
+  nearest = try palms.min_by(palm => tip.distance_to(palm.at))
+  across = nearest.at.x - tip.x
+  if across >= 10.0 { :right } else if across <= -10.0 { :left } else { none }
 }

@@ -7,6 +7,7 @@ pub module
 must only panic explicitly
 
 import ./evidence { Scene, Trace }
+import ./handedness { Handedness }
 import ./input
 import ./pen_memory { PenMemory }
 import ./track as tracking { Track }
@@ -15,6 +16,7 @@ pub type Point = input.Point
 pub type ContactId = input.ContactId
 pub type Contact = input.Contact
 pub type Pen = input.Pen
+pub type Hand = handedness.Hand
 pub type StrokeId = tracking.StrokeId
 pub type Verdict = tracking.Verdict
 
@@ -46,18 +48,30 @@ pub type Sorter {
   tracks: Map<ContactId, Track>,
   stroke_count: Int,
   pen_memory: PenMemory,
+  handedness: Handedness,
 }
 
-pub fn Sorter.new(grace: Grace = default_grace) -> Sorter {
-  Sorter { grace, tracks: Map(), stroke_count: 0, pen_memory: PenMemory() }
+// Pass `hand` to start from a user's setting, or from what an earlier Sorter learned.
+pub fn Sorter.new(grace: Grace = default_grace, hand: Hand? = none) -> Sorter {
+  Sorter {
+    grace,
+    tracks: Map(),
+    stroke_count: 0,
+    pen_memory: PenMemory(),
+    handedness: Handedness(hand),
+  }
 }
 
 // What a contact is taken to be as of the last report, or none if it isn't on the glass.
 pub fn Sorter.verdict(self, id: ContactId) -> Verdict? { @tracks.get(id)?.verdict }
 
+// The hand that's writing, or none while that's unclear.
+pub fn Sorter.hand(self) -> Hand? { @handedness.hand() }
+
 // Takes a report of the pen. The first event is always that report.
 pub fn Sorter.pen(edit self, time: Duration, pen: Pen) -> List<Event> {
   @pen_memory.see(time, pen)
+  @learn(time, pen)
   var events: List<Event> = [:pen(pen)]
   events.append(@review(time))
   events
@@ -82,6 +96,13 @@ pub fn Sorter.lift_all(edit self) -> List<Event> {
   var events = List<Event>()
   for id in @tracks.keys() { events.append(@lift(id)) }
   events
+}
+
+fn Sorter.learn(edit self, time: Duration, pen: Pen) {
+  match pen {
+    :down(tip) => if @scene(time).palm_side(tip) is some(side) { @handedness.see_palm(side) }
+    :hover(_) | :away => @handedness.end_stroke()
+  }
 }
 
 fn Sorter.land(edit self, time: Duration, contact: Contact) -> List<Event> {
@@ -125,5 +146,9 @@ fn Sorter.review(edit self, time: Duration) -> List<Event> {
 }
 
 fn Sorter.scene(self, time: Duration) -> Scene {
-  Scene { traces: @tracks.map((_, track) => track.trace), tip: @pen_memory.tip(time) }
+  Scene {
+    traces: @tracks.map((_, track) => track.trace),
+    tip: @pen_memory.tip(time),
+    lean: @handedness.lean,
+  }
 }

@@ -1,0 +1,91 @@
+// Learning which hand writes, and what that changes.
+
+import palmrest { Contact, Hand, Point, Sorter }
+import ./helpers { contact }
+
+const tip = Point { x: 200.0, y: 100.0 }
+
+fn other(hand: Hand) -> Hand {
+  if hand == :left { :right } else { :left }
+}
+
+fn on_side(side: Hand, size: F64, id: Int = 1) -> Contact {
+  contact(id, if side == :left { 155.0 } else { 245.0 }, 150.0, size)
+}
+
+// Writes some strokes with these contacts resting, and lifts them.
+fn write(edit sorter: Sorter, resting: [Contact], strokes: Int) {
+  for patch in resting { _ = sorter.touch(0s, patch) }
+  for _ in 0..strokes {
+    for _ in 0..20 { _ = sorter.pen(0s, :down(tip)) }
+    _ = sorter.pen(0s, :hover(tip))
+  }
+
+  _ = sorter.lift_all()
+}
+
+test "the hand is learned in three strokes" {
+  hand = each(Hand.all)
+  var sorter = Sorter()
+  write(edit sorter, [on_side(hand, 40.0)], strokes: 2)
+  expect sorter.hand() is none
+  write(edit sorter, [on_side(hand, 40.0)], strokes: 1)
+  expect sorter.hand() == hand
+}
+
+test "a new writer's hand is learned in eight strokes, however long the last one wrote" {
+  hand = each(Hand.all)
+  var sorter = Sorter()
+  write(edit sorter, [on_side(hand, 40.0)], strokes: 100)
+  write(edit sorter, [on_side(other(hand), 40.0)], strokes: 2)
+  expect sorter.hand() == hand
+  write(edit sorter, [on_side(other(hand), 40.0)], strokes: 5)
+  expect sorter.hand() is none
+  write(edit sorter, [on_side(other(hand), 40.0)], strokes: 1)
+  expect sorter.hand() == other(hand)
+}
+
+test "a hand that's given at the start can be unlearned" {
+  var sorter = Sorter(hand: :left)
+  expect sorter.hand() == :left
+  write(edit sorter, [on_side(:right, 40.0)], strokes: 8)
+  expect sorter.hand() == :right
+}
+
+test "a fingertip, a distant palm or one straight below the tip teaches nothing" {
+  patch = each(on_side(:left, 9.0), contact(1, 30.0, 150.0, 40.0), contact(1, 205.0, 150.0, 40.0))
+  var sorter = Sorter()
+  write(edit sorter, [patch], strokes: 10)
+  expect sorter.hand() is none
+}
+
+test "with both hands resting, the nearer one is writing" {
+  var sorter = Sorter()
+  write(edit sorter, [contact(2, 110.0, 150.0, 60.0), on_side(:right, 40.0)], strokes: 3)
+  expect sorter.hand() == :right
+}
+
+test "a palm that lands partway through a stroke counts" {
+  var sorter = Sorter()
+  for _ in 0..3 {
+    _ = sorter.pen(0s, :down(tip))
+    write(edit sorter, [on_side(:left, 40.0)], strokes: 1)
+  }
+
+  expect sorter.hand() == :left
+}
+
+test "once the hand is learned, hovering is enough to reject a small patch on its side" {
+  hand = each(Hand.all)
+  var sorter = Sorter()
+  write(edit sorter, [on_side(hand, 40.0)], strokes: 3)
+  expect sorter.touch(10ms, on_side(hand, 9.0)) == []
+}
+
+test "once the hand is learned, the other hand's finger works beside a pen that's writing" {
+  hand = each(Hand.all)
+  var sorter = Sorter()
+  write(edit sorter, [on_side(hand, 40.0)], strokes: 3)
+  _ = sorter.pen(0s, :down(tip))
+  expect sorter.touch(10ms, on_side(other(hand), 9.0)) is [:began(_, _)]
+}
