@@ -73,7 +73,7 @@ pub fn Sorter.pen(edit self, time: Duration, pen: Pen) -> List<Event> {
   @pen_memory.see(time, pen)
   @learn(time, pen)
   var events: List<Event> = [:pen(pen)]
-  events.append(@review(time))
+  events.append(@review(time, @scene(time)))
   events
 }
 
@@ -107,8 +107,10 @@ fn Sorter.learn(edit self, time: Duration, pen: Pen) {
 
 fn Sorter.land(edit self, time: Duration, contact: Contact) -> List<Event> {
   trace = Trace(time, contact)
-  var events = List<Event>()
-  if @scene(time).is_palm(trace) {
+  var scene = @scene(time)
+  scene.traces.push(trace)
+  var events = @review(time, scene)
+  if scene.is_palm(trace) {
     @tracks[contact.id] = Track.rejected(trace)
   } else {
     stroke = StrokeId(@stroke_count)
@@ -117,7 +119,6 @@ fn Sorter.land(edit self, time: Duration, contact: Contact) -> List<Event> {
     events.push(:began(stroke, contact))
   }
 
-  events.append(@review(time))
   events
 }
 
@@ -126,14 +127,13 @@ fn Sorter.follow(edit self, time: Duration, contact: Contact) -> List<Event> {
 
   // The review comes before the move, so that a report that gives a palm away draws nothing.
   @tracks[contact.id].trace.follow(contact)
-  var events = @review(time)
+  var events = @review(time, @scene(time))
   if @tracks[contact.id].verdict.stroke() is some(stroke) { events.push(:moved(stroke, contact)) }
   events
 }
 
 // Judges each provisional contact again, and cancels the strokes of those that are palms.
-fn Sorter.review(edit self, time: Duration) -> List<Event> {
-  scene = @scene(time)
+fn Sorter.review(edit self, time: Duration, scene: Scene) -> List<Event> {
   var events = List<Event>()
   for _, edit track in @tracks {
     track.settle(time, @grace)

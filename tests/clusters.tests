@@ -64,3 +64,10 @@ test "a gesture may have five fingers close together" {
 
   expect sorter.lift_all().count(event => event is :released(_)) == 5
 }
+
+test "a landing's cancellations come before its own stroke begins" {
+  var sorter = Sorter()
+  _ = sorter.touch(0s, contact(1, 100.0, 100.0, 28.0))
+  finger = contact(2, 100.0, 80.0)
+  expect sorter.touch(10ms, finger) == [:canceled(first), :began(second, finger)]
+}
