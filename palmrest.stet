@@ -4,6 +4,8 @@
 
 pub module
 
+part terms
+
 must only panic explicitly
 
 import ./evidence { Scene, Trace }
@@ -50,6 +52,9 @@ pub type Sorter {
   pen_memory: PenMemory,
   handedness: Handedness,
 }
+  claim every _, track in @tracks {
+    if track.verdict.stroke() is some(stroke) { @has_issued(stroke) }
+  }
 
 // Pass `hand` to start from a user's setting, or from what an earlier Sorter learned.
 pub fn Sorter.new(grace: Grace = default_grace, hand: Hand? = none) -> Sorter {
@@ -70,6 +75,16 @@ pub fn Sorter.hand(self) -> Hand? { @handedness.hand() }
 
 // Takes a report of the pen. The first event is always that report.
 pub fn Sorter.pen(edit self, time: Duration, pen: Pen) -> List<Event> {
+  claim never panics
+  claim terminates
+  claim result.size > 0 and identical(result[0], :pen(pen))
+  claim every event in result[1..] { (old self).may_cancel(event, time) }
+  claim every id: ContactId { @is_reviewed(old self, id, time) }
+  claim @grace == old @grace and @stroke_count == old @stroke_count
+
+  // One report moves the belief about the hand by a step at most.
+  claim (@handedness.lean - old @handedness.lean).abs() <= 1
+
   @pen_memory.see(time, pen)
   @learn(time, pen)
   var events: List<Event> = [:pen(pen)]
@@ -80,12 +95,24 @@ pub fn Sorter.pen(edit self, time: Duration, pen: Pen) -> List<Event> {
 // Takes a report of a contact, which has just landed unless its id is already on the glass.
 pub fn Sorter.touch(edit self, time: Duration, contact: Contact) -> List<Event>
     fails InvalidContact {
+  claim fails == not contact.is_valid()
+  claim if fails { identical(self, old self) }
+  claim if succeeds { @has_taken(old self, time, contact, result) }
+
   if not contact.is_valid() { fail InvalidContact { id: contact.id } }
   if @tracks.has(contact.id) { @follow(time, contact) } else { @land(time, contact) }
 }
 
 // Takes the report that a contact has left the glass. An id that isn't on the glass does nothing.
 pub fn Sorter.lift(edit self, id: ContactId) -> List<Event> {
+  claim result == if (old self).stroke_of(id) is some(stroke) { [:released(stroke)] } else { [] }
+  claim @verdict(id) is none
+  claim every other: ContactId {
+    other == id or identical(@tracks.get(other), (old @tracks).get(other))
+  }
+
+  claim identical(self, Sorter { ..old self, tracks: @tracks })
+
   track = @tracks.swap_remove(id) else return []
   stroke = track.verdict.stroke() else return []
   [:released(stroke)]
@@ -93,6 +120,10 @@ pub fn Sorter.lift(edit self, id: ContactId) -> List<Event> {
 
 // Lifts every contact. Call it when reports stop coming, as when the window loses the focus.
 pub fn Sorter.lift_all(edit self) -> List<Event> {
+  claim @tracks.is_empty()
+  claim every event in result { event is :released(_) }
+  claim identical(self, Sorter { ..old self, tracks: @tracks })
+
   var events = List<Event>()
   for id in @tracks.keys() { events.append(@lift(id)) }
   events
@@ -106,6 +137,9 @@ fn Sorter.learn(edit self, time: Duration, pen: Pen) {
 }
 
 fn Sorter.land(edit self, time: Duration, contact: Contact) -> List<Event> {
+  require not @tracks.has(contact.id)
+  claim @has_taken(old self, time, contact, result)
+
   trace = Trace(time, contact)
   var scene = @scene(time)
   scene.traces.push(trace)
@@ -124,6 +158,7 @@ fn Sorter.land(edit self, time: Duration, contact: Contact) -> List<Event> {
 
 fn Sorter.follow(edit self, time: Duration, contact: Contact) -> List<Event> {
   require @tracks.has(contact.id)
+  claim @has_taken(old self, time, contact, result)
 
   // The review comes before the move, so that a report that gives a palm away draws nothing.
   @tracks[contact.id].trace.follow(contact)
@@ -134,6 +169,10 @@ fn Sorter.follow(edit self, time: Duration, contact: Contact) -> List<Event> {
 
 // Judges each provisional contact again, and cancels the strokes of those that are palms.
 fn Sorter.review(edit self, time: Duration, scene: Scene) -> List<Event> {
+  claim every event in result { (old self).may_cancel(event, time) }
+  claim every id: ContactId { @is_reviewed(old self, id, time) }
+  claim identical(self, Sorter { ..old self, tracks: @tracks })
+
   var events = List<Event>()
   for _, edit track in @tracks {
     track.settle(time, @grace)

@@ -1,0 +1,89 @@
+// Laws about whole sessions, each stated as a function that makes the calls. This file is only here
+// for its proofs, and the package's users can't import it.
+
+import ./palmrest { Contact, ContactId, Event, Pen, Sorter, StrokeId }
+
+// Any call that changes a Sorter.
+pub type Report = touch(Duration, Contact) | pen(Duration, Pen) | lift(ContactId) | lift_all
+
+fn play(edit sorter: Sorter, report: Report) -> List<Event> {
+  match report {
+    :touch(time, contact) => sorter.touch(time, contact) catch _ { [] }  // A refusal has no events.
+    :pen(time, pen) => sorter.pen(time, pen)
+    :lift(id) => sorter.lift(id)
+    :lift_all => sorter.lift_all()
+  }
+}
+
+spec fn draws_with(event: Event, id: ContactId) -> Bool {
+  event is :began(_, contact) | :moved(_, contact) and contact.id == id
+}
+
+// A palm draws nothing until it lifts, whatever is reported.
+pub fn rest_palm(edit sorter: Sorter, id: ContactId, reports: [Report]) -> List<Event> {
+  require sorter.verdict(id) == :palm
+  require every report in reports { report != :lift(id) and report is not :lift_all }
+
+  claim sorter.verdict(id) == :palm
+  claim every event in result { not draws_with(event, id) }
+
+  var events = List<Event>()
+  for report in reports {
+    invariant sorter.verdict(id) == :palm
+    invariant every event in events { not draws_with(event, id) }
+
+    events.append(play(edit sorter, report))
+  }
+
+  events
+}
+
+// Whether a report is stamped a whole grace period or more after a landing.
+spec fn is_past_grace(report: Report, landed: Duration, grace: Duration) -> Bool {
+  report is :touch(time, contact) and contact.is_valid() and time - landed >= grace
+    or report is :pen(time, _) and time - landed >= grace
+}
+
+// Lands a contact, plays the `early` reports, and returns the contact's stroke and the events of
+// the `late` ones. If the first of those is past the grace period, none of them takes the stroke
+// back, even if it's stamped earlier.
+pub fn outlast_grace(
+  edit sorter: Sorter,
+  landed: Duration,
+  contact: Contact,
+  early: [Report],
+  late: [Report],
+) -> (StrokeId, List<Event>)? {
+  require sorter.verdict(contact.id) is none
+
+  claim if late.size > 0 and is_past_grace(late[0], landed, old sorter.grace) {
+    if result is some((stroke, events)) { not events.has(:canceled(stroke)) }
+  }
+
+  spec is_late = late.size > 0 and is_past_grace(late[0], landed, sorter.grace)
+  :began(stroke, _) = try play(edit sorter, :touch(landed, contact)).last() else return none
+  for report in early {
+    invariant sorter.grace == old sorter.grace and sorter.has_issued(stroke)
+    invariant every id: ContactId {
+      if sorter.verdict(id) == :provisional(stroke) { sorter.landed(id) == landed }
+    }
+
+    _ = play(edit sorter, report)
+  }
+
+  var events = List<Event>()
+  for at, report in late {
+    invariant sorter.grace == old sorter.grace and sorter.has_issued(stroke)
+    invariant every id: ContactId {
+      if sorter.verdict(id) == :provisional(stroke) {
+        sorter.landed(id) == landed and (at == 0 or not is_late)
+      }
+    }
+
+    invariant if is_late { not events.has(:canceled(stroke)) }
+
+    events.append(play(edit sorter, report))
+  }
+
+  (stroke, events)
+}

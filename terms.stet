@@ -1,0 +1,62 @@
+// The terms that Sorter's claims are written in. None of this is compiled.
+
+part of palmrest
+
+pub spec fn Sorter.has_issued(self, stroke: StrokeId) -> Bool { Int(stroke) < @stroke_count }
+
+// The stroke that a contact is drawing, unless it's rejected or isn't on the glass.
+pub spec fn Sorter.stroke_of(self, id: ContactId) -> StrokeId? {
+  if @verdict(id) is some(:provisional(stroke) | :finger(stroke)) { stroke } else { none }
+}
+
+// When a contact landed, if it's on the glass.
+pub spec fn Sorter.landed(self, id: ContactId) -> Duration? { @tracks.get(id)?.trace.landed }
+
+// Whether an event cancels a stroke that's provisional, and is still in its grace period.
+pub spec fn Sorter.may_cancel(self, event: Event, time: Duration) -> Bool {
+  event is :canceled(stroke) and any id: ContactId {
+    @verdict(id) == :provisional(stroke) and @landed(id) is some(landed) and time - landed < @grace
+  }
+}
+
+// What a report may do to a contact that it doesn't land. Only a provisional verdict changes, and
+// it has to become a finger once the grace period is over.
+pub spec fn Sorter.is_reviewed(self, before: Sorter, id: ContactId, time: Duration) -> Bool {
+  if @landed(id) != before.landed(id) { return false }
+  if before.verdict(id) is some(:provisional(stroke)) and before.landed(id) is some(landed) {
+    @verdict(id) == :finger(stroke)
+      or (time - landed < before.grace
+        and (@verdict(id) == :provisional(stroke) or @verdict(id) == :palm))
+  } else {
+    @verdict(id) == before.verdict(id)
+  }
+}
+
+// What the report of a contact does, whatever the evidence says.
+pub spec fn Sorter.has_taken(
+  self,
+  before: Sorter,
+  time: Duration,
+  contact: Contact,
+  events: [Event],
+) -> Bool {
+  is_landing = before.verdict(contact.id) is none
+  fresh = StrokeId(before.stroke_count)
+  if @grace != before.grace or @stroke_count < before.stroke_count { return false }
+  if not identical(@handedness, before.handedness) { return false }
+
+  (if is_landing {
+    @landed(contact.id) == time
+      and (@verdict(contact.id) == :palm or @verdict(contact.id) == :provisional(fresh))
+  })
+    and (every id: ContactId {
+      (is_landing and id == contact.id) or @is_reviewed(before, id, time)
+    })
+    and every event in events {
+      match event {
+        :began(stroke, source) | :moved(stroke, source) =>
+          identical(source, contact) and @stroke_of(contact.id) == stroke
+        else => before.may_cancel(event, time)
+      }
+    }
+}
