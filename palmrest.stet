@@ -48,13 +48,16 @@ pub const default_grace: Grace = 500ms
 pub type Sorter {
   pub readonly grace: Grace,
   tracks: Map<ContactId, Track>,
-  stroke_count: Int,
+  stroke_count: Size,
   pen_memory: PenMemory,
   handedness: Handedness,
 }
   claim every _, track in @tracks {
     if track.verdict.stroke() is some(stroke) { @has_issued(stroke) }
   }
+
+  // No two contacts draw the same stroke.
+  claim every stroke: StrokeId { @drawers(stroke) <= 1 }
 
 // Pass `hand` to start from a user's setting, or from what an earlier Sorter learned.
 pub fn Sorter.new(grace: Grace = default_grace, hand: Hand? = none) -> Sorter {
@@ -80,6 +83,7 @@ pub fn Sorter.pen(edit self, time: Duration, pen: Pen) -> List<Event> {
   claim result.size > 0 and identical(result[0], :pen(pen))
   claim every event in result[1..] { (old self).may_cancel(event, time) }
   claim every id: ContactId { @is_reviewed(old self, id, time) }
+  claim @is_told_by(old self, result)
   claim @grace == old @grace and @stroke_count == old @stroke_count
 
   // One report moves the belief about the hand by a step at most.
@@ -87,9 +91,9 @@ pub fn Sorter.pen(edit self, time: Duration, pen: Pen) -> List<Event> {
 
   @pen_memory.see(time, pen)
   @learn(time, pen)
-  var events: List<Event> = [:pen(pen)]
-  events.append(@review(time, @scene(time)))
-  events
+  canceled = @review(time, @scene(time))
+  proof phases_join([:pen(pen)], canceled)
+  [:pen(pen)] + canceled
 }
 
 // Takes a report of a contact, which has just landed unless its id is already on the glass.
@@ -97,7 +101,9 @@ pub fn Sorter.touch(edit self, time: Duration, contact: Contact) -> List<Event>
     fails InvalidContact {
   claim fails == not contact.is_valid()
   claim if fails { identical(self, old self) }
-  claim if succeeds { @has_taken(old self, time, contact, result) }
+  claim if succeeds {
+    @has_taken(old self, time, contact, result) and @is_told_by(old self, result)
+  }
 
   if not contact.is_valid() { fail InvalidContact { id: contact.id } }
   if @tracks.has(contact.id) { @follow(time, contact) } else { @land(time, contact) }
@@ -111,6 +117,7 @@ pub fn Sorter.lift(edit self, id: ContactId) -> List<Event> {
     other == id or identical(@tracks.get(other), (old @tracks).get(other))
   }
 
+  claim @is_told_by(old self, result)
   claim identical(self, Sorter { ..old self, tracks: @tracks })
 
   track = @tracks.swap_remove(id) else return []
@@ -122,10 +129,18 @@ pub fn Sorter.lift(edit self, id: ContactId) -> List<Event> {
 pub fn Sorter.lift_all(edit self) -> List<Event> {
   claim @tracks.is_empty()
   claim every event in result { event is :released(_) }
+  claim @is_told_by(old self, result)
   claim identical(self, Sorter { ..old self, tracks: @tracks })
 
   var events = List<Event>()
-  for id in @tracks.keys() { events.append(@lift(id)) }
+  for id in @tracks.keys() {
+    invariant @is_told_by(old self, events)
+
+    released = @lift(id)
+    proof phases_join(events, released)
+    events.append(released)
+  }
+
   events
 }
 
@@ -139,6 +154,7 @@ fn Sorter.learn(edit self, time: Duration, pen: Pen) {
 fn Sorter.land(edit self, time: Duration, contact: Contact) -> List<Event> {
   require not @tracks.has(contact.id)
   claim @has_taken(old self, time, contact, result)
+  claim @is_told_by(old self, result)
 
   trace = Trace(time, contact)
   var scene = @scene(time)
@@ -159,6 +175,7 @@ fn Sorter.land(edit self, time: Duration, contact: Contact) -> List<Event> {
 fn Sorter.follow(edit self, time: Duration, contact: Contact) -> List<Event> {
   require @tracks.has(contact.id)
   claim @has_taken(old self, time, contact, result)
+  claim @is_told_by(old self, result)
 
   // The review comes before the move, so that a report that gives a palm away draws nothing.
   @tracks[contact.id].trace.follow(contact)
@@ -171,10 +188,20 @@ fn Sorter.follow(edit self, time: Duration, contact: Contact) -> List<Event> {
 fn Sorter.review(edit self, time: Duration, scene: Scene) -> List<Event> {
   claim every event in result { (old self).may_cancel(event, time) }
   claim every id: ContactId { @is_reviewed(old self, id, time) }
+  claim @is_told_by(old self, result)
   claim identical(self, Sorter { ..old self, tracks: @tracks })
 
   var events = List<Event>()
   for _, edit track in @tracks {
+    invariant @is_told_by(old self, events)
+    invariant every id: ContactId {
+      if _rest.has(id) {
+        identical(@tracks.get(id), (old @tracks).get(id))
+      } else {
+        @is_reviewed(old self, id, time)
+      }
+    }
+
     track.settle(time, @grace)
     if track.verdict is :provisional(_) and scene.is_palm(track.trace) {
       if track.reject() is some(stroke) { events.push(:canceled(stroke)) }

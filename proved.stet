@@ -1,18 +1,72 @@
 // Laws about whole sessions, each stated as a function that makes the calls. This file is only here
 // for its proofs, and the package's users can't import it.
 
-import ./palmrest { Contact, ContactId, Event, Pen, Sorter, StrokeId }
+import ./palmrest {
+  Contact, ContactId, Event, Pen, Sorter, StrokeId, Grace, Hand, phase_after, phases_join,
+}
 
 // Any call that changes a Sorter.
 pub type Report = touch(Duration, Contact) | pen(Duration, Pen) | lift(ContactId) | lift_all
 
 fn play(edit sorter: Sorter, report: Report) -> List<Event> {
+  claim sorter.is_told_by(old sorter, result)
+
   match report {
     :touch(time, contact) => sorter.touch(time, contact) catch _ { [] }  // A refusal has no events.
     :pen(time, pen) => sorter.pen(time, pen)
     :lift(id) => sorter.lift(id)
     :lift_all => sorter.lift_all()
   }
+}
+
+// Plays a whole session. Each stroke's events are a beginning, any number of moves, and then one
+// release or cancellation.
+pub fn whole_session(grace: Grace, hand: Hand?, reports: [Report]) -> List<Event> {
+  claim every stroke: StrokeId { phase_after(:unused, result, stroke) is :unused | :ended }
+  claim every stroke: StrokeId {
+    result.count(event => begins(event, stroke)) <= 1
+      and result.count(event => ends(event, stroke)) == result.count(event => begins(event, stroke))
+  }
+
+  var sorter = Sorter(grace, hand), events = List<Event>()
+  for report in reports {
+    invariant every stroke: StrokeId {
+      phase_after(:unused, events, stroke) == sorter.phase(stroke)
+    }
+
+    more = play(edit sorter, report)
+    proof phases_join(events, more)
+    events.append(more)
+  }
+
+  last = sorter.lift_all()
+  proof phases_join(events, last)
+  events.append(last)
+  prove every stroke: StrokeId { counts_agree(events, stroke) } by { phase_counts(events, stroke) }
+  events
+}
+
+spec fn begins(event: Event, stroke: StrokeId) -> Bool { event is :began(s, _) and s == stroke }
+
+spec fn ends(event: Event, stroke: StrokeId) -> Bool {
+  event == :released(stroke) or event == :canceled(stroke)
+}
+
+spec fn counts_agree(events: [Event], stroke: StrokeId) -> Bool {
+  beginnings = events.count(event => begins(event, stroke))
+  endings = events.count(event => ends(event, stroke))
+  match phase_after(:unused, events, stroke) {
+    :unused => beginnings == 0 and endings == 0
+    :open => beginnings == 1 and endings == 0
+    :ended => beginnings == 1 and endings == 1
+    :broken => true
+  }
+}
+
+proof fn phase_counts(events: [Event], stroke: StrokeId) {
+  claim counts_agree(events, stroke)
+
+  if events.size > 0 { phase_counts(events[..events.size - 1], stroke) }
 }
 
 spec fn draws_with(event: Event, id: ContactId) -> Bool {

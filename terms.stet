@@ -2,7 +2,7 @@
 
 part of palmrest
 
-pub spec fn Sorter.has_issued(self, stroke: StrokeId) -> Bool { Int(stroke) < @stroke_count }
+pub spec fn Sorter.has_issued(self, stroke: StrokeId) -> Bool { 0 <= Int(stroke) < @stroke_count }
 
 // The stroke that a contact is drawing, unless it's rejected or isn't on the glass.
 pub spec fn Sorter.stroke_of(self, id: ContactId) -> StrokeId? {
@@ -59,4 +59,45 @@ pub spec fn Sorter.has_taken(
         else => before.may_cancel(event, time)
       }
     }
+}
+
+// How far a stroke has got, in an application's eyes. It's broken if an event came out of turn.
+pub spec type Phase = unused | open | ended | broken
+
+pub spec fn next_phase(phase: Phase, event: Event, stroke: StrokeId) -> Phase {
+  match event {
+    :began(s, _) if s == stroke => if phase is :unused { :open } else { :broken }
+    :moved(s, _) if s == stroke => if phase is :open { :open } else { :broken }
+    :released(s) | :canceled(s) if s == stroke => if phase is :open { :ended } else { :broken }
+    else => phase
+  }
+}
+
+pub spec fn phase_after(start: Phase, events: [Event], stroke: StrokeId) -> Phase {
+  last = events.last() else return start
+  next_phase(phase_after(start, events[..events.size - 1], stroke), last, stroke)
+}
+
+pub spec fn Sorter.drawers(self, stroke: StrokeId) -> Int {
+  @tracks.values().count(track => track.verdict.stroke() == stroke)
+}
+
+pub spec fn Sorter.phase(self, stroke: StrokeId) -> Phase {
+  if not @has_issued(stroke) { :unused } else if @drawers(stroke) > 0 { :open } else { :ended }
+}
+
+// Whether the events take an application from each stroke's earlier phase to its present one.
+pub spec fn Sorter.is_told_by(self, before: Sorter, events: [Event]) -> Bool {
+  every stroke: StrokeId {
+    phase_after(before.phase(stroke), events, stroke) == @phase(stroke)
+  }
+}
+
+pub proof fn phases_join(first: [Event], second: [Event]) {
+  claim every start: Phase, stroke: StrokeId {
+    phase_after(start, first + second, stroke)
+      == phase_after(phase_after(start, first, stroke), second, stroke)
+  }
+
+  if second.size > 0 { phases_join(first, second[..second.size - 1]) }
 }
