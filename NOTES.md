@@ -12,7 +12,7 @@
 4. A finger stroke is never taken back after the grace period.
 5. A fingertip on its own, with no pen about, always works.
 6. A contact that's plainly as large as a palm leaves no mark, unless rule 4 protects it.
-7. One odd stroke doesn't change which hand I'm thought to write with.
+7. One odd stroke never gets me taken for a writer of the other hand.
 
 ## Other rules
 - The grace period ends at the first report, of anything, that's stamped at least that long after the landing. So a grace period of 0 means that nothing is taken back.

@@ -26,16 +26,19 @@ expect [0.0, 10.0, 15.0, 20.0, F64.infinity()].map(x => ramp(x, 10.0, 20.0)) == 
 
 // What's been measured of a contact since it landed.
 pub type Trace {
-  id: ContactId,
+  pub readonly id: ContactId,
   pub readonly landed: Duration,
   start: Point,
   at: Point,
   first_size: F64,
-  largest_size: F64,
+  pub readonly largest_size: F64,
   farthest: F64,  // The farthest that it has been from its start.
 }
+  claim @largest_size >= 0.0
 
 pub fn Trace.new(time: Duration, contact: Contact) -> Trace {
+  require contact.is_valid()
+
   Trace {
     id: contact.id,
     landed: time,
@@ -85,6 +88,8 @@ fn Trace.landed_with(self, other: Trace) -> Bool {
 // The side of a hand often lands as several patches at once. So do the fingers of a gesture, which
 // is why no crowd is enough by itself.
 fn Trace.cluster_points(self, traces: [Trace]) -> Int {
+  claim if traces.all(other => other.id == @id) { result == 0 }
+
   var beside_palm = 0, companions = 0
   for other in traces {
     if other.id == @id { continue }
@@ -114,6 +119,13 @@ fn Trace.pen_points(self, tip: Tip, lean: Lean) -> Int {
 pub data Scene { traces: List<Trace>, tip: Tip?, lean: Lean }
 
 pub fn Scene.is_palm(self, trace: Trace) -> Bool {
+  claim if trace.largest_size >= 30.0 { result }
+  claim if trace.largest_size <= 15.0
+      and @tip is none
+      and @traces.all(other => other.id == trace.id) {
+    not result
+  }
+
   var points = trace.shape_points() + trace.movement_points() + trace.cluster_points(@traces)
   if @tip is some(tip) { points += trace.pen_points(tip, @lean) }
   trace.largest_size >= palm_size or points >= palm_points

@@ -9,7 +9,7 @@ const sure_lean = 3
 // handed to someone else can learn again in a few strokes.
 pub type Lean = Int where -full_lean <= it <= full_lean
 
-pub type Handedness { pub readonly lean: Lean, has_counted_stroke: Bool = false }
+pub type Handedness { pub readonly lean: Lean, pub readonly has_counted_stroke: Bool = false }
 
 pub fn Handedness.new(hand: Hand?) -> Handedness {
   known = hand else return Handedness { lean: 0 }

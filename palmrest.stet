@@ -56,6 +56,8 @@ pub type Sorter {
     if track.verdict.stroke() is some(stroke) { @has_issued(stroke) }
   }
 
+  claim every id, track in @tracks { track.trace.id == id }
+
   // No two contacts draw the same stroke.
   claim every stroke: StrokeId { @drawers(stroke) <= 1 }
 
@@ -86,8 +88,13 @@ pub fn Sorter.pen(edit self, time: Duration, pen: Pen) -> List<Event> {
   claim @is_told_by(old self, result)
   claim @grace == old @grace and @stroke_count == old @stroke_count
 
-  // One report moves the belief about the hand by a step at most.
+  // One pen stroke moves the belief about the hand by a step at most.
   claim (@handedness.lean - old @handedness.lean).abs() <= 1
+  claim if @handedness.lean != old @handedness.lean {
+    @handedness.has_counted_stroke and not old @handedness.has_counted_stroke
+  }
+
+  claim if pen is :down(_) and old @handedness.has_counted_stroke { @handedness.has_counted_stroke }
 
   @pen_memory.see(time, pen)
   @learn(time, pen)
@@ -101,6 +108,7 @@ pub fn Sorter.touch(edit self, time: Duration, contact: Contact) -> List<Event>
     fails InvalidContact {
   claim fails == not contact.is_valid()
   claim if fails { identical(self, old self) }
+  claim if succeeds { @gets_plain_cases_right(old self, time, contact) }
   claim if succeeds {
     @has_taken(old self, time, contact, result) and @is_told_by(old self, result)
   }
@@ -152,8 +160,9 @@ fn Sorter.learn(edit self, time: Duration, pen: Pen) {
 }
 
 fn Sorter.land(edit self, time: Duration, contact: Contact) -> List<Event> {
-  require not @tracks.has(contact.id)
+  require contact.is_valid() and not @tracks.has(contact.id)
   claim @has_taken(old self, time, contact, result)
+  claim @gets_plain_cases_right(old self, time, contact)
   claim @is_told_by(old self, result)
 
   trace = Trace(time, contact)
@@ -175,11 +184,20 @@ fn Sorter.land(edit self, time: Duration, contact: Contact) -> List<Event> {
 fn Sorter.follow(edit self, time: Duration, contact: Contact) -> List<Event> {
   require @tracks.has(contact.id)
   claim @has_taken(old self, time, contact, result)
+  claim @gets_plain_cases_right(old self, time, contact)
   claim @is_told_by(old self, result)
 
   // The review comes before the move, so that a report that gives a palm away draws nothing.
   @tracks[contact.id].trace.follow(contact)
-  var events = @review(time, @scene(time))
+  prove @is_told_by(old self, [])
+  scene = @scene(time)
+  prove if contact.size >= 30.0 { scene.is_palm(@tracks[contact.id].trace) }
+  prove if contact.size <= 15.0 and (old self).has_only_fingertip(contact.id, time) {
+    not scene.is_palm(@tracks[contact.id].trace)
+  }
+
+  var events = @review(time, scene)
+  prove @is_told_by(old self, events)
   if @tracks[contact.id].verdict.stroke() is some(stroke) { events.push(:moved(stroke, contact)) }
   events
 }
@@ -187,7 +205,10 @@ fn Sorter.follow(edit self, time: Duration, contact: Contact) -> List<Event> {
 // Judges each provisional contact again, and cancels the strokes of those that are palms.
 fn Sorter.review(edit self, time: Duration, scene: Scene) -> List<Event> {
   claim every event in result { (old self).may_cancel(event, time) }
-  claim every id: ContactId { @is_reviewed(old self, id, time) }
+  claim every id: ContactId {
+    @is_reviewed(old self, id, time) and @heeds(old self, id, scene)
+  }
+
   claim @is_told_by(old self, result)
   claim identical(self, Sorter { ..old self, tracks: @tracks })
 
@@ -198,7 +219,7 @@ fn Sorter.review(edit self, time: Duration, scene: Scene) -> List<Event> {
       if _rest.has(id) {
         identical(@tracks.get(id), (old @tracks).get(id))
       } else {
-        @is_reviewed(old self, id, time)
+        @is_reviewed(old self, id, time) and @heeds(old self, id, scene)
       }
     }
 
@@ -212,6 +233,8 @@ fn Sorter.review(edit self, time: Duration, scene: Scene) -> List<Event> {
 }
 
 fn Sorter.scene(self, time: Duration) -> Scene {
+  claim every trace in result.traces { @tracks.has(trace.id) }
+
   Scene {
     traces: @tracks.map((_, track) => track.trace),
     tip: @pen_memory.tip(time),

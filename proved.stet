@@ -141,3 +141,16 @@ pub fn outlast_grace(
 
   (stroke, events)
 }
+
+// Whatever happens while the pen stays down, a writer isn't taken for one of the other hand.
+pub fn write_one_stroke(edit sorter: Sorter, reports: [Report]) {
+  require every report in reports { report is not :pen(_, :hover(_) | :away) }
+
+  claim if (old sorter).hand() is some(before) and sorter.hand() is some(after) { after == before }
+
+  for report in reports {
+    invariant sorter.is_within_a_stroke_of(old sorter)
+
+    _ = play(edit sorter, report)
+  }
+}

@@ -32,6 +32,34 @@ pub spec fn Sorter.is_reviewed(self, before: Sorter, id: ContactId, time: Durati
   }
 }
 
+// A contact that's in its grace period is rejected exactly if the evidence is against it.
+spec fn Sorter.heeds(self, before: Sorter, id: ContactId, scene: Scene) -> Bool {
+  if before.tracks.get(id) is some(track) and track.verdict is :provisional(_) {
+    @verdict(id) is some(:finger(_)) or (@verdict(id) == :palm) == scene.is_palm(track.trace)
+  }
+}
+
+// A contact as large as a palm is rejected unless it's past its grace period, and a lone fingertip
+// isn't. The sizes are written out, so that a slip in the code's constants can't pass.
+pub spec fn Sorter.gets_plain_cases_right(
+  self,
+  before: Sorter,
+  time: Duration,
+  contact: Contact,
+) -> Bool {
+  (if contact.size >= 30.0 { @verdict(contact.id) is some(:palm | :finger(_)) })
+    and if contact.size <= 15.0 and before.has_only_fingertip(contact.id, time) {
+      @stroke_of(contact.id) is not none
+    }
+}
+
+// There's no pen about, and nothing is on the glass but perhaps this contact, as a fingertip.
+spec fn Sorter.has_only_fingertip(self, id: ContactId, time: Duration) -> Bool {
+  @pen_memory.tip(time) is none and every other, track in @tracks {
+    other == id and track.verdict is not :palm and track.trace.largest_size <= 15.0
+  }
+}
+
 // What the report of a contact does, whatever the evidence says.
 pub spec fn Sorter.has_taken(
   self,
@@ -41,6 +69,11 @@ pub spec fn Sorter.has_taken(
   events: [Event],
 ) -> Bool {
   is_landing = before.verdict(contact.id) is none
+  if @stroke_of(contact.id) is some(stroke) {
+    forwarded: Event = if is_landing { :began(stroke, contact) } else { :moved(stroke, contact) }
+    if not identical(events.last(), some(forwarded)) { return false }
+  }
+
   fresh = StrokeId(before.stroke_count)
   if @grace != before.grace or @stroke_count < before.stroke_count { return false }
   if not identical(@handedness, before.handedness) { return false }
@@ -59,6 +92,12 @@ pub spec fn Sorter.has_taken(
         else => before.may_cancel(event, time)
       }
     }
+}
+
+// The belief about the hand is as it was, or the present pen stroke has had its one step.
+pub spec fn Sorter.is_within_a_stroke_of(self, before: Sorter) -> Bool {
+  change = (@handedness.lean - before.handedness.lean).abs()
+  change == 0 or (change == 1 and @handedness.has_counted_stroke)
 }
 
 // How far a stroke has got, in an application's eyes. It's broken if an event came out of turn.
