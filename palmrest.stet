@@ -78,7 +78,8 @@ pub fn Sorter.verdict(self, id: ContactId) -> Verdict? { @tracks.get(id)?.verdic
 // The hand that's writing, or none while that's unclear.
 pub fn Sorter.hand(self) -> Hand? { @handedness.hand() }
 
-// Takes a report of the pen. The first event is always that report.
+// Takes a report of the pen. The first event is always that report. End each pen stroke with :hover
+// or :away, since the hand is learned a stroke at a time.
 pub fn Sorter.pen(edit self, time: Duration, pen: Pen) -> List<Event> {
   claim never panics
   claim terminates
@@ -141,14 +142,7 @@ pub fn Sorter.lift_all(edit self) -> List<Event> {
   claim identical(self, Sorter { ..old self, tracks: @tracks })
 
   var events = List<Event>()
-  for id in @tracks.keys() {
-    invariant @is_told_by(old self, events)
-
-    released = @lift(id)
-    proof phases_join(events, released)
-    events.append(released)
-  }
-
+  for id in @tracks.keys() { events.append(@lift(id)) }
   events
 }
 

@@ -34,9 +34,7 @@ pub fn whole_session(grace: Grace, hand: Hand?, reports: [Report]) -> List<Event
       phase_after(:unused, events, stroke) == sorter.phase(stroke)
     }
 
-    more = play(edit sorter, report)
-    proof phases_join(events, more)
-    events.append(more)
+    events.append(play(edit sorter, report))
   }
 
   last = sorter.lift_all()

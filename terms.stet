@@ -2,18 +2,20 @@
 
 part of palmrest
 
-pub spec fn Sorter.has_issued(self, stroke: StrokeId) -> Bool { 0 <= Int(stroke) < @stroke_count }
+internal spec fn Sorter.has_issued(self, stroke: StrokeId) -> Bool {
+  0 <= Int(stroke) < @stroke_count
+}
 
 // The stroke that a contact is drawing, unless it's rejected or isn't on the glass.
-pub spec fn Sorter.stroke_of(self, id: ContactId) -> StrokeId? {
+internal spec fn Sorter.stroke_of(self, id: ContactId) -> StrokeId? {
   if @verdict(id) is some(:provisional(stroke) | :finger(stroke)) { stroke } else { none }
 }
 
 // When a contact landed, if it's on the glass.
-pub spec fn Sorter.landed(self, id: ContactId) -> Duration? { @tracks.get(id)?.trace.landed }
+internal spec fn Sorter.landed(self, id: ContactId) -> Duration? { @tracks.get(id)?.trace.landed }
 
 // Whether an event cancels a stroke that's provisional, and is still in its grace period.
-pub spec fn Sorter.may_cancel(self, event: Event, time: Duration) -> Bool {
+internal spec fn Sorter.may_cancel(self, event: Event, time: Duration) -> Bool {
   event is :canceled(stroke) and any id: ContactId {
     @verdict(id) == :provisional(stroke) and @landed(id) is some(landed) and time - landed < @grace
   }
@@ -21,7 +23,7 @@ pub spec fn Sorter.may_cancel(self, event: Event, time: Duration) -> Bool {
 
 // What a report may do to a contact that it doesn't land. Only a provisional verdict changes, and
 // it has to become a finger once the grace period is over.
-pub spec fn Sorter.is_reviewed(self, before: Sorter, id: ContactId, time: Duration) -> Bool {
+internal spec fn Sorter.is_reviewed(self, before: Sorter, id: ContactId, time: Duration) -> Bool {
   if @landed(id) != before.landed(id) { return false }
   if before.verdict(id) is some(:provisional(stroke)) and before.landed(id) is some(landed) {
     @verdict(id) == :finger(stroke)
@@ -41,7 +43,7 @@ spec fn Sorter.heeds(self, before: Sorter, id: ContactId, scene: Scene) -> Bool 
 
 // A contact as large as a palm is rejected unless it's past its grace period, and a lone fingertip
 // isn't. The sizes are written out, so that a slip in the code's constants can't pass.
-pub spec fn Sorter.gets_plain_cases_right(
+internal spec fn Sorter.gets_plain_cases_right(
   self,
   before: Sorter,
   time: Duration,
@@ -61,7 +63,7 @@ spec fn Sorter.has_only_fingertip(self, id: ContactId, time: Duration) -> Bool {
 }
 
 // What the report of a contact does, whatever the evidence says.
-pub spec fn Sorter.has_taken(
+internal spec fn Sorter.has_taken(
   self,
   before: Sorter,
   time: Duration,
@@ -95,15 +97,15 @@ pub spec fn Sorter.has_taken(
 }
 
 // The belief about the hand is as it was, or the present pen stroke has had its one step.
-pub spec fn Sorter.is_within_a_stroke_of(self, before: Sorter) -> Bool {
+internal spec fn Sorter.is_within_a_stroke_of(self, before: Sorter) -> Bool {
   change = (@handedness.lean - before.handedness.lean).abs()
   change == 0 or (change == 1 and @handedness.has_counted_stroke)
 }
 
 // How far a stroke has got, in an application's eyes. It's broken if an event came out of turn.
-pub spec type Phase = unused | open | ended | broken
+internal spec type Phase = unused | open | ended | broken
 
-pub spec fn next_phase(phase: Phase, event: Event, stroke: StrokeId) -> Phase {
+internal spec fn next_phase(phase: Phase, event: Event, stroke: StrokeId) -> Phase {
   match event {
     :began(s, _) if s == stroke => if phase is :unused { :open } else { :broken }
     :moved(s, _) if s == stroke => if phase is :open { :open } else { :broken }
@@ -112,27 +114,27 @@ pub spec fn next_phase(phase: Phase, event: Event, stroke: StrokeId) -> Phase {
   }
 }
 
-pub spec fn phase_after(start: Phase, events: [Event], stroke: StrokeId) -> Phase {
+internal spec fn phase_after(start: Phase, events: [Event], stroke: StrokeId) -> Phase {
   last = events.last() else return start
   next_phase(phase_after(start, events[..events.size - 1], stroke), last, stroke)
 }
 
-pub spec fn Sorter.drawers(self, stroke: StrokeId) -> Int {
+internal spec fn Sorter.drawers(self, stroke: StrokeId) -> Int {
   @tracks.values().count(track => track.verdict.stroke() == stroke)
 }
 
-pub spec fn Sorter.phase(self, stroke: StrokeId) -> Phase {
+internal spec fn Sorter.phase(self, stroke: StrokeId) -> Phase {
   if not @has_issued(stroke) { :unused } else if @drawers(stroke) > 0 { :open } else { :ended }
 }
 
 // Whether the events take an application from each stroke's earlier phase to its present one.
-pub spec fn Sorter.is_told_by(self, before: Sorter, events: [Event]) -> Bool {
+internal spec fn Sorter.is_told_by(self, before: Sorter, events: [Event]) -> Bool {
   every stroke: StrokeId {
     phase_after(before.phase(stroke), events, stroke) == @phase(stroke)
   }
 }
 
-pub proof fn phases_join(first: [Event], second: [Event]) {
+internal proof fn phases_join(first: [Event], second: [Event]) {
   claim every start: Phase, stroke: StrokeId {
     phase_after(start, first + second, stroke)
       == phase_after(phase_after(start, first, stroke), second, stroke)
