@@ -22,13 +22,15 @@ internal spec fn Sorter.may_cancel(self, event: Event, time: Duration) -> Bool {
 }
 
 // What a report may do to a contact that it doesn't land. Only a provisional verdict changes, and
-// it has to become a finger once the grace period is over.
+// it becomes a finger exactly when the grace period is over.
 internal spec fn Sorter.is_reviewed(self, before: Sorter, id: ContactId, time: Duration) -> Bool {
   if @landed(id) != before.landed(id) { return false }
   if before.verdict(id) is some(:provisional(stroke)) and before.landed(id) is some(landed) {
-    @verdict(id) == :finger(stroke)
-      or (time - landed < before.grace
-        and (@verdict(id) == :provisional(stroke) or @verdict(id) == :palm))
+    if (time - landed).abs() >= before.grace {
+      @verdict(id) == :finger(stroke)
+    } else {
+      @verdict(id) == :provisional(stroke) or @verdict(id) == :palm
+    }
   } else {
     @verdict(id) == before.verdict(id)
   }
