@@ -60,9 +60,9 @@ Each report has every contact that's still in its grace period weighed again. On
 | Being from 55 to 25 mm off the edge of a contact that's a palm by size and growth | 0 to 100 |
 | Each of up to two others that landed within 35 mm and 150 ms | 20 |
 | Being within 110 mm of the pen, fading by 160 mm, or from 40 to 80 mm beyond its tip | 70 if it hovers or has just left, 100 if it's down |
-| There, being on the writing hand's side, or on the other | up to 50 more, or 50 fewer |
+| There, being from 0 to 20 mm to the writing hand's side, or to the other | up to 50 more, or 50 fewer |
 
-The hand is learned from the side of the pen that the palm rests on. That takes three pen strokes from scratch, and at most eight when the tablet changes hands.
+The hand is learned from the side of the pen that the palm rests on. The belief has five steps each way, each worth 10 of the last row's points, and a pen stroke moves it by one. `hand()` answers from the third step, so learning takes three strokes from scratch, and at most eight when the tablet changes hands.
 
 ## What's proved
 These hold for any reports, in any order and with any times. The laws about whole sessions are in proved.stet.
