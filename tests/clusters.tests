@@ -71,3 +71,25 @@ test "a landing's cancellations come before its own stroke begins" {
   finger = contact(2, 100.0, 80.0)
   expect sorter.touch(10ms, finger) == [:canceled(first), :began(second, finger)]
 }
+
+test "a contact is weighed against a palm's edge by where it is now" {
+  var sorter = Sorter()
+  _ = sorter.touch(0s, contact(1, 100.0, 100.0, 40.0))
+  _ = sorter.touch(1s, contact(2, 200.0, 100.0, 24.0))
+  expect sorter.touch(1.1s, contact(2, 140.0, 100.0, 24.0)) == [:canceled(first)]
+}
+
+test "a thumb that has moved on isn't taken back when a palm lands where it began" {
+  var sorter = Sorter()
+  _ = sorter.touch(0s, contact(1, 140.0, 100.0, 24.0))
+  _ = sorter.touch(100ms, contact(1, 200.0, 100.0, 24.0))
+  expect sorter.touch(200ms, contact(2, 100.0, 100.0, 40.0)) == []
+}
+
+test "a palm that has slid counts against what's near it now" {
+  var sorter = Sorter()
+  _ = sorter.touch(0s, contact(1, 100.0, 100.0, 40.0))
+  _ = sorter.touch(1s, contact(1, 300.0, 100.0, 40.0))
+  expect sorter.touch(2s, contact(2, 300.0, 60.0)) == []
+  expect sorter.touch(2s, contact(3, 100.0, 60.0)) == [:began(first, contact(3, 100.0, 60.0))]
+}

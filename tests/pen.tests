@@ -1,6 +1,6 @@
 // What the pen's position says about a contact.
 
-import palmrest { Point, Sorter }
+import palmrest { Hand, Pen, Point, Sorter }
 import ./helpers { contact, first }
 
 const tip = Point { x: 200.0, y: 100.0 }
@@ -70,4 +70,31 @@ test "a pen position that isn't a number is forwarded, and changes nothing" {
   events = sorter.pen(10ms, :down(Point { x: each(0.0 / 0.0, F64.infinity()), y: 0.0 }))
   expect events is [:pen(:down(_))]
   expect rejects_patch(sorter, 20ms)
+}
+
+test "a thumb is weighed against the pen's reach by where it is now" {
+  (near, far) = (contact(1, 240.0, 150.0, 24.0), contact(1, 400.0, 150.0, 24.0))
+  is_nearing = each(true, false)
+  var sorter = Sorter()
+  _ = sorter.touch(0s, if is_nearing { far } else { near })
+  _ = sorter.touch(100ms, if is_nearing { near } else { far })
+  expect sorter.pen(200ms, :down(tip)).has(:canceled(first)) == is_nearing
+}
+
+test "a thumb that crosses the tip is on the side where it is now" {
+  hand = each(Hand.all)
+  var sorter = Sorter(hand: hand)
+  _ = sorter.touch(0s, contact(1, 160.0, 150.0, 21.0))
+  _ = sorter.touch(100ms, contact(1, 240.0, 150.0, 21.0))
+  expect sorter.pen(200ms, :down(tip)).has(:canceled(first)) == (hand == :right)
+}
+
+test "a pen that's raised no longer counts as down, even on a tablet that can't sense hover" {
+  finger = contact(1, 240.0, 150.0)
+  var writing = Sorter()
+  _ = writing.pen(0s, :down(tip))
+  var raised = copy writing
+  _ = raised.pen(10ms, each(Pen.hover(tip), :away))
+  expect writing.touch(20ms, finger) == []
+  expect raised.touch(20ms, finger) == [:began(first, finger)]
 }
