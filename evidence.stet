@@ -100,10 +100,19 @@ fn Trace.cluster_points(self, traces: [Trace]) -> Int {
   beside_palm + 20 * min(companions, 2)
 }
 
-// How far a point is within the reach of the hand that holds the pen. The hand rests beside the tip
-// or nearer the writer, and only a little beyond it, even if it's hooked.
+// The hand that holds the pen rests beside the tip or nearer the writer, and only a little beyond
+// it, even if it's hooked.
+const reach = 110.0
+const reach_beyond_tip = 40.0
+
+fn is_in_full_reach(at: Point, tip: Point) -> Bool {
+  tip.distance_to(at) <= reach and at.y - tip.y >= -reach_beyond_tip
+}
+
+// How far a point is within that hand's reach, which fades outside those limits.
 fn within_reach(at: Point, tip: Point) -> Percent {
-  (100 - ramp(tip.distance_to(at), 110.0, 160.0)) * ramp(at.y - tip.y, -80.0, -40.0) / 100
+  nearness = 100 - ramp(tip.distance_to(at), reach, 160.0)
+  nearness * ramp(at.y - tip.y, -80.0, -reach_beyond_tip) / 100
 }
 
 // With the hand unknown, a contact within reach is suspect beside a hovering pen, and a palm beside
@@ -134,7 +143,7 @@ pub fn Scene.is_palm(self, trace: Trace) -> Bool {
 // The side of the tip that the nearest palm is on, if that's clear. It goes by shape alone, since a
 // contact that was rejected for its side would only confirm what's already believed.
 pub fn Scene.palm_side(self, tip: Point) -> Hand? {
-  palms = @traces.filter(trace => trace.is_palm_shaped() and within_reach(trace.at, tip) == 100)
+  palms = @traces.filter(trace => trace.is_palm_shaped() and is_in_full_reach(trace.at, tip))
   nearest = try palms.min_by(palm => tip.distance_to(palm.at))
   across = nearest.at.x - tip.x
   if across >= 10.0 { :right } else if across <= -10.0 { :left } else { none }

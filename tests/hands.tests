@@ -89,3 +89,40 @@ test "once the hand is learned, the other hand's finger works beside a pen that'
   _ = sorter.pen(0s, :down(tip))
   expect sorter.touch(10ms, on_side(other(hand), 9.0)) is [:began(_, _)]
 }
+
+// What a palm teaches when it rests this far to the right of the tip, and toward the writer.
+fn taught_by_palm(across: F64, down: F64) -> Hand? {
+  var sorter = Sorter()
+  write(edit sorter, [contact(1, tip.x + across, tip.y + down, 40.0)], strokes: 3)
+  sorter.hand()
+}
+
+test taught_by_palm {
+  10.0, 50.0  => :right
+  9.9, 50.0   => none
+  -9.9, 50.0  => none
+  -10.0, 50.0 => :left
+  110.0, 0.0  => :right
+  110.1, 0.0  => none
+  -66.0, 88.0 => :left
+  -66.0, 88.1 => none
+  50.0, -40.0 => :right
+  50.0, -40.1 => none
+}
+
+test "a palm that has slid teaches the side where it is now" {
+  var sorter = Sorter()
+  write(edit sorter, [on_side(:left, 40.0), on_side(:right, 40.0)], strokes: 3)
+  expect sorter.hand() == :right
+}
+
+test "a hovering pen teaches nothing" {
+  var sorter = Sorter()
+  _ = sorter.touch(0s, on_side(:right, 40.0))
+  for _ in 0..10 {
+    _ = sorter.pen(0s, :hover(tip))
+    _ = sorter.pen(0s, :away)
+  }
+
+  expect sorter.hand() is none
+}
