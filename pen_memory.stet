@@ -27,8 +27,13 @@ pub fn PenMemory.see(edit self, time: Duration, pen: Pen) {
       }
     }
     :away => {
-      if @last is some(last) and last.is_in_range and last.is_fresh(time) {
-        @last = Sighting { tip: Tip { at: last.tip.at, is_down: false }, time, is_in_range: false }
+      if @last is some(last) and last.is_in_range {
+        // A stale position is dropped, or a clock that was set back would come round to it again.
+        @last = if last.is_fresh(time) {
+          Sighting { tip: Tip { at: last.tip.at, is_down: false }, time, is_in_range: false }
+        } else {
+          none
+        }
       }
     }
   }

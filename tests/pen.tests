@@ -98,3 +98,11 @@ test "a pen that's raised no longer counts as down, even on a tablet that can't 
   expect writing.touch(20ms, finger) == []
   expect raised.touch(20ms, finger) == [:began(first, finger)]
 }
+
+test "a pen that has left isn't down, even if the clock was set back as it left" {
+  finger = contact(1, 240.0, 150.0)
+  var sorter = Sorter()
+  _ = sorter.pen(10s, :down(tip))
+  _ = sorter.pen(0s, :away)
+  expect sorter.touch(9s, finger) == [:began(first, finger)]
+}
