@@ -1,0 +1,177 @@
+// Compares a Sorter with a slow, plain model of README.md's table and NOTES.md's rules. The model
+// keeps every report and works each sign out afresh. It shares no code or constant with the
+// package.
+
+import palmrest { Contact, ContactId, Hand, Pen, Point, Sorter, Verdict }
+import random
+
+type Kind = provisional | finger | palm
+
+// A contact on the glass, with all of its reports.
+type Patch { landed: Duration, reports: List<Contact>, kind: Kind = :provisional }
+
+type Model {
+  belief: Int,  // Steps toward the right hand.
+  has_stroke_taught: Bool = false,
+  patches: Map<ContactId, Patch> = Map(),
+  pen_reports: List<(Duration, Pen)> = [],
+}
+
+fn distance(a: Point, b: Point) -> F64 {
+  ((a.x - b.x) * (a.x - b.x) + (a.y - b.y) * (a.y - b.y)).sqrt()
+}
+
+// The whole percent of the way that a value has gone from `from` to `to`.
+fn percent(value: F64, from: F64, to: F64) -> Int {
+  ((value - from) / (to - from) * 100.0).to_int_clamped(0, 100)
+}
+
+fn Patch.start(self) -> Point { @reports[0].at }
+
+fn Patch.at(self) -> Point { @reports[@reports.size - 1].at }
+
+fn Patch.size(self) -> F64 {
+  @reports.map(report => report.size).max() else panic("it has landed")
+}
+
+fn Patch.growth(self) -> F64 { @size() - @reports[0].size }
+
+fn Patch.shape(self) -> Int {
+  percent(@size(), 15.0, 30.0) + 60 * percent(@growth(), 4.0, 12.0) / 100
+}
+
+fn Patch.movement(self) -> Int {
+  farthest = @reports.map(report => distance(@start(), report.at)).max() else panic("it has landed")
+  -60 * percent(farthest - @growth(), 2.0, 10.0) / 100
+}
+
+// The pen's last position and whether it's down, if that still counts.
+fn Model.tip(self, time: Duration) -> (Point, Bool)? {
+  index = try @pen_reports.find_last_where(((_, pen)) => pen is not :away)
+  (seen, pen) = @pen_reports[index]
+  :hover(at) | :down(at) = pen else panic("it's in range")
+  if @pen_reports.get(index + 1) is some((left, _)) {
+    if (left - seen).abs() < 2s and (time - left).abs() < 500ms { (at, false) } else { none }
+  } else {
+    if (time - seen).abs() < 2s { (at, pen is :down(_)) } else { none }
+  }
+}
+
+fn Model.pen_points(self, at: Point, time: Duration) -> Int {
+  (tip, is_down) = @tip(time) else return 0
+  nearness = 100 - percent(distance(at, tip), 110.0, 160.0)
+  reach = nearness * percent(at.y - tip.y, -80.0, -40.0) / 100
+  side = @belief * 10 * (2 * percent(at.x - tip.x, -20.0, 20.0) - 100) / 100
+  ((if is_down { 100 } else { 70 }) + side) * reach / 100
+}
+
+fn Model.is_palm(self, id: ContactId, time: Duration) -> Bool {
+  patch = @patches[id]
+  others = @patches.keys().filter(other => other != id).map(other => @patches[other])
+  palms = others.filter(other => other.shape() >= 100)
+  gap = palms.map(palm => distance(patch.at(), palm.at()) - palm.size() / 2.0).min()
+  beside_palm = gap.map(nearest => 100 - percent(nearest, 25.0, 55.0)) else 0
+  companions = others.count(other => {
+    (other.landed - patch.landed).abs() <= 150ms and distance(other.start(), patch.start()) <= 35.0
+  })
+
+  points = patch.shape() + patch.movement() + beside_palm + 20 * min(companions, 2)
+  patch.size() >= 30.0 or points + @pen_points(patch.at(), time) >= 100
+}
+
+fn Model.judge(edit self, time: Duration) {
+  for id in @patches.keys() {
+    if @patches[id].kind != :provisional { continue }
+    if (time - @patches[id].landed).abs() >= 500ms {
+      @patches[id].kind = :finger
+    } else if @is_palm(id, time) {
+      @patches[id].kind = :palm
+    }
+  }
+}
+
+fn Model.touch(edit self, time: Duration, contact: Contact) {
+  @patches.get_or_insert(contact.id, Patch { landed: time, reports: [] }).reports.push(contact)
+  @judge(time)
+}
+
+fn Model.learn(edit self, tip: Point) {
+  palms = @patches.values().filter(patch => {
+    patch.shape() >= 100 and distance(patch.at(), tip) <= 110.0 and tip.y - patch.at().y <= 40.0
+  })
+
+  nearest = palms.min_by(palm => distance(palm.at(), tip)) else return
+  across = nearest.at().x - tip.x
+  if across.abs() < 10.0 or @has_stroke_taught { return }
+  @has_stroke_taught = true
+  @belief = if across > 0.0 { min(@belief + 1, 5) } else { max(@belief - 1, -5) }
+}
+
+fn Model.pen(edit self, time: Duration, pen: Pen) {
+  @pen_reports.push((time, pen))
+  if pen is :down(tip) { @learn(tip) } else { @has_stroke_taught = false }
+  @judge(time)
+}
+
+fn Model.hand(self) -> Hand? {
+  if @belief.abs() < 3 { none } else if @belief > 0 { :right } else { :left }
+}
+
+table kind_of(verdict: Verdict) -> Kind {
+  :provisional(_) => :provisional
+  :finger(_)      => :finger
+  :palm           => :palm
+}
+
+fn near(edit rng: random.Rng, at: Point, spread: F64) -> Point {
+  Point {
+    x: at.x + (rng.float() * 2.0 - 1.0) * spread,
+    y: at.y + (rng.float() * 2.0 - 1.0) * spread,
+  }
+}
+
+// A contact usually shifts and spreads a little, so that several signs are partway at once.
+fn next_report(edit rng: random.Rng, model: Model, id: ContactId, spread: F64) -> Contact {
+  last = model.patches.get(id)?.reports.last()
+    else return Contact { id, at: near(edit rng, middle, spread), size: 4.0 + rng.float() * 24.0 }
+
+  at = near(edit rng, last.at, if rng.chance(0.2) { 60.0 } else { 6.0 })
+  Contact { id, at, size: max(last.size + rng.float() * 10.0 - 3.0, 0.0) }
+}
+
+const middle = Point { x: 200.0, y: 150.0 }
+
+test "every verdict, and the hand, agree with the model after each report" (seed: u32) {
+  var rng = random.new(seed)
+  start = rng.below(3)
+  var sorter = Sorter(hand: [some(Hand.left), none, some(Hand.right)][start])
+  var model = Model { belief: [-5, 0, 5][start] }, time = 0s
+  spread = [30.0, 70.0, 120.0][rng.below(3)]
+  for _ in 0..500 {
+    // Times are whole tens of milliseconds, so that they often fall exactly on a limit.
+    time += 10ms * if rng.chance(0.03) { rng.between(-250, 250) } else { rng.between(-1, 6) }
+    id = rng.below(4)
+    match rng.below(10) {
+      0..=1 => {
+        _ = sorter.lift(id)
+        model.patches.swap_remove(id)
+      }
+      2..=3 => {
+        at = near(edit rng, middle, spread)
+        pen = [Pen.hover(at), :down(at), :away][rng.below(3)]
+        _ = sorter.pen(time, pen)
+        model.pen(time, pen)
+      }
+      else => {
+        contact = next_report(edit rng, model, id, spread)
+        _ = sorter.touch(time, contact)
+        model.touch(time, contact)
+      }
+    }
+
+    expect sorter.hand() == model.hand()
+    for each_id in 0..4 {
+      expect sorter.verdict(each_id).map(kind_of) == model.patches.get(each_id)?.kind
+    }
+  }
+}
