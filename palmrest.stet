@@ -109,7 +109,7 @@ pub fn Sorter.pen(edit self, time: Duration, pen: Pen) -> List<Event> {
 // Takes a report of a contact, which has just landed unless its id is already on the glass.
 pub fn Sorter.touch(edit self, time: Duration, contact: Contact) -> List<Event>
     fails InvalidContact {
-  claim fails == not contact.is_valid()
+  claim succeeds == is_well_formed(contact)
   claim if fails { identical(self, old self) }
   claim if succeeds { @gets_plain_cases_right(old self, time, contact) }
   claim if succeeds {

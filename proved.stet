@@ -2,7 +2,8 @@
 // for its proofs, and the package's users can't import it.
 
 import ./palmrest {
-  Contact, ContactId, Event, Pen, Sorter, StrokeId, Grace, Hand, phase_after, phases_join,
+  Contact, ContactId, Event, Pen, Sorter, StrokeId, Grace, Hand, is_well_formed, phase_after,
+  phases_join,
 }
 
 // Any call that changes a Sorter.
@@ -92,7 +93,7 @@ pub fn rest_palm(edit sorter: Sorter, id: ContactId, reports: [Report]) -> List<
 
 // Whether a report is stamped a whole grace period or more after a landing.
 spec fn is_past_grace(report: Report, landed: Duration, grace: Duration) -> Bool {
-  report is :touch(time, contact) and contact.is_valid() and time - landed >= grace
+  report is :touch(time, contact) and is_well_formed(contact) and time - landed >= grace
     or report is :pen(time, _) and time - landed >= grace
 }
 

@@ -2,6 +2,11 @@
 
 part of palmrest
 
+// This doesn't call Contact.is_valid, or a slip there could refuse every contact and still pass.
+internal spec fn is_well_formed(contact: Contact) -> Bool {
+  contact.at.x.is_finite() and contact.at.y.is_finite() and 0.0 <= contact.size < F64.infinity()
+}
+
 internal spec fn Sorter.has_issued(self, stroke: StrokeId) -> Bool {
   0 <= Int(stroke) < @stroke_count
 }
@@ -89,10 +94,10 @@ internal spec fn Sorter.has_taken(
     and (every id: ContactId {
       (is_landing and id == contact.id) or @is_reviewed(before, id, time)
     })
-    and every event in events {
+    and every at, event in events {
       match event {
         :began(stroke, source) | :moved(stroke, source) =>
-          identical(source, contact) and @stroke_of(contact.id) == stroke
+          at == events.size - 1 and identical(source, contact) and @stroke_of(contact.id) == stroke
         else => before.may_cancel(event, time)
       }
     }

@@ -13,6 +13,9 @@ pub type Verdict =
 
 // The stroke that the contact is drawing, unless it's been rejected.
 pub fn Verdict.stroke(self) -> StrokeId? {
+  claim (result is none) == (self is :palm)
+  claim if result is some(stroke) { self == :provisional(stroke) or self == :finger(stroke) }
+
   match self {
     :provisional(stroke) | :finger(stroke) => stroke
     :palm => none
