@@ -72,7 +72,7 @@ These hold for any reports, in any order and with any times. The laws about whol
 - A contact's report is refused exactly if a number isn't finite or its size is negative, and then nothing changes.
 - A stroke is never canceled by a report that's stamped at or after the end of its grace period, nor by any report that follows one. A report that's refused as invalid doesn't count.
 - A report of 30 mm or more gets its contact rejected, unless its grace period is over.
-- A report of a contact that has stayed within 15 mm, and hasn't been rejected already, is forwarded if nothing else is on the glass and no pen is remembered. How long the pen is remembered is only tested.
+- After any session, a fingertip (15 mm across or less) that's alone on the glass, with no pen about, makes one stroke that has all of its reports and is released. No pen is about if none has been seen, if it left at least 500 ms ago, or if it hasn't left and its last position is at least 2 s old.
 - One pen stroke never turns `hand()` from one hand to the other.
 
 ## What's only tested

@@ -29,7 +29,7 @@ pub type Trace {
   pub readonly id: ContactId,
   pub readonly landed: Duration,
   start: Point,
-  at: Point,
+  pub readonly at: Point,
   first_size: F64,
   pub readonly largest_size: F64,
   farthest: F64,  // The farthest that it has been from its start.

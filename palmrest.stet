@@ -11,7 +11,7 @@ must only panic explicitly
 import ./evidence { Scene, Trace }
 import ./handedness { Handedness }
 import ./input
-import ./pen_memory { PenMemory }
+import ./pen_memory { PenMemory, Presence, is_pen_about, presence_after }
 import ./track as tracking { Track }
 
 pub type Point = input.Point
@@ -64,6 +64,7 @@ pub type Sorter {
 // Pass `hand` to start from a user's setting, or from what an earlier Sorter learned.
 pub fn Sorter.new(grace: Grace = default_grace, hand: Hand? = none) -> Sorter {
   claim result.grace == grace and result.hand() == hand and result.tracks.is_empty()
+  claim result.presence() == :unseen
 
   Sorter {
     grace,
@@ -86,10 +87,11 @@ pub fn Sorter.pen(edit self, time: Duration, pen: Pen) -> List<Event> {
   claim never panics
   claim terminates
   claim result.size > 0 and identical(result[0], :pen(pen))
-  claim every event in result[1..] { (old self).may_cancel(event, time) }
+  claim every event in result[1..] { @is_due_cancellation(old self, event, time) }
   claim every id: ContactId { @is_reviewed(old self, id, time) }
   claim @is_told_by(old self, result)
   claim @grace == old @grace and @stroke_count == old @stroke_count
+  claim @presence() == presence_after((old self).presence(), time, pen)
 
   // One pen stroke moves the belief about the hand by a step at most.
   claim (@handedness.lean - old @handedness.lean).abs() <= 1
@@ -111,6 +113,8 @@ pub fn Sorter.touch(edit self, time: Duration, contact: Contact) -> List<Event>
     fails InvalidContact {
   claim succeeds == is_well_formed(contact)
   claim if fails { identical(self, old self) }
+  claim identical(@pen_memory, old @pen_memory)
+  claim if succeeds { @has_measured(old self, contact) }
   claim if succeeds { @gets_plain_cases_right(old self, time, contact) }
   claim if succeeds {
     @has_taken(old self, time, contact, result) and @is_told_by(old self, result)
@@ -158,6 +162,7 @@ fn Sorter.learn(edit self, time: Duration, pen: Pen) {
 fn Sorter.land(edit self, time: Duration, contact: Contact) -> List<Event> {
   require contact.is_valid() and not @tracks.has(contact.id)
   claim @has_taken(old self, time, contact, result)
+  claim @has_measured(old self, contact) and identical(@pen_memory, old @pen_memory)
   claim @gets_plain_cases_right(old self, time, contact)
   claim @is_told_by(old self, result)
 
@@ -178,8 +183,9 @@ fn Sorter.land(edit self, time: Duration, contact: Contact) -> List<Event> {
 }
 
 fn Sorter.follow(edit self, time: Duration, contact: Contact) -> List<Event> {
-  require @tracks.has(contact.id)
+  require contact.is_valid() and @tracks.has(contact.id)
   claim @has_taken(old self, time, contact, result)
+  claim @has_measured(old self, contact) and identical(@pen_memory, old @pen_memory)
   claim @gets_plain_cases_right(old self, time, contact)
   claim @is_told_by(old self, result)
 
@@ -188,7 +194,7 @@ fn Sorter.follow(edit self, time: Duration, contact: Contact) -> List<Event> {
   prove @is_told_by(old self, [])
   scene = @scene(time)
   prove if contact.size >= 30.0 { scene.is_palm(@tracks[contact.id].trace) }
-  prove if contact.size <= 15.0 and (old self).has_only_fingertip(contact.id, time) {
+  prove if contact.size <= 15.0 and (old self).is_quiet_for(contact.id, time) {
     not scene.is_palm(@tracks[contact.id].trace)
   }
 
@@ -200,7 +206,8 @@ fn Sorter.follow(edit self, time: Duration, contact: Contact) -> List<Event> {
 
 // Judges each provisional contact again, and cancels the strokes of those that are palms.
 fn Sorter.review(edit self, time: Duration, scene: Scene) -> List<Event> {
-  claim every event in result { (old self).may_cancel(event, time) }
+  claim every event in result { @is_due_cancellation(old self, event, time) }
+  claim every id: ContactId { identical(@trace(id), (old self).trace(id)) }
   claim every id: ContactId {
     @is_reviewed(old self, id, time) and @heeds(old self, id, scene)
   }
@@ -211,6 +218,8 @@ fn Sorter.review(edit self, time: Duration, scene: Scene) -> List<Event> {
   var events = List<Event>()
   for _, edit track in @tracks {
     invariant @is_told_by(old self, events)
+    invariant every event in events { @is_due_cancellation(old self, event, time) }
+    invariant every id: ContactId { identical(@trace(id), (old self).trace(id)) }
     invariant every id: ContactId {
       if _rest.has(id) {
         identical(@tracks.get(id), (old @tracks).get(id))

@@ -13,12 +13,15 @@ const memory_in_range = 2s
 pub data Tip { at: Point, is_down: Bool }
 
 type Sighting { tip: Tip, time: Duration, is_in_range: Bool }
+  claim @is_in_range or not @tip.is_down
 
 pub type PenMemory { last: Sighting? = none }
 
 pub fn PenMemory.new() -> PenMemory { PenMemory {} }
 
 pub fn PenMemory.see(edit self, time: Duration, pen: Pen) {
+  claim @presence() == presence_after((old self).presence(), time, pen)
+
   match pen {
     :hover(at) | :down(at) => {
       // A position that isn't a number says nothing about where the hand is.
@@ -41,6 +44,9 @@ pub fn PenMemory.see(edit self, time: Duration, pen: Pen) {
 
 // Where the pen is or just was, or none if it hasn't been seen lately.
 pub fn PenMemory.tip(self, time: Duration) -> Tip? {
+  claim (result is not none) == is_pen_about(@presence(), time)
+  claim if result is some(tip) and @presence() is :left(_) { not tip.is_down }
+
   last = try @last
   if last.is_fresh(time) { last.tip } else { none }
 }
@@ -48,4 +54,35 @@ pub fn PenMemory.tip(self, time: Duration) -> Tip? {
 // The pen's reports and the contacts' may be a little out of order, so an age can be negative.
 fn Sighting.is_fresh(self, time: Duration) -> Bool {
   (time - @time).abs() < if @is_in_range { memory_in_range } else { memory_after_leaving }
+}
+
+// What the pen's reports say about whether it's about: when it was last seen in range, or when it
+// left. The times below are written out, so that a slip in the code's constants can't pass.
+pub spec type Presence = unseen | in_range(Duration) | left(Duration)
+
+pub spec fn presence_after(before: Presence, time: Duration, pen: Pen) -> Presence {
+  match pen {
+    :hover(at) | :down(at) => if at.x.is_finite() and at.y.is_finite() {
+      :in_range(time)
+    } else {
+      before
+    }
+    :away => {
+      if before is not :in_range(_) { return before }
+      if is_pen_about(before, time) { :left(time) } else { :unseen }
+    }
+  }
+}
+
+pub spec fn is_pen_about(presence: Presence, time: Duration) -> Bool {
+  match presence {
+    :unseen => false
+    :in_range(seen) => (time - seen).abs() < 2s
+    :left(left) => (time - left).abs() < 500ms
+  }
+}
+
+pub spec fn PenMemory.presence(self) -> Presence {
+  last = @last else return :unseen
+  if last.is_in_range { :in_range(last.time) } else { :left(last.time) }
 }

@@ -5,6 +5,7 @@ import ./palmrest {
   Contact, ContactId, Event, Pen, Sorter, StrokeId, Grace, Hand, is_well_formed, phase_after,
   phases_join,
 }
+import ./pen_memory { Presence, is_pen_about, presence_after }
 
 // Any call that changes a Sorter.
 pub type Report = touch(Duration, Contact) | pen(Duration, Pen) | lift(ContactId) | lift_all
@@ -139,6 +140,86 @@ pub fn outlast_grace(
   }
 
   (stroke, events)
+}
+
+// What a session's reports say about the pen.
+spec fn presence_in(reports: [Report]) -> Presence {
+  last = reports.last() else return :unseen
+  before = presence_in(reports[..reports.size - 1])
+  if last is :pen(time, pen) { presence_after(before, time, pen) } else { before }
+}
+
+// A Sorter that has been through any session, and has nothing on its glass.
+fn after_session(grace: Grace, hand: Hand?, reports: [Report]) -> Sorter {
+  claim result.presence() == presence_in(reports)
+  claim every id: ContactId { result.verdict(id) is none }
+
+  var sorter = Sorter(grace, hand)
+  for at, report in reports {
+    invariant sorter.presence() == presence_in(reports[..at])
+
+    _ = play(edit sorter, report)
+  }
+
+  _ = sorter.lift_all()
+  sorter
+}
+
+// After any session, a fingertip lands, moves and lifts with no pen about. The application hears of
+// one stroke, with every report in it, and keeps it.
+pub fn draw_with_fingertip(
+  grace: Grace,
+  hand: Hand?,
+  earlier: [Report],
+  id: ContactId,
+  touches: [(Duration, Contact)],
+) -> List<Event> {
+  proved require touches.size > 0
+  proved require every (time, contact) in touches {
+    contact.id == id and is_fingertip(contact) and not is_pen_about(presence_in(earlier), time)
+  }
+
+  claim result.size == touches.size + 1
+  claim result[touches.size] is :released(stroke) and draws(result[..touches.size], stroke, touches)
+
+  var sorter = after_session(grace, hand, earlier), events = List<Event>()
+  for at, (time, contact) in touches {
+    invariant sorter.presence() == presence_in(earlier) and sorter.has_only_fingertip(id)
+    invariant events.size == at
+    invariant if at == 0 { sorter.verdict(id) is none }
+    invariant if at > 0 {
+      sorter.stroke_of(id) is some(stroke) and draws(events, stroke, touches[..at])
+    }
+
+    events.append(touch_alone(edit sorter, time, contact))
+  }
+
+  events + sorter.lift(id)
+}
+
+fn touch_alone(edit sorter: Sorter, time: Duration, contact: Contact) -> List<Event> {
+  proved require is_fingertip(contact) and sorter.has_only_fingertip(contact.id)
+  proved require not is_pen_about(sorter.presence(), time)
+
+  claim sorter.presence() == (old sorter).presence() and sorter.has_only_fingertip(contact.id)
+  claim result.size == 1
+  claim sorter.stroke_of(contact.id) is some(stroke)
+    and if (old sorter).verdict(contact.id) is none {
+      identical(result[0], :began(stroke, contact))
+    } else {
+      identical(result[0], :moved(stroke, contact)) and (old sorter).stroke_of(contact.id) == stroke
+    }
+
+  play(edit sorter, :touch(time, contact))
+}
+
+spec fn is_fingertip(contact: Contact) -> Bool { is_well_formed(contact) and contact.size <= 15.0 }
+
+// Whether the events are just these reports, as one stroke.
+spec fn draws(events: [Event], stroke: StrokeId, touches: [(Duration, Contact)]) -> Bool {
+  events.size == touches.size and every at, (_, contact) in touches {
+    identical(events[at], if at == 0 { :began(stroke, contact) } else { :moved(stroke, contact) })
+  }
 }
 
 // Whatever happens while the pen stays down, a writer isn't taken for one of the other hand.

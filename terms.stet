@@ -19,10 +19,33 @@ internal spec fn Sorter.stroke_of(self, id: ContactId) -> StrokeId? {
 // When a contact landed, if it's on the glass.
 internal spec fn Sorter.landed(self, id: ContactId) -> Duration? { @tracks.get(id)?.trace.landed }
 
-// Whether an event cancels a stroke that's provisional, and is still in its grace period.
-internal spec fn Sorter.may_cancel(self, event: Event, time: Duration) -> Bool {
+internal spec fn Sorter.trace(self, id: ContactId) -> Trace? { @tracks.get(id)?.trace }
+
+internal spec fn Sorter.presence(self) -> Presence { @pen_memory.presence() }
+
+// A contact is where it was last reported, and is as large as its largest report. A report says
+// nothing about any other contact.
+internal spec fn Sorter.has_measured(self, before: Sorter, contact: Contact) -> Bool {
+  trace = @trace(contact.id) else return false
+  earlier = before.trace(contact.id)?.largest_size else contact.size
+  identical(trace.at, contact.at)
+    and trace.largest_size == (if earlier > contact.size { earlier } else { contact.size })
+    and every id: ContactId { id == contact.id or identical(@trace(id), before.trace(id)) }
+}
+
+// Whether an event cancels a stroke that's still in its grace period, and whose contact has just
+// been rejected.
+internal spec fn Sorter.is_due_cancellation(
+  self,
+  before: Sorter,
+  event: Event,
+  time: Duration,
+) -> Bool {
   event is :canceled(stroke) and any id: ContactId {
-    @verdict(id) == :provisional(stroke) and @landed(id) is some(landed) and time - landed < @grace
+    before.verdict(id) == :provisional(stroke)
+      and @verdict(id) == :palm
+      and before.landed(id) is some(landed)
+      and time - landed < before.grace
   }
 }
 
@@ -57,14 +80,18 @@ internal spec fn Sorter.gets_plain_cases_right(
   contact: Contact,
 ) -> Bool {
   (if contact.size >= 30.0 { @verdict(contact.id) is some(:palm | :finger(_)) })
-    and if contact.size <= 15.0 and before.has_only_fingertip(contact.id, time) {
+    and if contact.size <= 15.0 and before.is_quiet_for(contact.id, time) {
       @stroke_of(contact.id) is not none
     }
 }
 
-// There's no pen about, and nothing is on the glass but perhaps this contact, as a fingertip.
-spec fn Sorter.has_only_fingertip(self, id: ContactId, time: Duration) -> Bool {
-  @pen_memory.tip(time) is none and every other, track in @tracks {
+spec fn Sorter.is_quiet_for(self, id: ContactId, time: Duration) -> Bool {
+  @has_only_fingertip(id) and not is_pen_about(@presence(), time)
+}
+
+// Nothing is on the glass but perhaps this contact, as a fingertip.
+internal spec fn Sorter.has_only_fingertip(self, id: ContactId) -> Bool {
+  every other, track in @tracks {
     other == id and track.verdict is not :palm and track.trace.largest_size <= 15.0
   }
 }
@@ -98,7 +125,7 @@ internal spec fn Sorter.has_taken(
       match event {
         :began(stroke, source) | :moved(stroke, source) =>
           at == events.size - 1 and identical(source, contact) and @stroke_of(contact.id) == stroke
-        else => before.may_cancel(event, time)
+        else => @is_due_cancellation(before, event, time)
       }
     }
 }
