@@ -74,8 +74,10 @@ These hold for any reports, in any order and with any times. The laws about whol
 - A report of 30 mm or more gets its contact rejected, unless its grace period is over.
 - After any session, a fingertip (15 mm across or less) that's alone on the glass, with no pen about, makes one stroke that has all of its reports and is released. No pen is about if none has been seen, if it left at least 500 ms ago, or if it hasn't left and its last position is at least 2 s old.
 - One pen stroke never turns `hand()` from one hand to the other.
+- The belief moves toward a hand only when the pen is down, and a contact that has been over 15 mm across was last reported beside the tip on that side. "Beside" is within 110 mm, at least 10 mm to the side and no more than 40 mm beyond it. So a palm on the right never counts for the left hand.
+- If each stroke is made with one palm of 30 mm or more beside the tip, `hand()` gives that side after three strokes from scratch, and after eight whatever came before.
 
 ## What's only tested
-How well the signs tell a hand from a finger, and that the right hand is learned. The tests try each sign, random sessions, and simulated writers of either hand on tablets with and without hover. **The weights haven't been tried on recordings from a real tablet.** If yours reports sizes on another scale, convert them so that a fingertip is about 10 mm.
+How well the signs tell a hand from a finger. The tests try each sign, random sessions, and simulated writers of either hand on tablets with and without hover. **The weights haven't been tried on recordings from a real tablet.** If yours reports sizes on another scale, convert them so that a fingertip is about 10 mm.
 
 A report takes about 1.5 µs with ten contacts in their grace period. That grows with the square of their number, to about 0.1 ms for a hundred.

@@ -143,8 +143,34 @@ pub fn Scene.is_palm(self, trace: Trace) -> Bool {
 // The side of the tip that the nearest palm is on, if that's clear. It goes by shape alone, since a
 // contact that was rejected for its side would only confirm what's already believed.
 pub fn Scene.palm_side(self, tip: Point) -> Hand? {
+  claim if result is some(side) {
+    any trace in @traces {
+      trace.largest_size > 15.0 and rests_beside(trace.at, tip, side)
+    }
+  }
+
+  claim every side: Hand {
+    if (any trace in @traces {
+      trace.largest_size >= 30.0 and rests_beside(trace.at, tip, side)
+    })
+        and every trace in @traces {
+          trace.largest_size <= 15.0 or rests_beside(trace.at, tip, side)
+        } {
+      result == side
+    }
+  }
+
   palms = @traces.filter(trace => trace.is_palm_shaped() and is_in_full_reach(trace.at, tip))
   nearest = try palms.min_by(palm => tip.distance_to(palm.at))
   across = nearest.at.x - tip.x
   if across >= 10.0 { :right } else if across <= -10.0 { :left } else { none }
+}
+
+// Where a palm has to be to teach the hand, with NOTES.md's lengths written out.
+pub spec fn rests_beside(at: Point, tip: Point, side: Hand) -> Bool {
+  (across, down) = (at.x - tip.x, at.y - tip.y)
+  (across * across + down * down).sqrt() <= 110.0 and down >= -40.0 and match side {
+    :left => across <= -10.0
+    :right => across >= 10.0
+  }
 }

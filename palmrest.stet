@@ -8,7 +8,7 @@ part terms
 
 must only panic explicitly
 
-import ./evidence { Scene, Trace }
+import ./evidence { Scene, Trace, rests_beside }
 import ./handedness { Handedness }
 import ./input
 import ./pen_memory { PenMemory, Presence, is_pen_about, presence_after }
@@ -100,6 +100,8 @@ pub fn Sorter.pen(edit self, time: Duration, pen: Pen) -> List<Event> {
   }
 
   claim if pen is :down(_) and old @handedness.has_counted_stroke { @handedness.has_counted_stroke }
+  claim every side: Hand { @has_learned(old self, pen, side) }
+  claim every id: ContactId { identical(@trace(id), (old self).trace(id)) }
 
   @pen_memory.see(time, pen)
   @learn(time, pen)
@@ -153,6 +155,8 @@ pub fn Sorter.lift_all(edit self) -> List<Event> {
 }
 
 fn Sorter.learn(edit self, time: Duration, pen: Pen) {
+  claim every side: Hand { @has_learned(old self, pen, side) }
+
   match pen {
     :down(tip) => if @scene(time).palm_side(tip) is some(side) { @handedness.see_palm(side) }
     :hover(_) | :away => @handedness.end_stroke()
@@ -238,7 +242,10 @@ fn Sorter.review(edit self, time: Duration, scene: Scene) -> List<Event> {
 }
 
 fn Sorter.scene(self, time: Duration) -> Scene {
-  claim every trace in result.traces { @tracks.has(trace.id) }
+  claim every trace in result.traces { identical(@trace(trace.id), some(trace)) }
+  claim every _, track in @tracks {
+    any trace in result.traces { identical(trace, track.trace) }
+  }
 
   Scene {
     traces: @tracks.map((_, track) => track.trace),

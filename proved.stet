@@ -1,8 +1,9 @@
 // Laws about whole sessions, each stated as a function that makes the calls. This file is only here
 // for its proofs, and the package's users can't import it.
 
+import ./evidence { rests_beside }
 import ./palmrest {
-  Contact, ContactId, Event, Pen, Sorter, StrokeId, Grace, Hand, is_well_formed, phase_after,
+  Contact, ContactId, Event, Pen, Point, Sorter, StrokeId, Grace, Hand, is_well_formed, phase_after,
   phases_join,
 }
 import ./pen_memory { Presence, is_pen_about, presence_after }
@@ -153,10 +154,12 @@ spec fn presence_in(reports: [Report]) -> Presence {
 fn after_session(grace: Grace, hand: Hand?, reports: [Report]) -> Sorter {
   claim result.presence() == presence_in(reports)
   claim every id: ContactId { result.verdict(id) is none }
+  claim if hand is none and reports.is_empty() { result.belief_in(:right) == 0 }
 
   var sorter = Sorter(grace, hand)
   for at, report in reports {
     invariant sorter.presence() == presence_in(reports[..at])
+    invariant if hand is none and at == 0 { sorter.belief_in(:right) == 0 }
 
     _ = play(edit sorter, report)
   }
@@ -233,4 +236,61 @@ pub fn write_one_stroke(edit sorter: Sorter, reports: [Report]) {
 
     _ = play(edit sorter, report)
   }
+}
+
+// No report moves the belief toward a side, unless the pen is down and something larger than a
+// fingertip rests on that side of it. So a palm on the right never counts for the left hand.
+pub fn learn_from(edit sorter: Sorter, report: Report) {
+  claim every side: Hand {
+    if sorter.belief_in(side) > (old sorter).belief_in(side) {
+      report is :pen(_, :down(tip)) and (old sorter).may_have_palm_on(side, tip)
+    }
+  }
+
+  _ = play(edit sorter, report)
+}
+
+pub proof fn hand_follows_belief(sorter: Sorter, side: Hand) {
+  claim (sorter.hand() == side) == (sorter.belief_in(side) >= 3)
+}
+
+// A palm lands, the pen touches down and is raised, and the palm lifts.
+pub data Dot { time: Duration, palm: Contact, tip: Point, raised: Pen }
+
+spec fn is_made_with(dot: Dot, side: Hand) -> Bool {
+  is_well_formed(dot.palm)
+    and dot.palm.size >= 30.0
+    and rests_beside(dot.palm.at, dot.tip, side)
+    and dot.raised is :hover(_) | :away
+}
+
+// A writer's hand is learned in eight strokes after any session, and in three from scratch.
+pub fn learn_hand(grace: Grace, hand: Hand?, earlier: [Report], side: Hand, dots: [Dot]) -> Hand? {
+  proved require every dot in dots { is_made_with(dot, side) }
+
+  claim if dots.size >= 8 { result == side }
+  claim if dots.size >= 3 and hand is none and earlier.is_empty() { result == side }
+
+  var sorter = after_session(grace, hand, earlier)
+  _ = sorter.pen(0s, :away)  // The earlier session may have stopped partway through a stroke.
+  spec start = sorter.belief_in(side)
+  for at, dot in dots {
+    invariant sorter.is_between_strokes() and sorter.belief_in(side) == min(start + at, 5)
+
+    make_dot(edit sorter, dot, side)
+  }
+
+  sorter.hand()
+}
+
+fn make_dot(edit sorter: Sorter, dot: Dot, side: Hand) {
+  proved require sorter.is_between_strokes() and is_made_with(dot, side)
+
+  claim sorter.is_between_strokes()
+  claim sorter.belief_in(side) == min((old sorter).belief_in(side) + 1, 5)
+
+  _ = play(edit sorter, :touch(dot.time, dot.palm))
+  _ = sorter.pen(dot.time, :down(dot.tip))
+  _ = sorter.pen(dot.time, dot.raised)
+  _ = sorter.lift_all()
 }
