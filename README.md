@@ -76,6 +76,7 @@ These hold for any reports, in any order and with any times. The laws about whol
 - One pen stroke never turns `hand()` from one hand to the other.
 - The belief moves toward a hand only when the pen is down, and a contact that has been over 15 mm across was last reported beside the tip on that side. "Beside" is within 110 mm, at least 10 mm to the side and no more than 40 mm beyond it. So a palm on the right never counts for the left hand.
 - If each stroke is made with one palm of 30 mm or more beside the tip, `hand()` gives that side after three strokes from scratch, and after eight whatever came before.
+- Every call that takes a report ends, and `pen`, `lift` and `lift_all` never panic. `touch` can panic only once a Sorter has begun 2^56 strokes, which would take 2,000 years at a million a second. That's the one call of `panic` that `stet add` mentions.
 
 ## What's only tested
 How well the signs tell a hand from a finger. The tests try each sign, random sessions, and simulated writers of either hand on tablets with and without hover. **The weights haven't been tried on recordings from a real tablet.** If yours reports sizes on another scale, convert them so that a fingertip is about 10 mm.

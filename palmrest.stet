@@ -64,7 +64,7 @@ pub type Sorter {
 // Pass `hand` to start from a user's setting, or from what an earlier Sorter learned.
 pub fn Sorter.new(grace: Grace = default_grace, hand: Hand? = none) -> Sorter {
   claim result.grace == grace and result.hand() == hand and result.tracks.is_empty()
-  claim result.presence() == :unseen
+  claim result.presence() == :unseen and result.stroke_count == 0
 
   Sorter {
     grace,
@@ -113,6 +113,8 @@ pub fn Sorter.pen(edit self, time: Duration, pen: Pen) -> List<Event> {
 // Takes a report of a contact, which has just landed unless its id is already on the glass.
 pub fn Sorter.touch(edit self, time: Duration, contact: Contact) -> List<Event>
     fails InvalidContact {
+  claim never panics except [out_of_stroke_ids]
+  claim terminates
   claim succeeds == is_well_formed(contact)
   claim if fails { identical(self, old self) }
   claim identical(@pen_memory, old @pen_memory)
@@ -128,6 +130,8 @@ pub fn Sorter.touch(edit self, time: Duration, contact: Contact) -> List<Event>
 
 // Takes the report that a contact has left the glass. An id that isn't on the glass does nothing.
 pub fn Sorter.lift(edit self, id: ContactId) -> List<Event> {
+  claim never panics
+  claim terminates
   claim result == if (old self).stroke_of(id) is some(stroke) { [:released(stroke)] } else { [] }
   claim @verdict(id) is none
   claim every other: ContactId {
@@ -144,6 +148,8 @@ pub fn Sorter.lift(edit self, id: ContactId) -> List<Event> {
 
 // Lifts every contact. Call it when reports stop coming, as when the window loses the focus.
 pub fn Sorter.lift_all(edit self) -> List<Event> {
+  claim never panics
+  claim terminates
   claim @tracks.is_empty()
   claim every event in result { event is :released(_) }
   claim @is_told_by(old self, result)
@@ -178,13 +184,16 @@ fn Sorter.land(edit self, time: Duration, contact: Contact) -> List<Event> {
     @tracks[contact.id] = Track.rejected(trace)
   } else {
     stroke = StrokeId(@stroke_count)
-    @stroke_count += 1
+    @stroke_count = Size.of(@stroke_count + 1) else out_of_stroke_ids()
     @tracks[contact.id] = Track.forwarded(trace, stroke)
     events.push(:began(stroke, contact))
   }
 
   events
 }
+
+// Using an id again would let one stroke's cancellation erase another's marks.
+fn out_of_stroke_ids() -> never { panic("a Sorter has begun 2^56 strokes") }
 
 fn Sorter.follow(edit self, time: Duration, contact: Contact) -> List<Event> {
   require contact.is_valid() and @tracks.has(contact.id)

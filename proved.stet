@@ -47,6 +47,17 @@ pub fn whole_session(grace: Grace, hand: Hand?, reports: [Report]) -> List<Event
   events
 }
 
+// No call panics until a Sorter has used up its stroke ids, and a call uses one at most.
+pub fn play_with_ids_left(edit sorter: Sorter, report: Report) {
+  proved require sorter.strokes_begun() < 1 << 56
+
+  claim never panics
+  claim terminates
+  claim sorter.strokes_begun() <= (old sorter).strokes_begun() + 1
+
+  _ = play(edit sorter, report)
+}
+
 spec fn begins(event: Event, stroke: StrokeId) -> Bool { event is :began(s, _) and s == stroke }
 
 spec fn ends(event: Event, stroke: StrokeId) -> Bool {

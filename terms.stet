@@ -11,6 +11,8 @@ internal spec fn Sorter.has_issued(self, stroke: StrokeId) -> Bool {
   0 <= Int(stroke) < @stroke_count
 }
 
+internal spec fn Sorter.strokes_begun(self) -> Int { @stroke_count }
+
 // The stroke that a contact is drawing, unless it's rejected or isn't on the glass.
 internal spec fn Sorter.stroke_of(self, id: ContactId) -> StrokeId? {
   if @verdict(id) is some(:provisional(stroke) | :finger(stroke)) { stroke } else { none }
