@@ -63,7 +63,7 @@ pub type Sorter {
 
 // Pass `hand` to start from a user's setting, or from what an earlier Sorter learned.
 pub fn Sorter.new(grace: Grace = default_grace, hand: Hand? = none) -> Sorter {
-  claim result.grace == grace and result.hand() == hand and result.tracks.is_empty()
+  claim result.grace == grace and result.hand() == hand and result.is_between_strokes()
   claim result.presence() == :unseen and result.stroke_count == 0
 
   Sorter {
