@@ -13,9 +13,10 @@
 5. A fingertip on its own, with no pen about, always works.
 6. A contact that's plainly as large as a palm leaves no mark, unless rule 4 protects it.
 7. One odd stroke never gets me taken for a writer of the other hand.
+8. A palm on one side of the pen never counts toward the other hand.
 
 ## Other rules
-- The grace period ends at the first report, of anything, that's stamped at least that long after the landing. So a grace period of 0 means that nothing is taken back.
+- The grace period ends at the first report, of the pen or any valid contact, that's stamped at least that long after the landing. So a grace period of 0 means that nothing is taken back.
 - A report that's stamped a whole grace period before a landing also ends that grace period, since the clock must have jumped.
 - The pen's position counts for 500 ms after it leaves range, and for 2 s after its last report if it's never said to have left. It counts for as long before those times too, since reports can be out of order. A pen that leaves after 2 s of silence is forgotten at once.
 - A pen report whose position isn't finite is forwarded, but the pen is remembered as it was before.

@@ -75,10 +75,17 @@ These hold for any reports, in any order and with any times. The laws about whol
 - After any session, a fingertip (15 mm across or less) that's alone on the glass, with no pen about, makes one stroke that has all of its reports and is released. No pen is about if none has been seen, if it left at least 500 ms ago, or if it hasn't left and its last position is at least 2 s old.
 - One pen stroke never turns `hand()` from one hand to the other.
 - The belief moves toward a hand only when the pen is down, and a contact that has been over 15 mm across was last reported beside the tip on that side. "Beside" is within 110 mm, at least 10 mm to the side and no more than 40 mm beyond it. So a palm on the right never counts for the left hand.
-- If each stroke is made with one palm of 30 mm or more beside the tip, `hand()` gives that side after three strokes from scratch, and after eight whatever came before.
+- Until its fifth step, a pen stroke moves the belief a step toward a palm of 30 mm or more that's beside the tip as it lands, if anything else on the glass is a fingertip or is beside it on the same side. With such a palm alone, `hand()` gives its side after three dots of the pen from scratch, and after eight whatever came before.
 - Every call that takes a report ends, and `pen`, `lift` and `lift_all` never panic. `touch` can panic only once a Sorter has begun 2^56 strokes, which would take 2,000 years at a million a second. That's the one call of `panic` that `stet add` mentions.
 
 ## What's only tested
-How well the signs tell a hand from a finger. The tests try each sign, random sessions, and simulated writers of either hand on tablets with and without hover. **The weights haven't been tried on recordings from a real tablet.** If yours reports sizes on another scale, convert them so that a fingertip is about 10 mm.
+The proofs of a verdict stop at the two plain cases, a lone fingertip and a 30 mm contact. These are only tested:
+- The points in the table, and how they add up. Each sign is tested at both ends of its range, and random sessions are compared with a plain model of the table (tests/model.tests). So a change to a weight has to be made in the table, the tests and the model too.
+- Which position of the pen is remembered, and that it counts as down while it writes.
+- Which palm teaches the hand when there's one on each side, and whether one of under 30 mm does.
+
+A negative `grace` is checked at run time, and panics.
+
+How well the signs tell a hand from a finger is tested on simulated writers of either hand, on tablets with and without hover. **The weights haven't been tried on recordings from a real tablet.** If yours reports sizes on another scale, convert them so that a fingertip is about 10 mm.
 
 A report takes about 1.5 µs with ten contacts in their grace period. That grows with the square of their number, to about 0.1 ms for a hundred.
