@@ -34,7 +34,15 @@ fn Patch.size(self) -> F64 {
   @reports.map(report => report.size).max() else panic("it has landed")
 }
 
-fn Patch.growth(self) -> F64 { @size() - @reports[0].size }
+// The sizes that the tablet has given, in order.
+fn Patch.known_sizes(self) -> List<F64> {
+  @reports.map(report => report.size).filter(size => size != 0.0)
+}
+
+fn Patch.growth(self) -> F64 {
+  first = @known_sizes().first() else return 0.0
+  @size() - first
+}
 
 fn Patch.shape(self) -> Int {
   percent(@size(), 15.0, 30.0) + 60 * percent(@growth(), 4.0, 12.0) / 100
@@ -132,11 +140,16 @@ fn near(edit rng: random.Rng, at: Point, spread: F64) -> Point {
 
 // A contact usually shifts and spreads a little, so that several signs are partway at once.
 fn next_report(edit rng: random.Rng, model: Model, id: ContactId, spread: F64) -> Contact {
-  last = model.patches.get(id)?.reports.last()
-    else return Contact { id, at: near(edit rng, middle, spread), size: 4.0 + rng.float() * 24.0 }
+  patch = model.patches.get(id)
+  at = if patch is some(landed) {
+    near(edit rng, landed.at(), if rng.chance(0.2) { 60.0 } else { 6.0 })
+  } else {
+    near(edit rng, middle, spread)
+  }
 
-  at = near(edit rng, last.at, if rng.chance(0.2) { 60.0 } else { 6.0 })
-  Contact { id, at, size: max(last.size + rng.float() * 10.0 - 3.0, 0.0) }
+  if rng.chance(0.1) { return Contact { id, at, size: 0.0 } }
+  last = patch?.known_sizes().last() else return Contact { id, at, size: 4.0 + rng.float() * 24.0 }
+  Contact { id, at, size: max(last + rng.float() * 10.0 - 3.0, 0.0) }
 }
 
 const middle = Point { x: 200.0, y: 150.0 }

@@ -1,6 +1,7 @@
 // Reports that give no size, which they say with a size of 0.
 
-import palmrest { Point, Sorter }
+import palmrest { Contact, Hand, Point, Sorter }
+import random
 import ./helpers { contact, first }
 
 test "a steady thumb is kept if its first report has no size" {
@@ -38,4 +39,31 @@ test "a patch that spreads once its size is known is still a palm" {
   _ = sorter.touch(10ms, contact(1, 50.0, 50.0, 10.0))
   _ = sorter.touch(20ms, contact(1, 50.0, 50.0, 0.0))
   expect sorter.touch(80ms, contact(1, 50.0, 50.0, 24.0)) == [:canceled(first)]
+}
+
+// The contacts never shrink, or a missing size could hide that one had been larger. The pen only
+// hovers, so that both Sorters keep the same belief about the hand.
+test "leaving out sizes never gets a contact rejected" (seed: u32, hand: Hand?) {
+  var rng = random.new(seed), told = Sorter(hand: hand), untold = Sorter(hand: hand)
+  var patches = List.filled_by(4, id => {
+    contact(id, rng.float() * 80.0, rng.float() * 80.0, 4.0 + rng.float() * 20.0)
+  })
+
+  for frame in 0..40 {
+    time = frame * 10ms
+    if rng.chance(0.02) {
+      tip = Point { x: rng.float() * 200.0, y: rng.float() * 200.0 }
+      _ = told.pen(time, :hover(tip))
+      _ = untold.pen(time, :hover(tip))
+    }
+
+    edit patch = patches[rng.below(4)]
+    patch.at.x += rng.float()
+    patch.size += rng.float() * 0.5
+    _ = told.touch(time, patch)
+    _ = untold.touch(time, if rng.chance(0.3) { Contact { ..patch, size: 0.0 } } else { patch })
+    for id in 0..4 {
+      expect untold.verdict(id) != :palm or told.verdict(id) == :palm
+    }
+  }
 }
