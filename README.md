@@ -55,7 +55,7 @@ Each report has every contact that's still in its grace period weighed again. On
 | Sign | Points |
 |-|-|
 | Size, from 15 to 30 mm | 0 to 100 |
-| Growth since landing, from 4 to 12 mm | 0 to 60 |
+| Growth since the first report that gave a size, from 4 to 12 mm | 0 to 60 |
 | Movement beyond what growth explains, from 2 to 10 mm | 0 to -60 |
 | Being from 55 to 25 mm off the edge of a contact that's a palm by size and growth | 0 to 100 |
 | Each of up to two others that landed within 35 mm and 150 ms | 20 |

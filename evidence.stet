@@ -30,7 +30,7 @@ pub type Trace {
   pub readonly landed: Duration,
   start: Point,
   pub readonly at: Point,
-  first_size: F64,
+  first_size: F64?,  // The first that the tablet gave, which may be after the landing.
   pub readonly largest_size: F64,
   farthest: F64,  // The farthest that it has been from its start.
 }
@@ -44,7 +44,7 @@ pub fn Trace.new(time: Duration, contact: Contact) -> Trace {
     landed: time,
     start: contact.at,
     at: contact.at,
-    first_size: contact.size,
+    first_size: contact.known_size(),
     largest_size: contact.size,
     farthest: 0.0,
   }
@@ -52,12 +52,16 @@ pub fn Trace.new(time: Duration, contact: Contact) -> Trace {
 
 pub fn Trace.follow(edit self, contact: Contact) {
   @at = contact.at
+  if @first_size is none { @first_size = contact.known_size() }
   if contact.size > @largest_size { @largest_size = contact.size }
   distance = @start.distance_to(contact.at)
   if distance > @farthest { @farthest = distance }
 }
 
-fn Trace.growth(self) -> F64 { @largest_size - @first_size }
+fn Trace.growth(self) -> F64 {
+  first = @first_size else return 0.0
+  @largest_size - first
+}
 
 fn Trace.size_points(self) -> Int { ramp(@largest_size, fingertip_size, palm_size) }
 

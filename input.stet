@@ -19,5 +19,9 @@ pub data Contact { id: ContactId, at: Point, size: F64 }
 
 pub fn Contact.is_valid(self) -> Bool { @at.is_finite() and @size.is_finite() and @size >= 0.0 }
 
+pub fn Contact.known_size(self) -> F64? {
+  if @size == 0.0 { none } else { @size }
+}
+
 // One report of the pen: above the glass, touching it, or out of range.
 pub type Pen = hover(Point) | down(Point) | away

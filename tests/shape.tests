@@ -18,6 +18,7 @@ test "a patch that spreads is a palm, where a steady one of that size is a thumb
 
 test "a finger or a thumb may press hard" {
   expect verdict_after(0.0, 15.0, slide: 0.0) == :provisional(first)
+  expect verdict_after(1.0, 15.0, slide: 0.0) == :provisional(first)
   expect verdict_after(12.0, 21.0, slide: 0.0) == :provisional(first)
 }
 
