@@ -106,3 +106,12 @@ test "a pen that has left isn't down, even if the clock was set back as it left"
   _ = sorter.pen(0s, :away)
   expect sorter.touch(9s, finger) == [:began(first, finger)]
 }
+
+test "a pen that's raised isn't down, even if that report's position isn't a number" {
+  finger = contact(1, 240.0, 150.0)
+  var sorter = Sorter()
+  _ = sorter.pen(0s, :down(tip))
+  _ = sorter.pen(10ms, :hover(Point { x: each(0.0 / 0.0, F64.infinity()), y: 100.0 }))
+  expect rejects_patch(sorter, 1.5s)  // It still hovers where it was.
+  expect sorter.touch(1.5s, finger) == [:began(first, finger)]
+}
