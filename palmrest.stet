@@ -92,6 +92,7 @@ pub fn Sorter.pen(edit self, time: Duration, pen: Pen) -> List<Event> {
   claim @is_told_by(old self, result)
   claim @grace == old @grace and @stroke_count == old @stroke_count
   claim @presence() == presence_after((old self).presence(), time, pen)
+  claim if @pen_memory.is_down() { pen is :down(_) }
 
   // One pen stroke moves the belief about the hand by a step at most.
   claim (@handedness.lean - old @handedness.lean).abs() <= 1

@@ -21,6 +21,7 @@ pub fn PenMemory.new() -> PenMemory { PenMemory {} }
 
 pub fn PenMemory.see(edit self, time: Duration, pen: Pen) {
   claim @presence() == presence_after((old self).presence(), time, pen)
+  claim if @is_down() { pen is :down(_) }
 
   match pen {
     :hover(at) | :down(at) => {
@@ -46,6 +47,7 @@ pub fn PenMemory.see(edit self, time: Duration, pen: Pen) {
 pub fn PenMemory.tip(self, time: Duration) -> Tip? {
   claim (result is not none) == is_pen_about(@presence(), time)
   claim if result is some(tip) and @presence() is :left(_) { not tip.is_down }
+  claim if result is some(tip) { tip.is_down == @is_down() }
 
   last = try @last
   if last.is_fresh(time) { last.tip } else { none }
@@ -81,6 +83,8 @@ pub spec fn is_pen_about(presence: Presence, time: Duration) -> Bool {
     :left(left) => (time - left).abs() < 500ms
   }
 }
+
+pub spec fn PenMemory.is_down(self) -> Bool { @last is some(last) and last.tip.is_down }
 
 pub spec fn PenMemory.presence(self) -> Presence {
   last = @last else return :unseen

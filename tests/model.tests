@@ -53,15 +53,21 @@ fn Patch.movement(self) -> Int {
   -60 * percent(farthest - @growth(), 2.0, 10.0) / 100
 }
 
+fn position(pen: Pen) -> Point? {
+  :hover(at) | :down(at) = pen else return none
+  if at.x.is_finite() and at.y.is_finite() { at } else { none }
+}
+
 // The pen's last position and whether it's down, if that still counts.
 fn Model.tip(self, time: Duration) -> (Point, Bool)? {
-  index = try @pen_reports.find_last_where(((_, pen)) => pen is not :away)
-  (seen, pen) = @pen_reports[index]
-  :hover(at) | :down(at) = pen else panic("it's in range")
-  if @pen_reports.get(index + 1) is some((left, _)) {
+  index = try @pen_reports.find_last_where(((_, pen)) => position(pen) is not none)
+  (seen, placed) = @pen_reports[index]
+  at = position(placed) else panic("it has a position")
+  since = @pen_reports[index..]
+  if since.first_where(((_, pen)) => pen is :away) is some((left, _)) {
     if (left - seen).abs() < 2s and (time - left).abs() < 500ms { (at, false) } else { none }
   } else {
-    if (time - seen).abs() < 2s { (at, pen is :down(_)) } else { none }
+    if (time - seen).abs() < 2s { (at, since.all(((_, pen)) => pen is :down(_))) } else { none }
   }
 }
 
@@ -153,6 +159,7 @@ fn next_report(edit rng: random.Rng, model: Model, id: ContactId, spread: F64) -
 }
 
 const middle = Point { x: 200.0, y: 150.0 }
+const nowhere = Point { x: 0.0 / 0.0, y: 150.0 }
 
 test "every verdict, and the hand, agree with the model after each report" (seed: u32) {
   var rng = random.new(seed)
@@ -170,7 +177,7 @@ test "every verdict, and the hand, agree with the model after each report" (seed
         model.patches.swap_remove(id)
       }
       2..=3 => {
-        at = near(edit rng, middle, spread)
+        at = if rng.chance(0.1) { nowhere } else { near(edit rng, middle, spread) }
         pen = [Pen.hover(at), :down(at), :away][rng.below(3)]
         _ = sorter.pen(time, pen)
         model.pen(time, pen)
