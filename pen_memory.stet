@@ -25,9 +25,12 @@ pub fn PenMemory.see(edit self, time: Duration, pen: Pen) {
 
   match pen {
     :hover(at) | :down(at) => {
-      // A position that isn't a number says nothing about where the hand is.
+      // A position that isn't a number says nothing about where the hand is, but the report still
+      // says if the pen has been raised.
       if at.is_finite() {
         @last = Sighting { tip: Tip { at, is_down: pen is :down(_) }, time, is_in_range: true }
+      } else if pen is :hover(_) and edit @last is some(last) {
+        last.tip.is_down = false
       }
     }
     :away => {
