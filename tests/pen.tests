@@ -115,3 +115,14 @@ test "a pen that's raised isn't down, even if that report's position isn't a num
   expect rejects_patch(sorter, 1.5s)  // It still hovers where it was.
   expect sorter.touch(1.5s, finger) == [:began(first, finger)]
 }
+
+test "a pen that's long gone doesn't come back when a clock that was set back comes round" {
+  finger = contact(1, 240.0, 150.0)
+  var sorter = Sorter(hand: :right)
+  _ = sorter.pen(10s, :down(tip))
+  if each(true, false) { _ = sorter.pen(10s, :away) }
+  for tap in 0..13 {
+    expect sorter.touch(tap * 1s, finger) is [:began(_, _)]
+    _ = sorter.lift(1)
+  }
+}
