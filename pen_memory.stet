@@ -65,17 +65,20 @@ fn Sighting.is_fresh(self, time: Duration) -> Bool {
 // left. The times below are written out, so that a slip in the code's constants can't pass.
 pub spec type Presence = unseen | in_range(Duration) | left(Duration)
 
+// Once any report has found no pen about, only the pen can say that it's back.
+pub spec fn presence_at(before: Presence, time: Duration) -> Presence {
+  if is_pen_about(before, time) { before } else { :unseen }
+}
+
 pub spec fn presence_after(before: Presence, time: Duration, pen: Pen) -> Presence {
+  now = presence_at(before, time)
   match pen {
     :hover(at) | :down(at) => if at.x.is_finite() and at.y.is_finite() {
       :in_range(time)
     } else {
-      before
+      now
     }
-    :away => {
-      if before is not :in_range(_) { return before }
-      if is_pen_about(before, time) { :left(time) } else { :unseen }
-    }
+    :away => if now is :in_range(_) { :left(time) } else { now }
   }
 }
 

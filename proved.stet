@@ -6,7 +6,7 @@ import ./palmrest {
   Contact, ContactId, Event, Pen, Point, Sorter, StrokeId, Grace, Hand, is_well_formed, phase_after,
   phases_join,
 }
-import ./pen_memory { Presence, is_pen_about, presence_after }
+import ./pen_memory { Presence, is_pen_about, presence_after, presence_at }
 
 // Any call that changes a Sorter.
 pub type Report = touch(Duration, Contact) | pen(Duration, Pen) | lift(ContactId) | lift_all
@@ -158,7 +158,11 @@ pub fn outlast_grace(
 spec fn presence_in(reports: [Report]) -> Presence {
   last = reports.last() else return :unseen
   before = presence_in(reports[..reports.size - 1])
-  if last is :pen(time, pen) { presence_after(before, time, pen) } else { before }
+  match last {
+    :pen(time, pen) => presence_after(before, time, pen)
+    :touch(time, contact) if is_well_formed(contact) => presence_at(before, time)
+    else => before
+  }
 }
 
 // A Sorter that has been through any session, and has nothing on its glass.
@@ -179,8 +183,8 @@ fn after_session(grace: Grace, hand: Hand?, reports: [Report]) -> Sorter {
   sorter
 }
 
-// After any session, a fingertip lands, moves and lifts with no pen about. The application hears of
-// one stroke, with every report in it, and keeps it.
+// After any session, a fingertip lands with no pen about, and then moves and lifts, whatever the
+// clock does. The application hears of one stroke, with every report in it, and keeps it.
 pub fn draw_with_fingertip(
   grace: Grace,
   hand: Hand?,
@@ -188,18 +192,16 @@ pub fn draw_with_fingertip(
   id: ContactId,
   touches: [(Duration, Contact)],
 ) -> List<Event> {
-  proved require touches.size > 0
-  proved require every (time, contact) in touches {
-    contact.id == id and is_fingertip(contact) and not is_pen_about(presence_in(earlier), time)
-  }
+  proved require touches.size > 0 and not is_pen_about(presence_in(earlier), touches[0].0)
+  proved require every (_, contact) in touches { contact.id == id and is_fingertip(contact) }
 
   claim result.size == touches.size + 1
   claim result[touches.size] is :released(stroke) and draws(result[..touches.size], stroke, touches)
 
   var sorter = after_session(grace, hand, earlier), events = List<Event>()
   for at, (time, contact) in touches {
-    invariant sorter.presence() == presence_in(earlier) and sorter.has_only_fingertip(id)
-    invariant events.size == at
+    invariant sorter.presence() == if at == 0 { presence_in(earlier) } else { :unseen }
+    invariant events.size == at and sorter.has_only_fingertip(id)
     invariant if at == 0 { sorter.verdict(id) is none }
     invariant if at > 0 {
       sorter.stroke_of(id) is some(stroke) and draws(events, stroke, touches[..at])
@@ -215,7 +217,7 @@ fn touch_alone(edit sorter: Sorter, time: Duration, contact: Contact) -> List<Ev
   proved require is_fingertip(contact) and sorter.has_only_fingertip(contact.id)
   proved require not is_pen_about(sorter.presence(), time)
 
-  claim sorter.presence() == (old sorter).presence() and sorter.has_only_fingertip(contact.id)
+  claim sorter.presence() == :unseen and sorter.has_only_fingertip(contact.id)
   claim result.size == 1
   claim sorter.stroke_of(contact.id) is some(stroke)
     and if (old sorter).verdict(contact.id) is none {

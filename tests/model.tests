@@ -14,7 +14,7 @@ type Model {
   belief: Int,  // Steps toward the right hand.
   has_stroke_taught: Bool = false,
   patches: Map<ContactId, Patch> = Map(),
-  pen_reports: List<(Duration, Pen)> = [],
+  reports: List<(Duration, Pen?)> = [],  // A contact's report has only its time here.
 }
 
 fn distance(a: Point, b: Point) -> F64 {
@@ -53,33 +53,36 @@ fn Patch.movement(self) -> Int {
   -60 * percent(farthest - @growth(), 2.0, 10.0) / 100
 }
 
-fn position(pen: Pen) -> Point? {
-  :hover(at) | :down(at) = pen else return none
+fn position(pen: Pen?) -> Point? {
+  :hover(at) | :down(at) = try pen else return none
   if at.x.is_finite() and at.y.is_finite() { at } else { none }
 }
 
-// The pen's last position and whether it's down, if that still counts.
-fn Model.tip(self, time: Duration) -> (Point, Bool)? {
-  index = try @pen_reports.find_last_where(((_, pen)) => position(pen) is not none)
-  (seen, placed) = @pen_reports[index]
+// The pen's last position and whether it's down, if that has counted at every report since.
+fn Model.tip(self) -> (Point, Bool)? {
+  index = try @reports.find_last_where(((_, pen)) => position(pen) is not none)
+  (seen, placed) = @reports[index]
   at = position(placed) else panic("it has a position")
-  since = @pen_reports[index..]
-  if since.first_where(((_, pen)) => pen is :away) is some((left, _)) {
-    if (left - seen).abs() < 2s and (time - left).abs() < 500ms { (at, false) } else { none }
-  } else {
-    if (time - seen).abs() < 2s { (at, since.all(((_, pen)) => pen is :down(_))) } else { none }
+  var left: Duration? = none, is_down = true
+  for (time, pen) in @reports[index..] {
+    limit = if left is none { 2s } else { 500ms }
+    if (time - (left else seen)).abs() >= limit { return none }
+    if pen is some(:hover(_) | :away) { is_down = false }
+    if pen is some(:away) and left is none { left = time }
   }
+
+  (at, is_down)
 }
 
-fn Model.pen_points(self, at: Point, time: Duration) -> Int {
-  (tip, is_down) = @tip(time) else return 0
+fn Model.pen_points(self, at: Point) -> Int {
+  (tip, is_down) = @tip() else return 0
   nearness = 100 - percent(distance(at, tip), 110.0, 160.0)
   reach = nearness * percent(at.y - tip.y, -80.0, -40.0) / 100
   side = @belief * 10 * (2 * percent(at.x - tip.x, -20.0, 20.0) - 100) / 100
   ((if is_down { 100 } else { 70 }) + side) * reach / 100
 }
 
-fn Model.is_palm(self, id: ContactId, time: Duration) -> Bool {
+fn Model.is_palm(self, id: ContactId) -> Bool {
   patch = @patches[id]
   others = @patches.keys().filter(other => other != id).map(other => @patches[other])
   palms = others.filter(other => other.shape() >= 100)
@@ -90,7 +93,7 @@ fn Model.is_palm(self, id: ContactId, time: Duration) -> Bool {
   })
 
   points = patch.shape() + patch.movement() + beside_palm + 20 * min(companions, 2)
-  patch.size() >= 30.0 or points + @pen_points(patch.at(), time) >= 100
+  patch.size() >= 30.0 or points + @pen_points(patch.at()) >= 100
 }
 
 fn Model.judge(edit self, time: Duration) {
@@ -98,7 +101,7 @@ fn Model.judge(edit self, time: Duration) {
     if @patches[id].kind != :provisional { continue }
     if (time - @patches[id].landed).abs() >= 500ms {
       @patches[id].kind = :finger
-    } else if @is_palm(id, time) {
+    } else if @is_palm(id) {
       @patches[id].kind = :palm
     }
   }
@@ -106,6 +109,7 @@ fn Model.judge(edit self, time: Duration) {
 
 fn Model.touch(edit self, time: Duration, contact: Contact) {
   @patches.get_or_insert(contact.id, Patch { landed: time, reports: [] }).reports.push(contact)
+  @reports.push((time, none))
   @judge(time)
 }
 
@@ -122,7 +126,7 @@ fn Model.learn(edit self, tip: Point) {
 }
 
 fn Model.pen(edit self, time: Duration, pen: Pen) {
-  @pen_reports.push((time, pen))
+  @reports.push((time, pen))
   if pen is :down(tip) { @learn(tip) } else { @has_stroke_taught = false }
   @judge(time)
 }
