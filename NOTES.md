@@ -18,6 +18,6 @@
 ## Other rules
 - The grace period ends at the first report, of the pen or any valid contact, that's stamped at least that long after the landing. So a grace period of 0 means that nothing is taken back.
 - A report that's stamped a whole grace period before a landing also ends that grace period, since the clock must have jumped.
-- The pen's position counts for 500 ms after it leaves range, and for 2 s after its last report if it's never said to have left. It counts for as long before those times too, since reports can be out of order. A pen that leaves after 2 s of silence is forgotten at once.
+- The pen's position counts for 500 ms after it leaves range, and for 2 s after its last report if it's never said to have left. It counts for as long before those times too, since reports can be out of order. The first report outside those times, of the pen or any valid contact, has the pen forgotten until it's next seen in range.
 - A pen report whose position isn't finite is forwarded, and the pen is remembered where it was, for no longer than before. If the report is a `:hover`, the pen no longer counts as down.
 - A pen stroke teaches the hand only if a contact that looks like a palm by its size and growth rests within 110 mm of the tip, no more than 40 mm beyond it, and at least 10 mm to one side. Of several that are within that reach, only the nearest counts.

@@ -73,7 +73,7 @@ These hold for any reports, in any order and with any times. The laws about whol
 - A contact's report is refused exactly if a number isn't finite or its size is negative, and then nothing changes.
 - A stroke is never canceled by a report that's stamped at or after the end of its grace period, nor by any report that follows one. A report that's refused as invalid doesn't count.
 - A report of 30 mm or more gets its contact rejected, unless its grace period is over.
-- After any session, a fingertip (15 mm across or less) that's alone on the glass, with no pen about, makes one stroke that has all of its reports and is released. No pen is about if none has been seen, if it left at least 500 ms ago, or if it hasn't left and its last position is at least 2 s old.
+- After any session, a fingertip (15 mm across or less) that's alone on the glass, with no pen about, makes one stroke that has all of its reports and is released. No pen is about if none has been seen, if it left at least 500 ms ago, or if it hasn't left and its last position is at least 2 s old. Once any report has found no pen about, there's none until the pen is next seen, whatever the clock does.
 - One pen stroke never turns `hand()` from one hand to the other.
 - The belief moves toward a hand only when the pen is down, and a contact that has been over 15 mm across was last reported beside the tip on that side. "Beside" is within 110 mm, at least 10 mm to the side and no more than 40 mm beyond it. So a palm on the right never counts for the left hand.
 - Until its fifth step, a pen stroke moves the belief a step toward a palm of 30 mm or more that's beside the tip as it lands, if anything else on the glass is a fingertip or is beside it on the same side. With such a palm alone, `hand()` gives its side after three dots of the pen from scratch, and after eight whatever came before.

@@ -11,7 +11,7 @@ must only panic explicitly
 import ./evidence { Scene, Trace, rests_beside }
 import ./handedness { Handedness }
 import ./input
-import ./pen_memory { PenMemory, Presence, is_pen_about, presence_after }
+import ./pen_memory { PenMemory, Presence, presence_after, presence_at }
 import ./track as tracking { Track }
 
 pub type Point = input.Point
@@ -105,8 +105,8 @@ pub fn Sorter.pen(edit self, time: Duration, pen: Pen) -> List<Event> {
   claim every id: ContactId { identical(@trace(id), (old self).trace(id)) }
 
   @pen_memory.see(time, pen)
-  @learn(time, pen)
-  canceled = @review(time, @scene(time))
+  @learn(pen)
+  canceled = @review(time, @scene())
   proof phases_join([:pen(pen)], canceled)
   [:pen(pen)] + canceled
 }
@@ -118,14 +118,16 @@ pub fn Sorter.touch(edit self, time: Duration, contact: Contact) -> List<Event>
   claim terminates
   claim succeeds == is_well_formed(contact)
   claim if fails { identical(self, old self) }
-  claim identical(@pen_memory, old @pen_memory)
+  claim if succeeds { @presence() == presence_at((old self).presence(), time) }
+  claim @presence() == :unseen or identical(@pen_memory, old @pen_memory)
   claim if succeeds { @has_measured(old self, contact) }
-  claim if succeeds { @gets_plain_cases_right(old self, time, contact) }
+  claim if succeeds { @gets_plain_cases_right(old self, contact) }
   claim if succeeds {
     @has_taken(old self, time, contact, result) and @is_told_by(old self, result)
   }
 
   if not contact.is_valid() { fail InvalidContact { id: contact.id } }
+  @pen_memory.forget_if_stale(time)
   if @tracks.has(contact.id) { @follow(time, contact) } else { @land(time, contact) }
 }
 
@@ -161,11 +163,11 @@ pub fn Sorter.lift_all(edit self) -> List<Event> {
   events
 }
 
-fn Sorter.learn(edit self, time: Duration, pen: Pen) {
+fn Sorter.learn(edit self, pen: Pen) {
   claim every side: Hand { @has_learned(old self, pen, side) }
 
   match pen {
-    :down(tip) => if @scene(time).palm_side(tip) is some(side) { @handedness.see_palm(side) }
+    :down(tip) => if @scene().palm_side(tip) is some(side) { @handedness.see_palm(side) }
     :hover(_) | :away => @handedness.end_stroke()
   }
 }
@@ -174,11 +176,11 @@ fn Sorter.land(edit self, time: Duration, contact: Contact) -> List<Event> {
   require contact.is_valid() and not @tracks.has(contact.id)
   claim @has_taken(old self, time, contact, result)
   claim @has_measured(old self, contact) and identical(@pen_memory, old @pen_memory)
-  claim @gets_plain_cases_right(old self, time, contact)
+  claim @gets_plain_cases_right(old self, contact)
   claim @is_told_by(old self, result)
 
   trace = Trace(time, contact)
-  var scene = @scene(time)
+  var scene = @scene()
   scene.traces.push(trace)
   var events = @review(time, scene)
   if scene.is_palm(trace) {
@@ -200,15 +202,17 @@ fn Sorter.follow(edit self, time: Duration, contact: Contact) -> List<Event> {
   require contact.is_valid() and @tracks.has(contact.id)
   claim @has_taken(old self, time, contact, result)
   claim @has_measured(old self, contact) and identical(@pen_memory, old @pen_memory)
-  claim @gets_plain_cases_right(old self, time, contact)
+  claim @gets_plain_cases_right(old self, contact)
   claim @is_told_by(old self, result)
 
   // The review comes before the move, so that a report that gives a palm away draws nothing.
   @tracks[contact.id].trace.follow(contact)
   prove @is_told_by(old self, [])
-  scene = @scene(time)
+  scene = @scene()
   prove if contact.size >= 30.0 { scene.is_palm(@tracks[contact.id].trace) }
-  prove if contact.size <= 15.0 and (old self).is_quiet_for(contact.id, time) {
+  prove if contact.size <= 15.0
+      and (old self).has_only_fingertip(contact.id)
+      and @presence() == :unseen {
     not scene.is_palm(@tracks[contact.id].trace)
   }
 
@@ -251,7 +255,7 @@ fn Sorter.review(edit self, time: Duration, scene: Scene) -> List<Event> {
   events
 }
 
-fn Sorter.scene(self, time: Duration) -> Scene {
+fn Sorter.scene(self) -> Scene {
   claim every trace in result.traces { identical(@trace(trace.id), some(trace)) }
   claim every _, track in @tracks {
     any trace in result.traces { identical(trace, track.trace) }
@@ -259,7 +263,7 @@ fn Sorter.scene(self, time: Duration) -> Scene {
 
   Scene {
     traces: @tracks.map((_, track) => track.trace),
-    tip: @pen_memory.tip(time),
+    tip: @pen_memory.tip(),
     lean: @handedness.lean,
   }
 }

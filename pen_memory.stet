@@ -23,6 +23,7 @@ pub fn PenMemory.see(edit self, time: Duration, pen: Pen) {
   claim @presence() == presence_after((old self).presence(), time, pen)
   claim if @is_down() { pen is :down(_) }
 
+  @forget_if_stale(time)
   match pen {
     :hover(at) | :down(at) => {
       // A position that isn't a number says nothing about where the hand is, but the report still
@@ -35,25 +36,28 @@ pub fn PenMemory.see(edit self, time: Duration, pen: Pen) {
     }
     :away => {
       if @last is some(last) and last.is_in_range {
-        // A stale position is dropped, or a clock that was set back would come round to it again.
-        @last = if last.is_fresh(time) {
-          Sighting { tip: Tip { at: last.tip.at, is_down: false }, time, is_in_range: false }
-        } else {
-          none
-        }
+        @last = Sighting { tip: Tip { at: last.tip.at, is_down: false }, time, is_in_range: false }
       }
     }
   }
 }
 
-// Where the pen is or just was, or none if it hasn't been seen lately.
-pub fn PenMemory.tip(self, time: Duration) -> Tip? {
-  claim (result is not none) == is_pen_about(@presence(), time)
+// Takes the time of any report. A stale position is dropped, or a clock that was set back would
+// come round to it again.
+pub fn PenMemory.forget_if_stale(edit self, time: Duration) {
+  claim @presence() == presence_at((old self).presence(), time)
+  claim @presence() == :unseen or identical(self, old self)
+
+  if @last is some(last) and not last.is_fresh(time) { @last = none }
+}
+
+// Where the pen is or just was as of the last report, or none if it hasn't been seen lately.
+pub fn PenMemory.tip(self) -> Tip? {
+  claim (result is none) == (@presence() == :unseen)
   claim if result is some(tip) and @presence() is :left(_) { not tip.is_down }
   claim if result is some(tip) { tip.is_down == @is_down() }
 
-  last = try @last
-  if last.is_fresh(time) { last.tip } else { none }
+  @last?.tip
 }
 
 // The pen's reports and the contacts' may be a little out of order, so an age can be negative.

@@ -75,20 +75,13 @@ spec fn Sorter.heeds(self, before: Sorter, id: ContactId, scene: Scene) -> Bool 
 
 // A contact as large as a palm is rejected unless it's past its grace period, and a lone fingertip
 // isn't. The sizes are written out, so that a slip in the code's constants can't pass.
-internal spec fn Sorter.gets_plain_cases_right(
-  self,
-  before: Sorter,
-  time: Duration,
-  contact: Contact,
-) -> Bool {
+internal spec fn Sorter.gets_plain_cases_right(self, before: Sorter, contact: Contact) -> Bool {
   (if contact.size >= 30.0 { @verdict(contact.id) is some(:palm | :finger(_)) })
-    and if contact.size <= 15.0 and before.is_quiet_for(contact.id, time) {
-      @stroke_of(contact.id) is not none
-    }
-}
-
-spec fn Sorter.is_quiet_for(self, id: ContactId, time: Duration) -> Bool {
-  @has_only_fingertip(id) and not is_pen_about(@presence(), time)
+    and if contact.size <= 15.0
+        and before.has_only_fingertip(contact.id)
+        and @presence() == :unseen {
+          @stroke_of(contact.id) is not none
+        }
 }
 
 // Nothing is on the glass but perhaps this contact, as a fingertip.
