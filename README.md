@@ -40,17 +40,17 @@ demo/main.stet is a longer example, a notepad that keeps and erases marks.
 | `touch(time, contact)` | Reports a contact that has landed or moved. It fails with `InvalidContact`, and changes nothing, if a number isn't finite or the size is negative. |
 | `pen(time, pen)` | Reports the pen as `:hover(point)`, `:down(point)` or `:away`. End each pen stroke with `:hover` or `:away`. |
 | `lift(id)` | Reports that a contact has left the glass. |
-| `lift_all()` | Lifts every contact, for when reports stop, as when the window loses the focus. |
+| `lift_all()` | Lifts every contact, for when reports stop, as when the window loses the focus. It leaves the pen alone, so report that as `:away` too. |
 | `verdict(id)` | Says whether a contact is `:provisional`, a `:finger` for good, or a `:palm`. |
 | `hand()` | Says which hand is writing, or none while that's unclear. |
 
 - **Lengths are in millimeters,** with x to the writer's right and y toward the writer. A contact's size is its longest diameter, or 0 if the tablet doesn't say.
 - **Times are Durations** from any fixed start, on one clock for the pen and the contacts. There's no timer to run.
-- **Keep marks by stroke,** and not by contact. A tablet reuses its contact ids, but a `StrokeId` is never used twice.
-- **The grace period is 500 ms** from a contact's landing, unless you pass another. A stroke that outlasts it, or is released first, stays even if it was a hand.
+- **Keep marks by stroke,** and not by contact. A tablet reuses its contact ids, but a Sorter never uses a `StrokeId` twice. Every Sorter numbers its strokes from 0, so keep each one's marks apart.
+- **The grace period is 500 ms** from a contact's landing, unless you pass another. A stroke that outlasts it, or is released first, stays even if it was a hand. Pass reports on in nearly the order that they were made: one that's stamped a whole grace period before a landing is taken for a jump of the clock, and ends that grace period too.
 
 ## How it decides
-Each report has every contact that's still in its grace period weighed again. One that's 30 mm across, or has 100 points, is a palm.
+Each report has every contact that's still in its grace period weighed again. One that's 30 mm across, or has 100 points, is a palm. A contact's size here is the largest that it has had.
 
 | Sign | Points |
 |-|-|
@@ -59,7 +59,7 @@ Each report has every contact that's still in its grace period weighed again. On
 | Movement beyond what growth explains, from 2 to 10 mm | 0 to -60 |
 | Being from 55 to 25 mm off the edge of a contact that's a palm by size and growth | 0 to 100 |
 | Each of up to two others that landed within 35 mm and 150 ms | 20 |
-| Being within 110 mm of the pen, fading by 160 mm, or from 40 to 80 mm beyond its tip | 70 if it hovers or has just left, 100 if it's down |
+| Being near the pen. This fades out from 110 to 160 mm away, and from 40 to 80 mm beyond its tip | 70 if it hovers or has just left, 100 if it's down |
 | There, being from 0 to 20 mm to the writing hand's side, or to the other | up to 50 more, or 50 fewer |
 
 The hand is learned from the side of the pen that the palm rests on. The belief has five steps each way, each worth 10 of the last row's points, and a pen stroke moves it by one. `hand()` answers from the third step, so learning takes three strokes from scratch, and at most eight when the tablet changes hands.
@@ -71,8 +71,8 @@ These hold for any reports, in any order and with any times. The laws about whol
 - A contact that's judged to be a palm stays one, and draws nothing, until it lifts. Each valid report of a contact that isn't a palm is forwarded unchanged, and once, by the same call.
 - The pen counts as down only if its last report said so.
 - A contact's report is refused exactly if a number isn't finite or its size is negative, and then nothing changes.
-- A stroke is never canceled by a report that's stamped at or after the end of its grace period, nor by any report that follows one. A report that's refused as invalid doesn't count.
-- A report of 30 mm or more gets its contact rejected, unless its grace period is over.
+- Once a stroke has begun, it's never canceled by a report that's stamped at or after the end of its grace period, nor by any report that follows one. A report that's refused as invalid doesn't count.
+- A report of 30 mm or more gets its contact rejected, unless its grace period is over, which a jump of the clock can bring about early.
 - After any session, a fingertip (15 mm across or less) that's alone on the glass, with no pen about, makes one stroke that has all of its reports and is released. No pen is about if none has been seen, if it left at least 500 ms ago, or if it hasn't left and its last position is at least 2 s old. Once any report has found no pen about, there's none until the pen is next seen, whatever the clock does.
 - One pen stroke never turns `hand()` from one hand to the other.
 - The belief moves toward a hand only when the pen is down, and a contact that has been over 15 mm across was last reported beside the tip on that side. "Beside" is within 110 mm, at least 10 mm to the side and no more than 40 mm beyond it. So a palm on the right never counts for the left hand.
@@ -82,6 +82,7 @@ These hold for any reports, in any order and with any times. The laws about whol
 ## What's only tested
 The proofs of a verdict stop at the two plain cases, a lone fingertip and a 30 mm contact. These are only tested:
 - The points in the table, and how they add up. Each sign is tested at both ends of its range, and random sessions are compared with a plain model of the table (tests/model.tests). So a change to a weight has to be made in the table, the tests and the model too.
+- That a gesture of several fingers is kept, and that leaving out a size doesn't count against a contact.
 - Which position of the pen is remembered, and that it counts as down while it writes.
 - Which palm teaches the hand when there's one on each side, and whether one of under 30 mm does.
 
