@@ -200,6 +200,7 @@ pub fn draw_with_fingertip(
 
   var sorter = after_session(grace, hand, earlier), events = List<Event>()
   for at, (time, contact) in touches {
+    // The landing has the pen forgotten, so the later reports' times don't matter.
     invariant sorter.presence() == if at == 0 { presence_in(earlier) } else { :unseen }
     invariant events.size == at and sorter.has_only_fingertip(id)
     invariant if at == 0 { sorter.verdict(id) is none }
