@@ -133,9 +133,9 @@ pub data Scene { traces: List<Trace>, tip: Tip?, lean: Lean }
 
 pub fn Scene.is_palm(self, trace: Trace) -> Bool {
   claim if trace.largest_size >= 30.0 { result }
-  claim if trace.largest_size <= 15.0
-      and @tip is none
-      and @traces.all(other => other.id == trace.id) {
+  claim if trace.largest_size <= 22.0
+      and is_clear_of_pen(trace, @tip)
+      and every other in @traces { is_clear_of(trace, other) } {
     not result
   }
 
@@ -149,7 +149,7 @@ pub fn Scene.is_palm(self, trace: Trace) -> Bool {
 pub fn Scene.palm_side(self, tip: Point) -> Hand? {
   claim if result is some(side) {
     any trace in @traces {
-      trace.largest_size > 15.0 and rests_beside(trace.at, tip, side)
+      trace.largest_size > 22.0 and rests_beside(trace.at, tip, side)
     }
   }
 
@@ -158,7 +158,7 @@ pub fn Scene.palm_side(self, tip: Point) -> Hand? {
       trace.largest_size >= 30.0 and rests_beside(trace.at, tip, side)
     })
         and every trace in @traces {
-          trace.largest_size <= 15.0 or rests_beside(trace.at, tip, side)
+          trace.largest_size <= 22.0 or rests_beside(trace.at, tip, side)
         } {
       result == side
     }
@@ -170,10 +170,29 @@ pub fn Scene.palm_side(self, tip: Point) -> Hand? {
   if across >= 10.0 { :right } else if across <= -10.0 { :left } else { none }
 }
 
-// Where a palm has to be to teach the hand, with NOTES.md's lengths written out.
+// The terms below have README.md's and NOTES.md's lengths written out, so that a slip in the code's
+// constants can't pass.
+
+spec fn length(from: Point, to: Point) -> F64 {
+  (across, down) = (to.x - from.x, to.y - from.y)
+  (across * across + down * down).sqrt()
+}
+
+// There's no pen about, or it's too far away to count against the contact.
+pub spec fn is_clear_of_pen(trace: Trace, tip: Tip?) -> Bool {
+  pen = tip else return true
+  length(pen.at, trace.at) >= 160.0 or trace.at.y - pen.at.y <= -80.0
+}
+
+// The other contact is too small, or too far away, to count against this one as a palm.
+pub spec fn is_clear_of(trace: Trace, other: Trace) -> Bool {
+  other.largest_size <= 22.0 or length(trace.at, other.at) - other.largest_size / 2.0 >= 55.0
+}
+
+// Where a palm has to be to teach the hand.
 pub spec fn rests_beside(at: Point, tip: Point, side: Hand) -> Bool {
   (across, down) = (at.x - tip.x, at.y - tip.y)
-  (across * across + down * down).sqrt() <= 110.0 and down >= -40.0 and match side {
+  length(tip, at) <= 110.0 and down >= -40.0 and match side {
     :left => across <= -10.0
     :right => across >= 10.0
   }

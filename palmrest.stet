@@ -8,7 +8,7 @@ part terms
 
 must only panic explicitly
 
-import ./evidence { Scene, Trace, rests_beside }
+import ./evidence { Scene, Trace, is_clear_of, is_clear_of_pen, rests_beside }
 import ./handedness { Handedness }
 import ./input
 import ./pen_memory { PenMemory, Presence, presence_after, presence_at }
@@ -93,6 +93,7 @@ pub fn Sorter.pen(edit self, time: Duration, pen: Pen) -> List<Event> {
   claim @grace == old @grace and @stroke_count == old @stroke_count
   claim @presence() == presence_after((old self).presence(), time, pen)
   claim if @pen_memory.is_down() { pen is :down(_) }
+  claim @spares_clear_fingers(old self)
 
   // One pen stroke moves the belief about the hand by a step at most.
   claim (@handedness.lean - old @handedness.lean).abs() <= 1
@@ -210,12 +211,6 @@ fn Sorter.follow(edit self, time: Duration, contact: Contact) -> List<Event> {
   prove @is_told_by(old self, [])
   scene = @scene()
   prove if contact.size >= 30.0 { scene.is_palm(@tracks[contact.id].trace) }
-  prove if contact.size <= 15.0
-      and (old self).has_only_fingertip(contact.id)
-      and @presence() == :unseen {
-    not scene.is_palm(@tracks[contact.id].trace)
-  }
-
   var events = @review(time, scene)
   prove @is_told_by(old self, events)
   if @tracks[contact.id].verdict.stroke() is some(stroke) { events.push(:moved(stroke, contact)) }

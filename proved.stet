@@ -183,9 +183,9 @@ fn after_session(grace: Grace, hand: Hand?, reports: [Report]) -> Sorter {
   sorter
 }
 
-// After any session, a fingertip lands with no pen about, and then moves and lifts, whatever the
+// After any session, a finger lands with no pen about, and then moves and lifts, whatever the
 // clock does. The application hears of one stroke, with every report in it, and keeps it.
-pub fn draw_with_fingertip(
+pub fn draw_with_finger(
   grace: Grace,
   hand: Hand?,
   earlier: [Report],
@@ -193,7 +193,7 @@ pub fn draw_with_fingertip(
   touches: [(Duration, Contact)],
 ) -> List<Event> {
   proved require touches.size > 0 and not is_pen_about(presence_in(earlier), touches[0].0)
-  proved require every (_, contact) in touches { contact.id == id and is_fingertip(contact) }
+  proved require every (_, contact) in touches { contact.id == id and is_finger(contact) }
 
   claim result.size == touches.size + 1
   claim result[touches.size] is :released(stroke) and draws(result[..touches.size], stroke, touches)
@@ -202,23 +202,73 @@ pub fn draw_with_fingertip(
   for at, (time, contact) in touches {
     // The landing has the pen forgotten, so the later reports' times don't matter.
     invariant sorter.presence() == if at == 0 { presence_in(earlier) } else { :unseen }
-    invariant events.size == at and sorter.has_only_fingertip(id)
+    invariant events.size == at and sorter.has_only_fingers()
     invariant if at == 0 { sorter.verdict(id) is none }
     invariant if at > 0 {
       sorter.stroke_of(id) is some(stroke) and draws(events, stroke, touches[..at])
     }
 
-    events.append(touch_alone(edit sorter, time, contact))
+    events.append(touch_among_fingers(edit sorter, time, contact))
   }
 
   events + sorter.lift(id)
 }
 
-fn touch_alone(edit sorter: Sorter, time: Duration, contact: Contact) -> List<Event> {
-  proved require is_fingertip(contact) and sorter.has_only_fingertip(contact.id)
+// After any session, any number of fingers land, spread, move and lift, with no pen about as the
+// first lands. It returns each report's events: every touch is forwarded, and nothing is canceled.
+pub fn make_gesture(
+  grace: Grace,
+  hand: Hand?,
+  earlier: [Report],
+  gesture: [Report],
+) -> List<List<Event>> {
+  proved require gesture.first() is some(:touch(time, _))
+    and not is_pen_about(presence_in(earlier), time)
+
+  proved require every report in gesture { is_of_fingers(report) }
+
+  claim result.size == gesture.size
+  claim every at, report in gesture { is_passed_on(report, result[at]) }
+
+  var sorter = after_session(grace, hand, earlier), answers = List<List<Event>>()
+  for at, report in gesture {
+    invariant sorter.presence() == if at == 0 { presence_in(earlier) } else { :unseen }
+    invariant answers.size == at and sorter.has_only_fingers()
+    invariant every done in 0..at { is_passed_on(gesture[done], answers[done]) }
+
+    answers.push(
+      if report is :touch(time, contact) {
+        touch_among_fingers(edit sorter, time, contact)
+      } else {
+        play(edit sorter, report)
+      }
+    )
+  }
+
+  answers
+}
+
+spec fn is_of_fingers(report: Report) -> Bool {
+  match report {
+    :touch(_, contact) => is_finger(contact)
+    :lift(_) | :lift_all => true
+    :pen(_, _) => false
+  }
+}
+
+spec fn is_passed_on(report: Report, events: [Event]) -> Bool {
+  if report is :touch(_, contact) {
+    events is [:began(_, sent) | :moved(_, sent)] and identical(sent, contact)
+  } else {
+    every event in events { event is :released(_) }
+  }
+}
+
+fn touch_among_fingers(edit sorter: Sorter, time: Duration, contact: Contact) -> List<Event> {
+  proved require is_finger(contact) and sorter.has_only_fingers()
   proved require not is_pen_about(sorter.presence(), time)
 
-  claim sorter.presence() == :unseen and sorter.has_only_fingertip(contact.id)
+  claim sorter.presence() == :unseen and sorter.has_only_fingers()
   claim result.size == 1
   claim sorter.stroke_of(contact.id) is some(stroke)
     and if (old sorter).verdict(contact.id) is none {
@@ -230,7 +280,7 @@ fn touch_alone(edit sorter: Sorter, time: Duration, contact: Contact) -> List<Ev
   play(edit sorter, :touch(time, contact))
 }
 
-spec fn is_fingertip(contact: Contact) -> Bool { is_well_formed(contact) and contact.size <= 15.0 }
+spec fn is_finger(contact: Contact) -> Bool { is_well_formed(contact) and contact.size <= 22.0 }
 
 // Whether the events are just these reports, as one stroke.
 spec fn draws(events: [Event], stroke: StrokeId, touches: [(Duration, Contact)]) -> Bool {
@@ -252,8 +302,9 @@ pub fn write_one_stroke(edit sorter: Sorter, reports: [Report]) {
   }
 }
 
-// No report moves the belief toward a side, unless the pen is down and something larger than a
-// fingertip rests on that side of it. So a palm on the right never counts for the left hand.
+// No report moves the belief toward a side, unless the pen is down and something that has been over
+// 22 mm rests on that side of it. So a finger teaches nothing, and a palm on the right never counts
+// for the left hand.
 pub fn learn_from(edit sorter: Sorter, report: Report) {
   claim every side: Hand {
     if sorter.belief_in(side) > (old sorter).belief_in(side) {

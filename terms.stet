@@ -73,21 +73,34 @@ spec fn Sorter.heeds(self, before: Sorter, id: ContactId, scene: Scene) -> Bool 
   }
 }
 
-// A contact as large as a palm is rejected unless it's past its grace period, and a lone fingertip
-// isn't. The sizes are written out, so that a slip in the code's constants can't pass.
+// A contact as large as a palm is rejected unless it's past its grace period, and a finger in the
+// clear isn't. The sizes are written out, so that a slip in the code's constants can't pass.
 internal spec fn Sorter.gets_plain_cases_right(self, before: Sorter, contact: Contact) -> Bool {
   (if contact.size >= 30.0 { @verdict(contact.id) is some(:palm | :finger(_)) })
-    and if contact.size <= 15.0
-        and before.has_only_fingertip(contact.id)
-        and @presence() == :unseen {
-          @stroke_of(contact.id) is not none
-        }
+    and @spares_clear_fingers(before)
 }
 
-// Nothing is on the glass but perhaps this contact, as a fingertip.
-internal spec fn Sorter.has_only_fingertip(self, id: ContactId) -> Bool {
-  every other, track in @tracks {
-    other == id and track.verdict is not :palm and track.trace.largest_size <= 15.0
+// No finger in the clear has just been rejected.
+internal spec fn Sorter.spares_clear_fingers(self, before: Sorter) -> Bool {
+  every id: ContactId {
+    if @is_clear_finger(id) and before.verdict(id) != :palm { @verdict(id) != :palm }
+  }
+}
+
+// Whether a contact is finger-sized, with neither the pen nor anything larger near it.
+internal spec fn Sorter.is_clear_finger(self, id: ContactId) -> Bool {
+  trace = @trace(id) else return false
+  trace.largest_size <= 22.0
+    and is_clear_of_pen(trace, @pen_memory.tip())
+    and every other_id: ContactId {
+      if @trace(other_id) is some(other) { is_clear_of(trace, other) }
+    }
+}
+
+// Everything on the glass is finger-sized, and is being forwarded.
+internal spec fn Sorter.has_only_fingers(self) -> Bool {
+  every _, track in @tracks {
+    track.verdict is not :palm and track.trace.largest_size <= 22.0
   }
 }
 
@@ -130,21 +143,21 @@ internal spec fn Sorter.belief_in(self, side: Hand) -> Int {
   if side is :right { @handedness.lean } else { -@handedness.lean }
 }
 
-// Whether something larger than a fingertip rests on that side of the tip.
+// Whether something that isn't finger-sized rests on that side of the tip.
 internal spec fn Sorter.may_have_palm_on(self, side: Hand, tip: Point) -> Bool {
   any id: ContactId {
-    @trace(id) is some(trace) and trace.largest_size > 15.0 and rests_beside(trace.at, tip, side)
+    @trace(id) is some(trace) and trace.largest_size > 22.0 and rests_beside(trace.at, tip, side)
   }
 }
 
-// Whether a plain palm rests on that side of the tip, with nothing but fingertips anywhere else.
+// Whether a plain palm rests on that side of the tip, with nothing but fingers anywhere else.
 internal spec fn Sorter.has_clear_palm_on(self, side: Hand, tip: Point) -> Bool {
   (any id: ContactId {
     @trace(id) is some(trace) and trace.largest_size >= 30.0 and rests_beside(trace.at, tip, side)
   })
     and every id: ContactId {
       if @trace(id) is some(trace) {
-        trace.largest_size <= 15.0 or rests_beside(trace.at, tip, side)
+        trace.largest_size <= 22.0 or rests_beside(trace.at, tip, side)
       }
     }
 }

@@ -48,6 +48,8 @@ fn Patch.shape(self) -> Int {
   percent(@size(), 15.0, 30.0) + 60 * percent(@growth(), 4.0, 12.0) / 100
 }
 
+fn Patch.is_palm_by_shape(self) -> Bool { @size() > 22.0 and @shape() >= 100 }
+
 fn Patch.movement(self) -> Int {
   farthest = @reports.map(report => distance(@start(), report.at)).max() else panic("it has landed")
   -60 * percent(farthest - @growth(), 2.0, 10.0) / 100
@@ -85,15 +87,17 @@ fn Model.pen_points(self, at: Point) -> Int {
 fn Model.is_palm(self, id: ContactId) -> Bool {
   patch = @patches[id]
   others = @patches.keys().filter(other => other != id).map(other => @patches[other])
-  palms = others.filter(other => other.shape() >= 100)
+  palms = others.filter(other => other.is_palm_by_shape())
   gap = palms.map(palm => distance(patch.at(), palm.at()) - palm.size() / 2.0).min()
   beside_palm = gap.map(nearest => 100 - percent(nearest, 25.0, 55.0)) else 0
   companions = others.count(other => {
     (other.landed - patch.landed).abs() <= 150ms and distance(other.start(), patch.start()) <= 35.0
   })
 
-  points = patch.shape() + patch.movement() + beside_palm + 20 * min(companions, 2)
-  patch.size() >= 30.0 or points + @pen_points(patch.at()) >= 100
+  near_pen = @pen_points(patch.at())
+  points = patch.shape() + patch.movement() + beside_palm + 20 * min(companions, 2) + near_pen
+  can_be_rejected = patch.size() > 22.0 or near_pen > 0 or beside_palm > 0
+  can_be_rejected and (patch.size() >= 30.0 or points >= 100)
 }
 
 fn Model.judge(edit self, time: Duration) {
@@ -115,7 +119,7 @@ fn Model.touch(edit self, time: Duration, contact: Contact) {
 
 fn Model.learn(edit self, tip: Point) {
   palms = @patches.values().filter(patch => {
-    patch.shape() >= 100 and distance(patch.at(), tip) <= 110.0 and tip.y - patch.at().y <= 40.0
+    patch.is_palm_by_shape() and distance(patch.at(), tip) <= 110.0 and tip.y - patch.at().y <= 40.0
   })
 
   nearest = palms.min_by(palm => distance(palm.at(), tip)) else return
