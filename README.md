@@ -50,17 +50,19 @@ demo/main.stet is a longer example, a notepad that keeps and erases marks.
 - **The grace period is 500 ms** from a contact's landing, unless you pass another. A stroke that outlasts it, or is released first, stays even if it was a hand. Pass reports on in nearly the order that they were made: one that's stamped a whole grace period before a landing is taken for a jump of the clock, and ends that grace period too.
 
 ## How it decides
-Each report has every contact that's still in its grace period weighed again. One that's 30 mm across, or has 100 points, is a palm. A contact's size here is the largest that it has had.
+Each report has every contact that's still in its grace period weighed again. One that's 30 mm across, or has 100 points, is a palm, except as said below for one that's finger-sized. A contact's size here is the largest that it has had.
 
 | Sign | Points |
 |-|-|
 | Size, from 15 to 30 mm | 0 to 100 |
 | Growth since the first report that gave a size, from 4 to 12 mm | 0 to 60 |
 | Movement beyond what growth explains, from 2 to 10 mm | 0 to -60 |
-| Being from 55 to 25 mm off the edge of a contact that's a palm by size and growth | 0 to 100 |
+| Being from 55 to 25 mm off the edge of a contact that's a palm by size and growth: over 22 mm, with 100 points from the first two rows | 0 to 100 |
 | Each of up to two others that landed within 35 mm and 150 ms | 20 |
 | Being near the pen. This fades out from 110 to 160 mm away, and from 40 to 80 mm beyond its tip | 70 if it hovers or has just left, 100 if it's down |
 | There, being from 0 to 20 mm to the writing hand's side, or to the other | up to 50 more, or 50 fewer |
+
+**A contact is finger-sized** until the report in which it passes 22 mm, and so is one with no size. It can be rejected only while it has some points for being near the pen or off the edge of a palm, and it's then weighed by the whole table. Its size, its growth and the others that landed with it are never enough without one of those two, so a pen or a palm that's too far away to give it points changes nothing. It never counts as a palm against its neighbors, and doesn't teach the hand. The price is that **a hand whose patches all stay at 22 mm or less keeps its marks,** unless the pen comes near in time.
 
 The hand is learned from the side of the pen that the palm rests on. The belief has five steps each way, each worth 10 of the last row's points, and a pen stroke moves it by one. `hand()` answers from the third step, so learning takes three strokes from scratch, and at most eight when the tablet changes hands.
 
@@ -73,16 +75,18 @@ These hold for any reports, in any order and with any times. The laws about whol
 - A contact's report is refused exactly if a number isn't finite or its size is negative, and then nothing changes.
 - Once a stroke has begun, it's never canceled by a report that's stamped at or after the end of its grace period, nor by any report that follows one. A report that's refused as invalid doesn't count.
 - A report of 30 mm or more gets its contact rejected, unless its grace period is over, which a jump of the clock can bring about early.
-- After any session, a fingertip (15 mm across or less) that's alone on the glass, with no pen about, makes one stroke that has all of its reports and is released. No pen is about if none has been seen, if it left at least 500 ms ago, or if it hasn't left and its last position is at least 2 s old. Once any report has found no pen about, there's none until the pen is next seen, whatever the clock does.
+- No report gets a finger-sized contact rejected while both the pen and everything over 22 mm are out of range of it. The pen is out of range if none is about, if it's remembered at least 160 mm away, or if the contact is at least 80 mm beyond its tip. Another contact is out of range from 55 mm off its edge.
+- After any session, if the glass is clear and no pen is about as a gesture begins, and only finger-sized contacts are then reported, every report of them is forwarded and no stroke is canceled. There may be any number, and they may spread, move and lift in any way.
+- After any session, a finger-sized contact that's alone on the glass, with no pen about, makes one stroke that has all of its reports and is released. No pen is about if none has been seen, if it left at least 500 ms ago, or if it hasn't left and its last position is at least 2 s old. Once any report has found no pen about, there's none until the pen is next seen, whatever the clock does.
 - One pen stroke never turns `hand()` from one hand to the other.
-- The belief moves toward a hand only when the pen is down, and a contact that has been over 15 mm across was last reported beside the tip on that side. "Beside" is within 110 mm, at least 10 mm to the side and no more than 40 mm beyond it. So a palm on the right never counts for the left hand.
-- Until its fifth step, a pen stroke moves the belief a step toward a palm of 30 mm or more that's beside the tip as it lands, if anything else on the glass is a fingertip or is beside it on the same side. With such a palm alone, `hand()` gives its side after three dots of the pen from scratch, and after eight whatever came before.
+- The belief moves toward a hand only when the pen is down, and a contact that has been over 22 mm across was last reported beside the tip on that side. "Beside" is within 110 mm, at least 10 mm to the side and no more than 40 mm beyond it. So a finger-sized contact teaches nothing, and a palm on the right never counts for the left hand.
+- Until its fifth step, a pen stroke moves the belief a step toward a palm of 30 mm or more that's beside the tip as it lands, if anything else on the glass is finger-sized or is beside it on the same side. With such a palm alone, `hand()` gives its side after three dots of the pen from scratch, and after eight whatever came before.
 - Every call that takes a report ends, and `pen`, `lift` and `lift_all` never panic. `touch` can panic only once a Sorter has begun 2^56 strokes, which would take 2,000 years at a million a second. That's the one call of `panic` that `stet add` mentions.
 
 ## What's only tested
-The proofs of a verdict stop at the two plain cases, a lone fingertip and a 30 mm contact. These are only tested:
+The proofs of a verdict stop at the two plain cases, a finger-sized contact with nothing in range and a 30 mm contact. These are only tested:
 - The points in the table, and how they add up. Each sign is tested at both ends of its range, and random sessions are compared with a plain model of the table (tests/model.tests). So a change to a weight has to be made in the table, the tests and the model too.
-- That a gesture of several fingers is kept, and that leaving out a size doesn't count against a contact.
+- What becomes of a finger-sized contact that has the pen or something over 22 mm in range, and that leaving out a size doesn't count against a contact.
 - Which position of the pen is remembered, and that it counts as down while it writes.
 - Which palm teaches the hand when there's one on each side, and whether one of under 30 mm does.
 

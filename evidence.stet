@@ -1,8 +1,8 @@
 // Weighs the signs that a contact is part of a resting hand. It only advises: track.stet decides
 // whether a contact can still be rejected.
 //
-// Each sign is worth some points, and a contact that reaches palm_points is a palm. Lengths are in
-// millimeters.
+// Each sign is worth some points, and a contact that reaches palm_points is a palm, unless it's
+// finger-sized with no pen or palm nearby. Lengths are in millimeters.
 
 import ./handedness { Hand, Lean }
 import ./input { Contact, ContactId, Point }
@@ -11,7 +11,8 @@ import ./pen_memory { Tip }
 const palm_points = 100
 
 const fingertip_size = 15.0
-const palm_size = 30.0  // No finger or thumb is this large.
+const finger_size = 22.0  // A finger or thumb may spread this far as it presses.
+const palm_size = 30.0    // No finger or thumb is this large.
 
 type Percent = Int where 0 <= it <= 100
 
@@ -63,6 +64,8 @@ fn Trace.growth(self) -> F64 {
   @largest_size - first
 }
 
+fn Trace.is_finger_sized(self) -> Bool { @largest_size <= finger_size }
+
 fn Trace.size_points(self) -> Int { ramp(@largest_size, fingertip_size, palm_size) }
 
 // A fingertip spreads by a few millimeters as it presses, and a hand by far more as it settles.
@@ -76,13 +79,24 @@ fn Trace.shape_points(self) -> Int { @size_points() + @growth_points() }
 
 // Whether it looks like a palm by itself. Only such a contact counts against those near it, so that
 // one wrong guess can't spread from finger to finger.
-fn Trace.is_palm_shaped(self) -> Bool { @shape_points() >= palm_points }
+fn Trace.is_palm_shaped(self) -> Bool { not @is_finger_sized() and @shape_points() >= palm_points }
 
 // Knuckles and the little finger rest close to the edge of the palm.
 fn Trace.points_beside(self, other: Trace) -> Int {
   if not other.is_palm_shaped() { return 0 }
   gap = @at.distance_to(other.at) - other.largest_size / 2.0
   100 - ramp(gap, 25.0, 55.0)
+}
+
+fn Trace.edge_points(self, traces: [Trace]) -> Int {
+  claim if every other in traces { is_clear_of(self, other) } { result == 0 }
+
+  var most = 0
+  for other in traces {
+    if other.id != @id { most = max(most, @points_beside(other)) }
+  }
+
+  most
 }
 
 fn Trace.landed_with(self, other: Trace) -> Bool {
@@ -92,16 +106,7 @@ fn Trace.landed_with(self, other: Trace) -> Bool {
 // The side of a hand often lands as several patches at once. So do the fingers of a gesture, which
 // is why no crowd is enough by itself.
 fn Trace.cluster_points(self, traces: [Trace]) -> Int {
-  claim if traces.all(other => other.id == @id) { result == 0 }
-
-  var beside_palm = 0, companions = 0
-  for other in traces {
-    if other.id == @id { continue }
-    beside_palm = max(beside_palm, @points_beside(other))
-    if @landed_with(other) { companions += 1 }
-  }
-
-  beside_palm + 20 * min(companions, 2)
+  20 * min(traces.count(other => other.id != @id and @landed_with(other)), 2)
 }
 
 // The hand that holds the pen rests beside the tip or nearer the writer, and only a little beyond
@@ -132,6 +137,8 @@ fn Trace.pen_points(self, tip: Tip, lean: Lean) -> Int {
 pub data Scene { traces: List<Trace>, tip: Tip?, lean: Lean }
 
 pub fn Scene.is_palm(self, trace: Trace) -> Bool {
+  claim never panics
+  claim terminates
   claim if trace.largest_size >= 30.0 { result }
   claim if trace.largest_size <= 22.0
       and is_clear_of_pen(trace, @tip)
@@ -139,8 +146,14 @@ pub fn Scene.is_palm(self, trace: Trace) -> Bool {
     not result
   }
 
-  var points = trace.shape_points() + trace.movement_points() + trace.cluster_points(@traces)
-  if @tip is some(tip) { points += trace.pen_points(tip, @lean) }
+  var nearby = trace.edge_points(@traces)
+  if @tip is some(tip) { nearby += trace.pen_points(tip, @lean) }
+
+  // Fingers that spread as they press can look just like the side of a hand, so it takes a pen or a
+  // palm nearby to reject one.
+  if trace.is_finger_sized() and nearby == 0 { return false }
+
+  points = nearby + trace.shape_points() + trace.movement_points() + trace.cluster_points(@traces)
   trace.largest_size >= palm_size or points >= palm_points
 }
 

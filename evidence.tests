@@ -57,7 +57,7 @@ test for_movement {
 
 // A fingertip that lands long after a 40 mm palm, this far off its edge.
 fn for_gap(gap: F64) -> Int {
-  Trace(1h, patch(2, 20.0 + gap, 0.0)).cluster_points([spread(40.0, 40.0)])
+  Trace(1h, patch(2, 20.0 + gap, 0.0)).edge_points([spread(40.0, 40.0)])
 }
 
 test for_gap {
@@ -72,13 +72,17 @@ test for_gap {
 
 test "a contact is palm-shaped from 100 points for its size and growth" {
   expect spread(30.0, 30.0).is_palm_shaped() and not spread(29.9, 29.9).is_palm_shaped()
-  expect spread(9.0, 21.0).is_palm_shaped() and not spread(8.0, 20.9).is_palm_shaped()
+  expect spread(14.6, 24.0).is_palm_shaped() and not spread(14.7, 24.0).is_palm_shaped()
+}
+
+test "a finger-sized contact is never palm-shaped" {
+  expect spread(8.0, 22.001).is_palm_shaped() and not spread(8.0, 22.0).is_palm_shaped()
 }
 
 test "of two palms, the nearer counts" {
   palms = [Trace(0s, patch(1, 60.0, 0.0, 40.0)), Trace(0s, patch(2, -67.5, 0.0, 40.0))]
   finger = Trace(1h, patch(3, 0.0, 0.0))
-  expect finger.cluster_points(palms) == 50 and finger.cluster_points(palms.reversed()) == 50
+  expect finger.edge_points(palms) == 50 and finger.edge_points(palms.reversed()) == 50
 }
 
 // A fingertip, and some others that land this far from it and this long after it.

@@ -193,6 +193,11 @@ fn Sorter.land(edit self, time: Duration, contact: Contact) -> List<Event> {
     events.push(:began(stroke, contact))
   }
 
+  prove every other in scene.traces { identical(@trace(other.id), some(other)) }
+  prove every id: ContactId {
+    if @is_clear_finger(id) { not scene.is_palm(@tracks[id].trace) }
+  }
+
   events
 }
 
@@ -213,6 +218,10 @@ fn Sorter.follow(edit self, time: Duration, contact: Contact) -> List<Event> {
   prove if contact.size >= 30.0 { scene.is_palm(@tracks[contact.id].trace) }
   var events = @review(time, scene)
   prove @is_told_by(old self, events)
+  prove every id: ContactId {
+    if @is_clear_finger(id) { not scene.is_palm(@tracks[id].trace) }
+  }
+
   if @tracks[contact.id].verdict.stroke() is some(stroke) { events.push(:moved(stroke, contact)) }
   events
 }

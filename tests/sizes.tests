@@ -5,7 +5,7 @@ import random
 import ./helpers { contact, first }
 
 test "a steady thumb is kept if its first report has no size" {
-  thumb = contact(1, 50.0, 50.0, 22.0)
+  thumb = contact(1, 50.0, 50.0, each(22.0, 24.0))
   var sorter = Sorter()
   _ = sorter.touch(0s, contact(1, 50.0, 50.0, 0.0))
   expect sorter.touch(10ms, thumb) == [:moved(first, thumb)]
@@ -13,6 +13,9 @@ test "a steady thumb is kept if its first report has no size" {
 
 test "a tap of three fingers is kept if its first reports have no size" {
   var sorter = Sorter()
+
+  // Growth only counts against a finger if something is near, such as this pen at its reach's edge.
+  if each(false, true) { _ = sorter.pen(0s, :hover(Point { x: 17.0, y: -100.0 })) }
   for id in 0..3 { _ = sorter.touch(0s, contact(id, F64(id) * 17.0, 50.0, 0.0)) }
   for id in 0..3 {
     _ = sorter.touch(10ms, contact(id, F64(id) * 17.0, 50.0, 12.0))
@@ -24,7 +27,7 @@ test "a tap of three fingers is kept if its first reports have no size" {
 test "a steady thumb doesn't teach the hand if its first report has no size" {
   var sorter = Sorter()
   _ = sorter.touch(0s, contact(1, 50.0, 50.0, 0.0))
-  _ = sorter.touch(10ms, contact(1, 50.0, 50.0, 22.0))
+  _ = sorter.touch(10ms, contact(1, 50.0, 50.0, each(22.0, 24.0)))
   for _ in 0..3 {
     _ = sorter.pen(1s, :down(Point { x: 120.0, y: 40.0 }))
     _ = sorter.pen(1s, :away)
