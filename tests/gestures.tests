@@ -154,3 +154,13 @@ test "a thumb that's over 22 mm but isn't a palm doesn't get spreading fingers r
   for id in 1..=3 { _ = sorter.touch(1.05s, one_of_three(id, 15.0)) }
   expect sorter.lift_all().count(event => event is :released(_)) == 4
 }
+
+test "a gesture may have ten fingers" {
+  var sorter = Sorter()
+  for id in 0..10 {
+    finger = contact(id, F64(id) * 20.0, 100.0, 10.0)
+    expect sorter.touch(0ms, finger) == [:began(StrokeId(id), finger)]
+  }
+
+  for id in 0..10 { expect sorter.lift(id) == [:released(StrokeId(id))] }
+}

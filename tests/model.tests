@@ -175,10 +175,11 @@ test "every verdict, and the hand, agree with the model after each report" (seed
   var sorter = Sorter(hand: [some(Hand.left), none, some(Hand.right)][start])
   var model = Model { belief: [-5, 0, 5][start] }, time = 0s
   spread = [30.0, 70.0, 120.0][rng.below(3)]
+  id_count = if rng.chance(0.25) { 12 } else { 4 }
   for _ in 0..500 {
     // Times are whole tens of milliseconds, so that they often fall exactly on a limit.
     time += 10ms * if rng.chance(0.03) { rng.between(-250, 250) } else { rng.between(-1, 6) }
-    id = rng.below(4)
+    id = rng.below(id_count)
     match rng.below(10) {
       0..=1 => {
         _ = sorter.lift(id)
@@ -198,7 +199,7 @@ test "every verdict, and the hand, agree with the model after each report" (seed
     }
 
     expect sorter.hand() == model.hand()
-    for each_id in 0..4 {
+    for each_id in 0..id_count {
       expect sorter.verdict(each_id).map(kind_of) == model.patches.get(each_id)?.kind
     }
   }
