@@ -72,6 +72,7 @@ These hold for any reports, in any order and with any times. The laws about whol
 - Every stroke begins once, may move, and has had exactly one release or cancellation by the time its contact has lifted. Nothing is heard of it afterward.
 - A contact that's judged to be a palm stays one, and draws nothing, until it lifts. Each valid report of a contact that isn't a palm is forwarded unchanged, and once, by the same call.
 - The pen counts as down only if its last report said so.
+- A contact has a size to measure its growth from as soon as, and only when, a report has given one that isn't 0.
 - A contact's report is refused exactly if a number isn't finite or its size is negative, and then nothing changes.
 - Once a stroke has begun, it's never canceled by a report that's stamped at or after the end of its grace period, nor by any report that follows one. A report that's refused as invalid doesn't count.
 - A report of 30 mm or more gets its contact rejected, unless its grace period is over, which a jump of the clock can bring about early.

@@ -37,6 +37,9 @@ pub type Trace {
 }
   claim @largest_size >= 0.0
 
+  // Any size but 0 is a measurement, however small.
+  claim (@first_size is none) == (@largest_size == 0.0)
+
 pub fn Trace.new(time: Duration, contact: Contact) -> Trace {
   require contact.is_valid()
 
@@ -52,6 +55,8 @@ pub fn Trace.new(time: Duration, contact: Contact) -> Trace {
 }
 
 pub fn Trace.follow(edit self, contact: Contact) {
+  require contact.is_valid()
+
   @at = contact.at
   if @first_size is none { @first_size = contact.known_size() }
   if contact.size > @largest_size { @largest_size = contact.size }

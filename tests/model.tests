@@ -162,7 +162,7 @@ fn next_report(edit rng: random.Rng, model: Model, id: ContactId, spread: F64) -
   }
 
   if rng.chance(0.1) { return Contact { id, at, size: 0.0 } }
-  last = patch?.known_sizes().last() else return Contact { id, at, size: 4.0 + rng.float() * 24.0 }
+  last = patch?.known_sizes().last() else return Contact { id, at, size: rng.float() * 28.0 }
   Contact { id, at, size: max(last + rng.float() * 10.0 - 3.0, 0.0) }
 }
 

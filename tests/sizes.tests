@@ -44,6 +44,13 @@ test "a patch that spreads once its size is known is still a palm" {
   expect sorter.touch(80ms, contact(1, 50.0, 50.0, 24.0)) == [:canceled(first)]
 }
 
+test "growth counts from a first size that isn't 0, however small it is" {
+  light = contact(1, 50.0, 50.0, each(1.0, 2.9, 1e-300))
+  var sorter = Sorter()
+  expect sorter.touch(0ms, light) == [:began(first, light)]
+  expect sorter.touch(50ms, contact(1, 50.0, 50.0, 24.0)) == [:canceled(first)]
+}
+
 // The contacts never shrink, or a missing size could hide that one had been larger. The pen only
 // hovers, so that both Sorters keep the same belief about the hand.
 test "leaving out sizes never gets a contact rejected" (seed: u32, hand: Hand?) {
