@@ -47,7 +47,7 @@ demo/main.stet is a longer example, a notepad that keeps and erases marks.
 - **Lengths are in millimeters,** with x to the writer's right and y toward the writer. A contact's size is its longest diameter, or 0 if the tablet doesn't say.
 - **Times are Durations** from any fixed start, on one clock for the pen and the contacts. There's no timer to run.
 - **Keep marks by stroke,** and not by contact. A tablet reuses its contact ids, but a Sorter never uses a `StrokeId` twice. Every Sorter numbers its strokes from 0, so keep each one's marks apart.
-- **The grace period is 500 ms** from a contact's landing, unless you pass another. A stroke that outlasts it, or is released first, stays even if it was a hand. Pass reports on in nearly the order that they were made: one that's stamped a whole grace period before a landing is taken for a jump of the clock, and ends that grace period too.
+- **The grace period is 500 ms** from a contact's landing, unless you pass another. A stroke can be taken back only within it.
 
 ## How it decides
 Each report has every contact that's still in its grace period weighed again. One that's 30 mm across, or has 100 points, is a palm, except as said below for one that's finger-sized. A contact's size here is the largest that it has had.
@@ -62,9 +62,17 @@ Each report has every contact that's still in its grace period weighed again. On
 | Being near the pen. This fades out from 110 to 160 mm away, and from 40 to 80 mm beyond its tip | 70 if it hovers or has just left, 100 if it's down |
 | There, being from 0 to 20 mm to the writing hand's side, or to the other | up to 50 more, or 50 fewer |
 
-**A contact is finger-sized** until the report in which it passes 22 mm, and so is one with no size. It can be rejected only while it has some points for being near the pen or off the edge of a palm, and it's then weighed by the whole table. Its size, its growth and the others that landed with it are never enough without one of those two, so a pen or a palm that's too far away to give it points changes nothing. It never counts as a palm against its neighbors, and doesn't teach the hand. The price is that **a hand whose patches all stay at 22 mm or less keeps its marks,** unless the pen comes near in time.
+**A contact is finger-sized** until the report in which it passes 22 mm, and so is one with no size. It can be rejected only while it has some points for being near the pen or off the edge of a palm, and it's then weighed by the whole table. Its size, its growth and the others that landed with it are never enough without one of those two, so a pen or a palm that's too far away to give it points changes nothing. It never counts as a palm against its neighbors, and doesn't teach the hand.
 
 The hand is learned from the side of the pen that the palm rests on. The belief has five steps each way, each worth 10 of the last row's points, and a pen stroke moves it by one. `hand()` answers from the third step, so learning takes three strokes from scratch, and at most eight when the tablet changes hands.
+
+## Limits
+- **A hand whose patches all stay at 22 mm or less keeps its marks,** unless the pen comes near in time. Its reports can't be told from those of a gesture.
+- **A hand keeps its mark if it gives itself away too late:** after the grace period, or after it has lifted.
+- **A kept contact of over 22 mm that has looked like a palm** by size and growth still counts against its neighbors until it lifts, and can teach the hand. So a thumb that spreads from 10 to 24 mm as it swipes gets a still finger beside it rejected.
+- **Pass reports on in nearly the order that they were made.** One that's stamped a whole grace period before a landing is taken for a jump of the clock, and ends that grace period. So with a grace period of 50 ms and a pen that lags by 50 ms, a hand that lands small keeps its mark.
+- **The hand isn't learned if the palm never looks like one,** as on a tablet that gives no sizes, or reports a resting hand at a steady size under 30 mm. Pass `hand` there.
+- **A pen that's silent for 2 s is forgotten, even if it was down,** and so is one that left 500 ms ago. A hand that lands then is judged without it.
 
 ## What's proved
 These hold for any reports, in any order and with any times. The laws about whole sessions are in proved.stet.

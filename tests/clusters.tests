@@ -93,3 +93,12 @@ test "a palm that has slid counts against what's near it now" {
   expect sorter.touch(2s, contact(2, 300.0, 60.0)) == []
   expect sorter.touch(2s, contact(3, 100.0, 60.0)) == [:began(first, contact(3, 100.0, 60.0))]
 }
+
+test "a kept thumb that has looked like a palm counts against a finger beside it" {
+  var sorter = Sorter()
+  _ = sorter.touch(0s, contact(1, 70.0, 100.0, 10.0))
+  _ = sorter.touch(80ms, contact(1, 100.0, 100.0, 24.0))
+  _ = sorter.touch(900ms, contact(1, 100.0, 100.0, 10.0))
+  expect sorter.touch(1s, contact(2, 125.0, 100.0)) == []
+  expect sorter.lift(1) == [:released(first)]
+}

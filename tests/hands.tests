@@ -126,3 +126,18 @@ test "a hovering pen teaches nothing" {
 
   expect sorter.hand() is none
 }
+
+test "a kept contact that has looked like a palm teaches the hand" {
+  var sorter = Sorter()
+  _ = sorter.touch(-2s, on_side(:left, 10.0))
+  _ = sorter.touch(-1s, on_side(:left, 24.0))
+  expect sorter.verdict(1) is some(:finger(_))
+  write(edit sorter, [], strokes: 3)
+  expect sorter.hand() == :left
+}
+
+test "a palm that has no size, or a steady one under 30 mm, teaches nothing" {
+  var sorter = Sorter()
+  write(edit sorter, [on_side(:left, each(0.0, 29.9))], strokes: 10)
+  expect sorter.hand() is none
+}

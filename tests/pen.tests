@@ -126,3 +126,19 @@ test "a pen that's long gone doesn't come back when a clock that was set back co
     _ = sorter.lift(1)
   }
 }
+
+test "a silent pen is forgotten after two seconds, even if it was down" {
+  finger = contact(1, 240.0, 150.0)
+  var early = Sorter()
+  _ = early.pen(0s, :down(tip))
+  var late = copy early
+  expect early.touch(1999ms, finger) == []
+  expect late.touch(2s, finger) == [:began(first, finger)]
+}
+
+test "a hand that lifts before the pen gives it away keeps its mark" {
+  var sorter = Sorter()
+  _ = sorter.touch(0s, contact(1, 240.0, 150.0))
+  expect sorter.lift(1) == [:released(first)]
+  expect sorter.pen(100ms, :down(tip)) == [:pen(:down(tip))]
+}

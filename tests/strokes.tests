@@ -96,3 +96,14 @@ test "a clock that jumps keeps the strokes in progress, and doesn't spoil later 
   _ = sorter.touch(2h, contact(2, 200.0, 10.0))
   expect sorter.touch(2h + 10ms, contact(2, 200.0, 10.0, 40.0)) == [:canceled(second)]
 }
+
+test "a pen report that lags a landing by a whole grace period ends that period" {
+  palm = contact(1, 10.0, 10.0, 40.0)
+  var nearly = Sorter(grace: 50ms)
+  _ = nearly.touch(1s, contact(1, 10.0, 10.0))
+  var wholly = copy nearly
+  _ = nearly.pen(1s - 50ms + 1us, :away)
+  _ = wholly.pen(1s - 50ms, :away)
+  expect nearly.touch(1.01s, palm) == [:canceled(first)]
+  expect wholly.touch(1.01s, palm) == [:moved(first, palm)]
+}
