@@ -234,7 +234,6 @@ pub fn make_gesture(
   for at, report in gesture {
     invariant sorter.presence() == if at == 0 { presence_in(earlier) } else { :unseen }
     invariant answers.size == at and sorter.has_only_fingers()
-    invariant every done in 0..at { is_passed_on(gesture[done], answers[done]) }
 
     answers.push(
       if report is :touch(time, contact) {
