@@ -84,7 +84,7 @@ These hold for any reports, in any order and with any times. The laws about whol
 - A contact's report is refused exactly if a number isn't finite or its size is negative, and then nothing changes.
 - Once a stroke has begun, it's never canceled by a report that's stamped at or after the end of its grace period, nor by any report that follows one. A report that's refused as invalid doesn't count.
 - A report of 30 mm or more gets its contact rejected, unless its grace period is over, which a jump of the clock can bring about early.
-- No report gets a finger-sized contact rejected while both the pen and everything over 22 mm are out of range of it. The pen is out of range if none is about, if it's remembered at least 160 mm away, or if the contact is at least 80 mm beyond its tip. Another contact is out of range from 55 mm off its edge.
+- No report gets a finger-sized contact rejected while it's clear of the pen and of everything over 22 mm. It's clear of the pen if none is about, or if it's at least 160 mm from where the tip is remembered or 80 mm beyond that. It's clear of another contact from 55 mm off that one's edge.
 - After any session, if the glass is clear and no pen is about as a gesture begins, and only finger-sized contacts are then reported, every report of them is forwarded and no stroke is canceled. There may be any number, and they may spread, move and lift in any way.
 - After any session, a finger-sized contact that's alone on the glass, with no pen about, makes one stroke that has all of its reports and is released. No pen is about if none has been seen, if it left at least 500 ms ago, or if it hasn't left and its last position is at least 2 s old. Once any report has found no pen about, there's none until the pen is next seen, whatever the clock does.
 - One pen stroke never turns `hand()` from one hand to the other.
@@ -93,9 +93,10 @@ These hold for any reports, in any order and with any times. The laws about whol
 - Every call that takes a report ends, and `pen`, `lift` and `lift_all` never panic. `touch` can panic only once a Sorter has begun 2^56 strokes, which would take 2,000 years at a million a second. That's the one call of `panic` that `stet add` mentions.
 
 ## What's only tested
-The proofs of a verdict stop at the two plain cases, a finger-sized contact with nothing in range and a 30 mm contact. These are only tested:
+The proofs of a verdict stop at the two plain cases, a finger-sized contact in the clear and a 30 mm contact. These are only tested:
 - The points in the table, and how they add up. Each sign is tested at both ends of its range, and random sessions are compared with a plain model of the table (tests/model.tests). So a change to a weight has to be made in the table, the tests and the model too.
-- What becomes of a finger-sized contact that has the pen or something over 22 mm in range, and that leaving out a size doesn't count against a contact.
+- What becomes of a finger-sized contact that isn't in the clear, and that a finger-sized one never counts as a palm against a larger one.
+- That leaving out a size doesn't count against a contact.
 - Which position of the pen is remembered, and that it counts as down while it writes.
 - Which palm teaches the hand when there's one on each side, and whether one of under 30 mm does.
 
