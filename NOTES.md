@@ -14,16 +14,26 @@ None.
 8. A palm on one side of the pen never counts toward the other hand.
 9. With no pen about, and nothing over 22 mm on the glass, every finger of my gesture works, however many there are and however they spread.
 10. A contact that has never been over 22 mm doesn't teach which hand I write with.
+11. A held stroke ends exactly once, and no later than the first report that's stamped at or after its due time.
+12. Whatever the hold period, the pen and the contacts on the glass fare the same, and the same hand is learned.
 
 ## Other rules
 - The grace period is 500 ms from landing, unless the caller states another.
-- A hand keeps its mark if it gives itself away only after the grace period, or lifts before it does.
+- A timed report is one of the pen, of a valid contact or of the time alone, or a lift with a time, whichever id it lifts. The last two never cancel a stroke.
+- A hand keeps its mark if it gives itself away only after the grace period, or after its stroke has been released.
 - A kept contact of over 22 mm that has looked like a palm still counts against its neighbors, and can teach the hand.
 - A report that's stamped a whole grace period before a landing ends that grace period.
 - Where the palm never looks like one, the hand isn't learned, and the caller passes it.
 - A pen that's silent for 2 s is forgotten, even if it was down.
 - Points are whole numbers, and the pen's are counted after its side has added or taken away its share. So in the last few millimeters of its reach the pen may give none, and then it can't get a finger-sized contact rejected.
-- The grace period ends at the first report, of the pen or any valid contact, that's stamped at least that long after the landing. So a grace period of 0 means that nothing is taken back.
-- The pen's position counts for 500 ms after it leaves range, and for 2 s after its last report if it's never said to have left. It counts for as long before those times too, since reports can be out of order. The first report outside those times, of the pen or any valid contact, has the pen forgotten until it's next seen in range.
-- A pen report whose position isn't finite is forwarded, and the pen is remembered where it was, for no longer than before. If the report is a `:hover`, the pen no longer counts as down.
+- The grace period ends at the first timed report that's stamped at least that long after the landing. So a grace period of 0 means that nothing is taken back.
+- The pen's position counts for 500 ms after it leaves range, and for 2 s after its last report if it's never said to have left. It counts for as long before those times too, since reports can be out of order. The first timed report outside those times has the pen forgotten until it's next seen in range.
+- A pen report whose position isn't finite is forwarded and counts as a timed report, and the pen is remembered where it was, for no longer than before. If the report is a `:hover`, the pen no longer counts as down.
 - A pen stroke teaches the hand only if a contact that looks like a palm by its size and growth rests within 110 mm of the tip, no more than 40 mm beyond it, and at least 10 mm to one side. Of several that are within that reach, only the nearest counts, and a tie may go to either.
+- The hold period is 200 ms, unless the caller states another. A negative one is refused.
+- A timed lift holds a stroke, and gives "lifted" in place of its release, if its grace period isn't then over, the hold period isn't 0, and the contact has never been 10 mm or more from where it landed, however it grew. Any other lift releases at once.
+- A held stroke is due at its lift plus the hold period, or at its landing plus the grace period, whichever is earlier. The first later timed report that's stamped at or after that, or that ends its grace period by a jump of the clock, releases it and can't cancel it.
+- Until then, each report of the pen or a valid contact weighs it, as it was last reported, against the pen and the contacts on the glass, and cancels it if it's a palm.
+- A held contact has no verdict, gives no points and doesn't teach the hand. Its id is free, and a new contact with that id counts against it as any other would.
+- Lifting every contact releases every held stroke too. Lifting a held contact's id again doesn't change when it's due.
+- One call's events come in this order: the pen's report, the releases of held strokes, their cancellations, the cancellations of strokes on the glass, and what the reported or lifted contacts themselves give. Held strokes come in the order that their lifts were reported.
