@@ -132,22 +132,34 @@ pub fn Sorter.touch(edit self, time: Duration, contact: Contact) -> List<Event>
   if @tracks.has(contact.id) { @follow(time, contact) } else { @land(time, contact) }
 }
 
-// Takes the report that a contact has left the glass. An id that isn't on the glass does nothing.
-pub fn Sorter.lift(edit self, id: ContactId) -> List<Event> {
+// Takes the report that a contact has left the glass. With a time, it first does all that `tick`
+// does, even if the id isn't on the glass.
+pub fn Sorter.lift(edit self, id: ContactId, time: Duration? = none) -> List<Event> {
   claim never panics
   claim terminates
   claim result == if (old self).stroke_of(id) is some(stroke) { [:released(stroke)] } else { [] }
   claim @verdict(id) is none
-  claim every other: ContactId {
-    other == id or identical(@tracks.get(other), (old @tracks).get(other))
-  }
-
+  claim every other: ContactId { other == id or @has_aged(old self, other, time) }
   claim @is_told_by(old self, result)
-  claim identical(self, Sorter { ..old self, tracks: @tracks })
+  claim @has_only_waited(old self, time)
 
-  track = @tracks.swap_remove(id) else return []
-  stroke = track.verdict.stroke() else return []
-  [:released(stroke)]
+  var events = if time is some(now) { @tick(now) } else { List<Event>() }
+  track = @tracks.swap_remove(id) else return events
+  if track.verdict.stroke() is some(stroke) { events.push(:released(stroke)) }
+  events
+}
+
+// Takes a report of the time alone, as from a timer. It never cancels a stroke.
+pub fn Sorter.tick(edit self, time: Duration) -> List<Event> {
+  claim never panics
+  claim terminates
+  claim every id: ContactId { @has_aged(old self, id, time) }
+  claim @is_told_by(old self, result)
+  claim @has_only_waited(old self, time)
+
+  @pen_memory.forget_if_stale(time)
+  for _, edit track in @tracks { track.settle(time, @grace) }
+  []
 }
 
 // Lifts every contact. Call it when reports stop coming, as when the window loses the focus.

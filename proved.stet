@@ -9,7 +9,22 @@ import ./palmrest {
 import ./pen_memory { Presence, is_pen_about, presence_after, presence_at }
 
 // Any call that changes a Sorter.
-pub type Report = touch(Duration, Contact) | pen(Duration, Pen) | lift(ContactId) | lift_all
+pub type Report =
+  | touch(Duration, Contact)
+  | pen(Duration, Pen)
+  | lift(ContactId, Duration?)
+  | tick(Duration)
+  | lift_all
+
+// When a report is stamped, unless it has no time or is refused.
+spec fn time_of(report: Report) -> Duration? {
+  match report {
+    :touch(time, contact) => if is_well_formed(contact) { time } else { none }
+    :pen(time, _) | :tick(time) => time
+    :lift(_, time) => time
+    :lift_all => none
+  }
+}
 
 fn play(edit sorter: Sorter, report: Report) -> List<Event> {
   claim sorter.is_told_by(old sorter, result)
@@ -17,7 +32,8 @@ fn play(edit sorter: Sorter, report: Report) -> List<Event> {
   match report {
     :touch(time, contact) => sorter.touch(time, contact) catch _ { [] }  // A refusal has no events.
     :pen(time, pen) => sorter.pen(time, pen)
-    :lift(id) => sorter.lift(id)
+    :lift(id, time) => sorter.lift(id, time)
+    :tick(time) => sorter.tick(time)
     :lift_all => sorter.lift_all()
   }
 }
@@ -85,10 +101,14 @@ spec fn draws_with(event: Event, id: ContactId) -> Bool {
   event is :began(_, contact) | :moved(_, contact) and contact.id == id
 }
 
+fn lifts(report: Report, id: ContactId) -> Bool {
+  report is :lift_all or report is :lift(lifted, _) and lifted == id
+}
+
 // A palm draws nothing until it lifts, whatever is reported.
 pub fn rest_palm(edit sorter: Sorter, id: ContactId, reports: [Report]) -> List<Event> {
   require sorter.verdict(id) == :palm
-  require every report in reports { report != :lift(id) and report is not :lift_all }
+  require every report in reports { not lifts(report, id) }
 
   claim sorter.verdict(id) == :palm
   claim every event in result { not draws_with(event, id) }
@@ -106,8 +126,7 @@ pub fn rest_palm(edit sorter: Sorter, id: ContactId, reports: [Report]) -> List<
 
 // Whether a report is stamped a whole grace period or more after a landing.
 spec fn is_past_grace(report: Report, landed: Duration, grace: Duration) -> Bool {
-  report is :touch(time, contact) and is_well_formed(contact) and time - landed >= grace
-    or report is :pen(time, _) and time - landed >= grace
+  time_of(report) is some(time) and time - landed >= grace
 }
 
 // Lands a contact, plays the `early` reports, and returns the contact's stroke and the events of
@@ -158,11 +177,8 @@ pub fn outlast_grace(
 spec fn presence_in(reports: [Report]) -> Presence {
   last = reports.last() else return :unseen
   before = presence_in(reports[..reports.size - 1])
-  match last {
-    :pen(time, pen) => presence_after(before, time, pen)
-    :touch(time, contact) if is_well_formed(contact) => presence_at(before, time)
-    else => before
-  }
+  time = time_of(last) else return before
+  if last is :pen(_, pen) { presence_after(before, time, pen) } else { presence_at(before, time) }
 }
 
 // A Sorter that has been through any session, and has nothing on its glass.
@@ -250,7 +266,7 @@ pub fn make_gesture(
 spec fn is_of_fingers(report: Report) -> Bool {
   match report {
     :touch(_, contact) => is_finger(contact)
-    :lift(_) | :lift_all => true
+    :lift(_, _) | :tick(_) | :lift_all => true
     :pen(_, _) => false
   }
 }

@@ -66,6 +66,23 @@ internal spec fn Sorter.is_reviewed(self, before: Sorter, id: ContactId, time: D
   }
 }
 
+// What a lift or a tick does to a contact that it doesn't lift. With a time it may end the grace
+// period, but it rejects nothing.
+internal spec fn Sorter.has_aged(self, before: Sorter, id: ContactId, time: Duration?) -> Bool {
+  now = time else return identical(@tracks.get(id), before.tracks.get(id))
+  @is_reviewed(before, id, now)
+    and (@verdict(id) == :palm) == (before.verdict(id) == :palm)
+    and identical(@trace(id), before.trace(id))
+}
+
+// What a lift or a tick does apart from the contacts. With a time it has a stale pen forgotten.
+internal spec fn Sorter.has_only_waited(self, before: Sorter, time: Duration?) -> Bool {
+  now = time else return identical(self, Sorter { ..before, tracks: @tracks })
+  identical(self, Sorter { ..before, tracks: @tracks, pen_memory: @pen_memory })
+    and @presence() == presence_at(before.presence(), now)
+    and (@presence() == :unseen or identical(@pen_memory, before.pen_memory))
+}
+
 // A contact that's in its grace period is rejected exactly if the evidence is against it.
 spec fn Sorter.heeds(self, before: Sorter, id: ContactId, scene: Scene) -> Bool {
   if before.tracks.get(id) is some(track) and track.verdict is :provisional(_) {
