@@ -33,7 +33,7 @@ pub type Trace {
   pub readonly at: Point,
   first_size: F64?,  // The first that the tablet gave, which may be after the landing.
   pub readonly largest_size: F64,
-  farthest: F64,  // The farthest that it has been from its start.
+  pub readonly farthest: F64,  // The farthest that it has been from its start.
 }
   claim @largest_size >= 0.0
 
@@ -63,6 +63,15 @@ pub fn Trace.follow(edit self, contact: Contact) {
   distance = @start.distance_to(contact.at)
   if distance > @farthest { @farthest = distance }
 }
+
+// Whether a report at this time ends the grace period. A time long before the landing does too,
+// since the clock has then jumped, and the stroke's real age is unknown.
+pub fn Trace.is_past_grace(self, time: Duration, grace: Duration) -> Bool {
+  (time - @landed).abs() >= grace
+}
+
+// Whether it has stayed near where it landed, as a tap or a knuckle does and a flick doesn't.
+pub fn Trace.has_stayed_put(self) -> Bool { @farthest < 10.0 }
 
 fn Trace.growth(self) -> F64 {
   first = @first_size else return 0.0

@@ -10,6 +10,7 @@ must only panic explicitly
 
 import ./evidence { Scene, Trace, is_clear_of, is_clear_of_pen, rests_beside }
 import ./handedness { Handedness }
+import ./held as holding { Held }
 import ./input
 import ./pen_memory { PenMemory, Presence, presence_after, presence_at }
 import ./track as tracking { Track }
@@ -26,6 +27,7 @@ pub type Event =
   | pen(Pen)
   | began(StrokeId, Contact)
   | moved(StrokeId, Contact)
+  | lifted(StrokeId)    // The contact has left the glass, but its stroke is held and hasn't ended.
   | released(StrokeId)  // The stroke is finished, and its marks stay.
   | canceled(StrokeId)  // The stroke was made by a resting hand, so take its marks back.
 
@@ -43,11 +45,18 @@ pub type Grace = Duration where it >= 0s
 
 pub const default_grace: Grace = 500ms
 
+// How long after a brief touch lifts its stroke is held, so that it can still be taken back.
+pub type Hold = Duration where it >= 0s
+
+pub const default_hold: Hold = 200ms
+
 // Sorts one tablet's reports. Each `time` is when the report was made, counted from any fixed start
 // on a clock that the pen and the contacts share.
 pub type Sorter {
   pub readonly grace: Grace,
+  pub readonly hold: Hold,
   tracks: Map<ContactId, Track>,
+  held: Map<StrokeId, Held>,  // In the order that their lifts were reported.
   stroke_count: Size,
   pen_memory: PenMemory,
   handedness: Handedness,
@@ -61,14 +70,23 @@ pub type Sorter {
   // No two contacts draw the same stroke.
   claim every stroke: StrokeId { @drawers(stroke) <= 1 }
 
+  claim every stroke, _ in @held { @has_issued(stroke) and @drawers(stroke) == 0 }
+
 // Pass `hand` to start from a user's setting, or from what an earlier Sorter learned.
-pub fn Sorter.new(grace: Grace = default_grace, hand: Hand? = none) -> Sorter {
+pub fn Sorter.new(
+  grace: Grace = default_grace,
+  hand: Hand? = none,
+  hold: Hold = default_hold,
+) -> Sorter {
   claim result.grace == grace and result.hand() == hand and result.is_between_strokes()
   claim result.presence() == :unseen and result.stroke_count == 0
+  claim result.hold == hold and result.holds_nothing()
 
   Sorter {
     grace,
+    hold,
     tracks: Map(),
+    held: Map(),
     stroke_count: 0,
     pen_memory: PenMemory(),
     handedness: Handedness(hand),
@@ -81,16 +99,28 @@ pub fn Sorter.verdict(self, id: ContactId) -> Verdict? { @tracks.get(id)?.verdic
 // The hand that's writing, or none while that's unclear.
 pub fn Sorter.hand(self) -> Hand? { @handedness.hand() }
 
+// The earliest time at which a held stroke is due, or none if nothing is held.
+pub fn Sorter.next_due(self) -> Duration? {
+  claim (result is none) == @holds_nothing()
+  claim every _, held in @held { result is some(due) and due <= held.due }
+  claim if result is some(due) {
+    any _, held in @held { held.due == due }
+  }
+
+  @held.map((_, held) => held.due).min()
+}
+
 // Takes a report of the pen. The first event is always that report. End each pen stroke with :hover
 // or :away, since the hand is learned a stroke at a time.
 pub fn Sorter.pen(edit self, time: Duration, pen: Pen) -> List<Event> {
   claim never panics
   claim terminates
   claim result.size > 0 and identical(result[0], :pen(pen))
-  claim every event in result[1..] { @is_due_cancellation(old self, event, time) }
+  claim every event in result[1..] { @is_due_ending(old self, event, time) }
   claim every id: ContactId { @is_reviewed(old self, id, time) }
+  claim @has_reviewed_held(old self, time)
   claim @is_told_by(old self, result)
-  claim @grace == old @grace and @stroke_count == old @stroke_count
+  claim @grace == old @grace and @hold == old @hold and @stroke_count == old @stroke_count
   claim @presence() == presence_after((old self).presence(), time, pen)
   claim if @pen_memory.is_down() { pen is :down(_) }
   claim @spares_clear_fingers(old self)
@@ -107,9 +137,9 @@ pub fn Sorter.pen(edit self, time: Duration, pen: Pen) -> List<Event> {
 
   @pen_memory.see(time, pen)
   @learn(pen)
-  canceled = @review(time, @scene())
-  proof phases_join([:pen(pen)], canceled)
-  [:pen(pen)] + canceled
+  endings = @review(time, @scene())
+  proof phases_join([:pen(pen)], endings)
+  [:pen(pen)] + endings
 }
 
 // Takes a report of a contact, which has just landed unless its id is already on the glass.
@@ -132,12 +162,18 @@ pub fn Sorter.touch(edit self, time: Duration, contact: Contact) -> List<Event>
   if @tracks.has(contact.id) { @follow(time, contact) } else { @land(time, contact) }
 }
 
-// Takes the report that a contact has left the glass. With a time, it first does all that `tick`
-// does, even if the id isn't on the glass.
+// Takes the report that a contact has left the glass. With no time, its stroke is released at once.
+// With one, a brief touch's stroke is held, and the call first does all that `tick` does, even if
+// the id isn't on the glass.
 pub fn Sorter.lift(edit self, id: ContactId, time: Duration? = none) -> List<Event> {
   claim never panics
   claim terminates
-  claim result == if (old self).stroke_of(id) is some(stroke) { [:released(stroke)] } else { [] }
+  claim if time is none {
+    result == if (old self).stroke_of(id) is some(stroke) { [:released(stroke)] } else { [] }
+  }
+
+  claim if time is none { identical(@held, old @held) }
+  claim @has_lifted(old self, id, time, result)
   claim @verdict(id) is none
   claim every other: ContactId { other == id or @has_aged(old self, other, time) }
   claim @is_told_by(old self, result)
@@ -145,34 +181,57 @@ pub fn Sorter.lift(edit self, id: ContactId, time: Duration? = none) -> List<Eve
 
   var events = if time is some(now) { @tick(now) } else { List<Event>() }
   track = @tracks.swap_remove(id) else return events
-  if track.verdict.stroke() is some(stroke) { events.push(:released(stroke)) }
+  stroke = track.verdict.stroke() else return events
+  if time is some(now) and @hold > 0s and track.is_brief_touch() {
+    @held[stroke] = Held(track.trace, now, @hold, @grace)
+    events.push(:lifted(stroke))
+  } else {
+    events.push(:released(stroke))
+  }
+
   events
 }
 
-// Takes a report of the time alone, as from a timer. It never cancels a stroke.
+// Takes a report of the time alone, as from a timer that's set for `next_due`. It releases the held
+// strokes that are due, and never cancels one.
 pub fn Sorter.tick(edit self, time: Duration) -> List<Event> {
   claim never panics
   claim terminates
+  claim every event in result { (old self).is_due_release(event, time) }
+  claim every stroke: StrokeId { @holds_until_due(old self, stroke, time) }
   claim every id: ContactId { @has_aged(old self, id, time) }
   claim @is_told_by(old self, result)
   claim @has_only_waited(old self, time)
 
   @pen_memory.forget_if_stale(time)
   for _, edit track in @tracks { track.settle(time, @grace) }
-  []
+  @release_due(time)
 }
 
-// Lifts every contact. Call it when reports stop coming, as when the window loses the focus.
+// Releases every held stroke, and lifts every contact. Call it when reports stop coming, as when
+// the window loses the focus.
 pub fn Sorter.lift_all(edit self) -> List<Event> {
   claim never panics
   claim terminates
-  claim @tracks.is_empty()
+  claim @tracks.is_empty() and @held.is_empty()
   claim every event in result { event is :released(_) }
   claim @is_told_by(old self, result)
-  claim identical(self, Sorter { ..old self, tracks: @tracks })
+  claim identical(self, Sorter { ..old self, tracks: @tracks, held: @held })
 
-  var events = List<Event>()
+  var events = @held.map((stroke, _) => Event.released(stroke))
+  @held.clear()
   for id in @tracks.keys() { events.append(@lift(id)) }
+  events
+}
+
+fn Sorter.release_due(edit self, time: Duration) -> List<Event> {
+  var events = List<Event>()
+  @held.retain((stroke, held) => {
+    is_due = held.is_due(time, @grace)
+    if is_due { events.push(:released(stroke)) }
+    not is_due
+  })
+
   events
 }
 
@@ -238,21 +297,23 @@ fn Sorter.follow(edit self, time: Duration, contact: Contact) -> List<Event> {
   events
 }
 
-// Judges each provisional contact again, and cancels the strokes of those that are palms.
+// Releases the held strokes that are due. Then judges each provisional contact again, and cancels
+// the strokes of those that are palms.
 fn Sorter.review(edit self, time: Duration, scene: Scene) -> List<Event> {
-  claim every event in result { @is_due_cancellation(old self, event, time) }
+  claim every event in result { @is_due_ending(old self, event, time) }
+  claim @has_reviewed_held(old self, time)
   claim every id: ContactId { identical(@trace(id), (old self).trace(id)) }
   claim every id: ContactId {
     @is_reviewed(old self, id, time) and @heeds(old self, id, scene)
   }
 
   claim @is_told_by(old self, result)
-  claim identical(self, Sorter { ..old self, tracks: @tracks })
+  claim identical(self, Sorter { ..old self, tracks: @tracks, held: @held })
 
-  var events = List<Event>()
+  var events = @release_due(time)
   for _, edit track in @tracks {
     invariant @is_told_by(old self, events)
-    invariant every event in events { @is_due_cancellation(old self, event, time) }
+    invariant every event in events { @is_due_ending(old self, event, time) }
     invariant every id: ContactId { identical(@trace(id), (old self).trace(id)) }
     invariant every id: ContactId {
       if _rest.has(id) {

@@ -3,8 +3,8 @@
 
 import ./evidence { rests_beside }
 import ./palmrest {
-  Contact, ContactId, Event, Pen, Point, Sorter, StrokeId, Grace, Hand, is_well_formed, phase_after,
-  phases_join,
+  Contact, ContactId, Event, Pen, Point, Sorter, StrokeId, Grace, Hand, Hold, is_well_formed,
+  phase_after, phases_join,
 }
 import ./pen_memory { Presence, is_pen_about, presence_after, presence_at }
 
@@ -38,16 +38,16 @@ fn play(edit sorter: Sorter, report: Report) -> List<Event> {
   }
 }
 
-// Plays a whole session. Each stroke's events are a beginning, any number of moves, and then one
-// release or cancellation.
-pub fn whole_session(grace: Grace, hand: Hand?, reports: [Report]) -> List<Event> {
+// Plays a whole session. Each stroke's events are a beginning, any number of moves, perhaps a
+// `:lifted`, and then one release or cancellation.
+pub fn whole_session(grace: Grace, hand: Hand?, hold: Hold, reports: [Report]) -> List<Event> {
   claim every stroke: StrokeId { phase_after(:unused, result, stroke) is :unused | :ended }
   claim every stroke: StrokeId {
     result.count(event => begins(event, stroke)) <= 1
       and result.count(event => ends(event, stroke)) == result.count(event => begins(event, stroke))
   }
 
-  var sorter = Sorter(grace, hand), events = List<Event>()
+  var sorter = Sorter(grace, hand, hold), events = List<Event>()
   for report in reports {
     invariant every stroke: StrokeId {
       phase_after(:unused, events, stroke) == sorter.phase(stroke)
@@ -85,7 +85,7 @@ spec fn counts_agree(events: [Event], stroke: StrokeId) -> Bool {
   endings = events.count(event => ends(event, stroke))
   match phase_after(:unused, events, stroke) {
     :unused => beginnings == 0 and endings == 0
-    :open => beginnings == 1 and endings == 0
+    :open | :held => beginnings == 1 and endings == 0
     :ended => beginnings == 1 and endings == 1
     :broken => true
   }
@@ -181,13 +181,14 @@ spec fn presence_in(reports: [Report]) -> Presence {
   if last is :pen(_, pen) { presence_after(before, time, pen) } else { presence_at(before, time) }
 }
 
-// A Sorter that has been through any session, and has nothing on its glass.
-fn after_session(grace: Grace, hand: Hand?, reports: [Report]) -> Sorter {
+// A Sorter that has been through any session, and has nothing on its glass or held.
+fn after_session(grace: Grace, hand: Hand?, hold: Hold, reports: [Report]) -> Sorter {
   claim result.presence() == presence_in(reports)
   claim every id: ContactId { result.verdict(id) is none }
+  claim result.holds_nothing()
   claim if hand is none and reports.is_empty() { result.belief_in(:right) == 0 }
 
-  var sorter = Sorter(grace, hand)
+  var sorter = Sorter(grace, hand, hold)
   for at, report in reports {
     invariant sorter.presence() == presence_in(reports[..at])
     invariant if hand is none and at == 0 { sorter.belief_in(:right) == 0 }
@@ -204,6 +205,7 @@ fn after_session(grace: Grace, hand: Hand?, reports: [Report]) -> Sorter {
 pub fn draw_with_finger(
   grace: Grace,
   hand: Hand?,
+  hold: Hold,
   earlier: [Report],
   id: ContactId,
   touches: [(Duration, Contact)],
@@ -214,7 +216,7 @@ pub fn draw_with_finger(
   claim result.size == touches.size + 1
   claim result[touches.size] is :released(stroke) and draws(result[..touches.size], stroke, touches)
 
-  var sorter = after_session(grace, hand, earlier), events = List<Event>()
+  var sorter = after_session(grace, hand, hold, earlier), events = List<Event>()
   for at, (time, contact) in touches {
     // The landing has the pen forgotten, so the later reports' times don't matter.
     invariant sorter.presence() == if at == 0 { presence_in(earlier) } else { :unseen }
@@ -235,6 +237,7 @@ pub fn draw_with_finger(
 pub fn make_gesture(
   grace: Grace,
   hand: Hand?,
+  hold: Hold,
   earlier: [Report],
   gesture: [Report],
 ) -> List<List<Event>> {
@@ -246,7 +249,7 @@ pub fn make_gesture(
   claim result.size == gesture.size
   claim every at, report in gesture { is_passed_on(report, result[at]) }
 
-  var sorter = after_session(grace, hand, earlier), answers = List<List<Event>>()
+  var sorter = after_session(grace, hand, hold, earlier), answers = List<List<Event>>()
   for at, report in gesture {
     invariant sorter.presence() == if at == 0 { presence_in(earlier) } else { :unseen }
     invariant answers.size == at and sorter.has_only_fingers()
@@ -273,9 +276,11 @@ spec fn is_of_fingers(report: Report) -> Bool {
 
 spec fn is_passed_on(report: Report, events: [Event]) -> Bool {
   if report is :touch(_, contact) {
-    events is [:began(_, sent) | :moved(_, sent)] and identical(sent, contact)
+    events.last() is some(:began(_, sent) | :moved(_, sent))
+      and identical(sent, contact)
+      and every event in events[..events.size - 1] { event is :released(_) }
   } else {
-    every event in events { event is :released(_) }
+    every event in events { event is :lifted(_) | :released(_) }
   }
 }
 
@@ -284,12 +289,14 @@ fn touch_among_fingers(edit sorter: Sorter, time: Duration, contact: Contact) ->
   proved require not is_pen_about(sorter.presence(), time)
 
   claim sorter.presence() == :unseen and sorter.has_only_fingers()
-  claim result.size == 1
+  claim is_passed_on(:touch(time, contact), result)
+  claim if (old sorter).holds_nothing() { result.size == 1 and sorter.holds_nothing() }
   claim sorter.stroke_of(contact.id) is some(stroke)
     and if (old sorter).verdict(contact.id) is none {
-      identical(result[0], :began(stroke, contact))
+      identical(result.last(), some(:began(stroke, contact)))
     } else {
-      identical(result[0], :moved(stroke, contact)) and (old sorter).stroke_of(contact.id) == stroke
+      identical(result.last(), some(:moved(stroke, contact)))
+        and (old sorter).stroke_of(contact.id) == stroke
     }
 
   play(edit sorter, :touch(time, contact))
@@ -345,13 +352,20 @@ spec fn is_made_with(dot: Dot, side: Hand) -> Bool {
 }
 
 // A writer's hand is learned in eight strokes after any session, and in three from scratch.
-pub fn learn_hand(grace: Grace, hand: Hand?, earlier: [Report], side: Hand, dots: [Dot]) -> Hand? {
+pub fn learn_hand(
+  grace: Grace,
+  hand: Hand?,
+  hold: Hold,
+  earlier: [Report],
+  side: Hand,
+  dots: [Dot],
+) -> Hand? {
   proved require every dot in dots { is_made_with(dot, side) }
 
   claim if dots.size >= 8 { result == side }
   claim if dots.size >= 3 and hand is none and earlier.is_empty() { result == side }
 
-  var sorter = after_session(grace, hand, earlier)
+  var sorter = after_session(grace, hand, hold, earlier)
   _ = sorter.pen(0s, :away)  // The earlier session may have stopped partway through a stroke.
   spec start = sorter.belief_in(side)
   for at, dot in dots {

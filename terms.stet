@@ -51,6 +51,77 @@ internal spec fn Sorter.is_due_cancellation(
   }
 }
 
+internal spec fn Sorter.holds_nothing(self) -> Bool { @held.is_empty() }
+
+// When a stroke is due, if it's held.
+internal spec fn Sorter.due(self, stroke: StrokeId) -> Duration? { @held.get(stroke)?.due }
+
+// Whether a stroke is held, and a report at this time has to release it.
+internal spec fn Sorter.is_due(self, stroke: StrokeId, time: Duration) -> Bool {
+  held = @held.get(stroke) else return false
+  time >= held.due or (time - held.trace.landed).abs() >= @grace
+}
+
+internal spec fn Sorter.is_due_release(self, event: Event, time: Duration) -> Bool {
+  event is :released(stroke) and @is_due(stroke, time)
+}
+
+internal spec fn Sorter.is_due_ending(self, before: Sorter, event: Event, time: Duration) -> Bool {
+  before.is_due_release(event, time) or @is_due_cancellation(before, event, time)
+}
+
+// A stroke that was due is no longer held, and any other is as it was.
+internal spec fn Sorter.holds_until_due(
+  self,
+  before: Sorter,
+  stroke: StrokeId,
+  time: Duration?,
+) -> Bool {
+  if time is some(now) and before.is_due(stroke, now) {
+    not @held.has(stroke)
+  } else {
+    identical(@held.get(stroke), before.held.get(stroke))
+  }
+}
+
+// Whatever is held was held before, and wasn't due.
+internal spec fn Sorter.has_reviewed_held(self, before: Sorter, time: Duration) -> Bool {
+  every stroke: StrokeId {
+    not @held.has(stroke) or @holds_until_due(before, stroke, time)
+  }
+}
+
+// When the stroke of a contact that lifts at this time will be due, or none if it isn't to be held.
+internal spec fn Sorter.due_after_lift(self, id: ContactId, time: Duration?) -> Duration? {
+  now = try time
+  trace = try @trace(id)
+  is_in_grace = @verdict(id) is some(:provisional(_)) and (now - trace.landed).abs() < @grace
+  if not is_in_grace or @hold == 0s or not (trace.farthest < 10.0) { return none }
+  min(now + @hold, trace.landed + @grace)
+}
+
+// A lift releases the held strokes that are due, and last of all holds or releases its own.
+internal spec fn Sorter.has_lifted(
+  self,
+  before: Sorter,
+  id: ContactId,
+  time: Duration?,
+  events: [Event],
+) -> Bool {
+  own = before.stroke_of(id)
+  if own is some(stroke) {
+    due = before.due_after_lift(id, time)
+    last: Event = if due is none { :released(stroke) } else { :lifted(stroke) }
+    if @due(stroke) != due or events.last() != last { return false }
+  }
+
+  (every stroke: StrokeId { own == stroke or @holds_until_due(before, stroke, time) })
+    and every at, event in events {
+      (own is not none and at == events.size - 1)
+        or (time is some(now) and before.is_due_release(event, now))
+    }
+}
+
 // What a report may do to a contact that it doesn't land. Only a provisional verdict changes, and
 // it becomes a finger exactly when the grace period is over.
 internal spec fn Sorter.is_reviewed(self, before: Sorter, id: ContactId, time: Duration) -> Bool {
@@ -75,10 +146,10 @@ internal spec fn Sorter.has_aged(self, before: Sorter, id: ContactId, time: Dura
     and identical(@trace(id), before.trace(id))
 }
 
-// What a lift or a tick does apart from the contacts. With a time it has a stale pen forgotten.
+// What a lift or a tick does apart from the strokes. With a time it has a stale pen forgotten.
 internal spec fn Sorter.has_only_waited(self, before: Sorter, time: Duration?) -> Bool {
-  now = time else return identical(self, Sorter { ..before, tracks: @tracks })
-  identical(self, Sorter { ..before, tracks: @tracks, pen_memory: @pen_memory })
+  now = time else return identical(self, Sorter { ..before, tracks: @tracks, held: @held })
+  identical(self, Sorter { ..before, tracks: @tracks, held: @held, pen_memory: @pen_memory })
     and @presence() == presence_at(before.presence(), now)
     and (@presence() == :unseen or identical(@pen_memory, before.pen_memory))
 }
@@ -138,6 +209,7 @@ internal spec fn Sorter.has_taken(
   fresh = StrokeId(before.stroke_count)
   if @grace != before.grace or @stroke_count < before.stroke_count { return false }
   if not identical(@handedness, before.handedness) { return false }
+  if @hold != before.hold or not @has_reviewed_held(before, time) { return false }
 
   (if is_landing {
     @landed(contact.id) == time
@@ -150,7 +222,7 @@ internal spec fn Sorter.has_taken(
       match event {
         :began(stroke, source) | :moved(stroke, source) =>
           at == events.size - 1 and identical(source, contact) and @stroke_of(contact.id) == stroke
-        else => @is_due_cancellation(before, event, time)
+        else => @is_due_ending(before, event, time)
       }
     }
 }
@@ -203,13 +275,18 @@ internal spec fn Sorter.is_within_a_stroke_of(self, before: Sorter) -> Bool {
 }
 
 // How far a stroke has got, in an application's eyes. It's broken if an event came out of turn.
-internal spec type Phase = unused | open | ended | broken
+internal spec type Phase = unused | open | held | ended | broken
 
 internal spec fn next_phase(phase: Phase, event: Event, stroke: StrokeId) -> Phase {
   match event {
     :began(s, _) if s == stroke => if phase is :unused { :open } else { :broken }
     :moved(s, _) if s == stroke => if phase is :open { :open } else { :broken }
-    :released(s) | :canceled(s) if s == stroke => if phase is :open { :ended } else { :broken }
+    :lifted(s) if s == stroke => if phase is :open { :held } else { :broken }
+    :released(s) | :canceled(s) if s == stroke => if phase is :open | :held {
+      :ended
+    } else {
+      :broken
+    }
     else => phase
   }
 }
@@ -224,7 +301,8 @@ internal spec fn Sorter.drawers(self, stroke: StrokeId) -> Int {
 }
 
 internal spec fn Sorter.phase(self, stroke: StrokeId) -> Phase {
-  if not @has_issued(stroke) { :unused } else if @drawers(stroke) > 0 { :open } else { :ended }
+  if not @has_issued(stroke) { return :unused }
+  if @drawers(stroke) > 0 { :open } else if @held.has(stroke) { :held } else { :ended }
 }
 
 // Whether the events take an application from each stroke's earlier phase to its present one.

@@ -31,10 +31,9 @@ pub fn Track.forwarded(trace: Trace, stroke: StrokeId) -> Track {
 pub fn Track.rejected(trace: Trace) -> Track { Track { trace, verdict: :palm } }
 
 // Ends the grace period if its time is up. That's recorded, so that a report that comes late can't
-// reopen it. A time long before the landing ends it too, since the clock has then jumped, and the
-// stroke's real age is unknown.
+// reopen it.
 pub fn Track.settle(edit self, time: Duration, grace: Duration) {
-  if @verdict is :provisional(stroke) and (time - @trace.landed).abs() >= grace {
+  if @verdict is :provisional(stroke) and @trace.is_past_grace(time, grace) {
     @verdict = :finger(stroke)
   }
 }
@@ -44,4 +43,9 @@ pub fn Track.reject(edit self) -> StrokeId? {
   :provisional(stroke) = @verdict else return none
   @verdict = :palm
   stroke
+}
+
+// Whether its stroke is worth holding as it lifts, in case it was a hand's.
+pub fn Track.is_brief_touch(self) -> Bool {
+  @verdict is :provisional(_) and @trace.has_stayed_put()
 }

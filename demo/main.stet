@@ -16,6 +16,7 @@ fn Notepad.apply(edit self, events: [Event]) {
         Console.print("  stroke {Int(stroke)} begins")
       }
       :moved(stroke, contact) => @finger_marks[stroke].push(contact.at)
+      :lifted(stroke) => Console.print("  stroke {Int(stroke)} is held")
       :released(stroke) => Console.print("  stroke {Int(stroke)} is finished")
       :canceled(stroke) => {
         @finger_marks.swap_remove(stroke)

@@ -1,4 +1,4 @@
-import palmrest { Contact, ContactId, Point, StrokeId }
+import palmrest { Contact, ContactId, Point, Sorter, StrokeId }
 
 pub const first = StrokeId(0)
 pub const second = StrokeId(1)
@@ -6,4 +6,19 @@ pub const second = StrokeId(1)
 // A contact that's the size of a fingertip, unless another is given.
 pub fn contact(id: ContactId, x: F64, y: F64, size: F64 = 9.0) -> Contact {
   Contact { id, at: Point { x, y }, size }
+}
+
+pub const knuckle: Contact = contact(1, 190.0, 115.0, 8.0)
+
+// The knuckle has landed at 0 ms.
+pub fn with_knuckle(take sorter: Sorter = Sorter()) -> Sorter {
+  expect sorter.touch(0ms, knuckle) == [:began(first, knuckle)]
+  sorter
+}
+
+// It has then lifted at 60 ms.
+pub fn with_held_knuckle(take start: Sorter = Sorter()) -> Sorter {
+  var sorter = with_knuckle(start)
+  expect sorter.lift(1, 60ms) == [:lifted(first)]
+  sorter
 }

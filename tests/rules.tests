@@ -38,6 +38,7 @@ fn Watcher.see(edit self, report: Report, is_landing: Bool, event: Event) {
     :moved(stroke, contact) => {
       expect report == :touch(contact) and @on_glass[contact.id].stroke == stroke
     }
+    :lifted(_) => panic("a lift with no time held a stroke")
     :released(stroke) => {
       id = @end(stroke)
       expect report == :lift(id) or report == :lift_all

@@ -17,7 +17,7 @@ fn Page.draw(edit self, events: [Event]) {
     match event {
       :began(stroke, source) => @marks[stroke] = source.id
       :canceled(stroke) => @marks.swap_remove(stroke)
-      :pen(_) | :moved(_, _) | :released(_) => {}
+      :pen(_) | :moved(_, _) | :lifted(_) | :released(_) => {}
     }
   }
 }
