@@ -34,6 +34,7 @@ pub type Trace {
   first_size: F64?,  // The first that the tablet gave, which may be after the landing.
   pub readonly largest_size: F64,
   pub readonly farthest: F64,  // The farthest that it has been from its start.
+  has_lifted: Bool = false,
 }
   claim @largest_size >= 0.0
 
@@ -63,6 +64,11 @@ pub fn Trace.follow(edit self, contact: Contact) {
   distance = @start.distance_to(contact.at)
   if distance > @farthest { @farthest = distance }
 }
+
+pub fn Trace.lifted(self) -> Trace { Trace { ..self, has_lifted: true } }
+
+// Whether a contact on the glass is some other than this one, whose id is free once it has lifted.
+fn Trace.is_other_than(self, other: Trace) -> Bool { other.id != @id or @has_lifted }
 
 // Whether a report at this time ends the grace period. A time long before the landing does too,
 // since the clock has then jumped, and the stroke's real age is unknown.
@@ -107,7 +113,7 @@ fn Trace.edge_points(self, traces: [Trace]) -> Int {
 
   var most = 0
   for other in traces {
-    if other.id != @id { most = max(most, @points_beside(other)) }
+    if @is_other_than(other) { most = max(most, @points_beside(other)) }
   }
 
   most
@@ -120,7 +126,7 @@ fn Trace.landed_with(self, other: Trace) -> Bool {
 // The side of a hand often lands as several patches at once. So do the fingers of a gesture, which
 // is why no crowd is enough by itself.
 fn Trace.cluster_points(self, traces: [Trace]) -> Int {
-  20 * min(traces.count(other => other.id != @id and @landed_with(other)), 2)
+  20 * min(traces.count(other => @is_other_than(other) and @landed_with(other)), 2)
 }
 
 // The hand that holds the pen rests beside the tip or nearer the writer, and only a little beyond
@@ -147,7 +153,8 @@ fn Trace.pen_points(self, tip: Tip, lean: Lean) -> Int {
   points * within_reach(@at, tip.at) / 100
 }
 
-// All that a contact is judged against. The traces may include its own.
+// All that a contact is judged against. The traces are those on the glass, which may include its
+// own.
 pub data Scene { traces: List<Trace>, tip: Tip?, lean: Lean }
 
 pub fn Scene.is_palm(self, trace: Trace) -> Bool {

@@ -5,7 +5,7 @@ import ./evidence { Trace }
 pub type Held { pub readonly trace: Trace, pub readonly due: Duration }
 
 pub fn Held.new(trace: Trace, lifted: Duration, hold: Duration, grace: Duration) -> Held {
-  Held { trace, due: min(lifted + hold, trace.landed + grace) }
+  Held { trace: trace.lifted(), due: min(lifted + hold, trace.landed + grace) }
 }
 
 // Whether a report at this time releases the stroke. A jump of the clock can end the grace period

@@ -235,6 +235,17 @@ fn Sorter.release_due(edit self, time: Duration) -> List<Event> {
   events
 }
 
+fn Sorter.cancel_held_palms(edit self, scene: Scene) -> List<Event> {
+  var events = List<Event>()
+  @held.retain((stroke, held) => {
+    is_palm = scene.is_palm(held.trace)
+    if is_palm { events.push(:canceled(stroke)) }
+    not is_palm
+  })
+
+  events
+}
+
 fn Sorter.learn(edit self, pen: Pen) {
   claim every side: Hand { @has_learned(old self, pen, side) }
 
@@ -297,8 +308,8 @@ fn Sorter.follow(edit self, time: Duration, contact: Contact) -> List<Event> {
   events
 }
 
-// Releases the held strokes that are due. Then judges each provisional contact again, and cancels
-// the strokes of those that are palms.
+// Releases the held strokes that are due. Then judges each held or provisional contact again, and
+// cancels the strokes of those that are palms.
 fn Sorter.review(edit self, time: Duration, scene: Scene) -> List<Event> {
   claim every event in result { @is_due_ending(old self, event, time) }
   claim @has_reviewed_held(old self, time)
@@ -311,6 +322,7 @@ fn Sorter.review(edit self, time: Duration, scene: Scene) -> List<Event> {
   claim identical(self, Sorter { ..old self, tracks: @tracks, held: @held })
 
   var events = @release_due(time)
+  events.append(@cancel_held_palms(scene))
   for _, edit track in @tracks {
     invariant @is_told_by(old self, events)
     invariant every event in events { @is_due_ending(old self, event, time) }

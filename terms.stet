@@ -66,8 +66,14 @@ internal spec fn Sorter.is_due_release(self, event: Event, time: Duration) -> Bo
   event is :released(stroke) and @is_due(stroke, time)
 }
 
+// How a report may end a stroke. A held one is released if it's due, and only canceled if it isn't.
 internal spec fn Sorter.is_due_ending(self, before: Sorter, event: Event, time: Duration) -> Bool {
-  before.is_due_release(event, time) or @is_due_cancellation(before, event, time)
+  before.is_due_release(event, time)
+    or @is_due_cancellation(before, event, time)
+    or event is :canceled(stroke)
+      and before.held.has(stroke)
+      and not before.is_due(stroke, time)
+      and not @held.has(stroke)
 }
 
 // A stroke that was due is no longer held, and any other is as it was.
