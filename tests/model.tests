@@ -2,19 +2,29 @@
 // keeps every report and works each sign out afresh. It shares no code or constant with the
 // package.
 
-import palmrest { Contact, ContactId, Hand, Pen, Point, Sorter, Verdict }
+import palmrest { Contact, ContactId, Event, Hand, Pen, Point, Sorter, StrokeId, Verdict }
 import random
 
 type Kind = provisional | finger | palm
 
-// A contact on the glass, with all of its reports.
-type Patch { landed: Duration, reports: List<Contact>, kind: Kind = :provisional }
+// A contact, with all of its reports. It has a stroke if it was ever forwarded.
+type Patch {
+  landed: Duration,
+  reports: List<Contact>,
+  kind: Kind = :provisional,
+  stroke: StrokeId? = none,
+}
+
+type Lifted { stroke: StrokeId, patch: Patch, time: Duration }
 
 type Model {
+  hold: Duration,
   belief: Int,  // Steps toward the right hand.
   has_stroke_taught: Bool = false,
   patches: Map<ContactId, Patch> = Map(),
-  reports: List<(Duration, Pen?)> = [],  // A contact's report has only its time here.
+  held: List<Lifted> = [],
+  strokes: Int = 0,
+  reports: List<(Duration, Pen?)> = [],  // Any report but the pen's has only its time here.
 }
 
 fn distance(a: Point, b: Point) -> F64 {
@@ -84,9 +94,7 @@ fn Model.pen_points(self, at: Point) -> Int {
   ((if is_down { 100 } else { 70 }) + side) * reach / 100
 }
 
-fn Model.is_palm(self, id: ContactId) -> Bool {
-  patch = @patches[id]
-  others = @patches.keys().filter(other => other != id).map(other => @patches[other])
+fn Model.is_palm(self, patch: Patch, others: [Patch]) -> Bool {
   palms = others.filter(other => other.is_palm_by_shape())
   gap = palms.map(palm => distance(patch.at(), palm.at()) - palm.size() / 2.0).min()
   beside_palm = gap.map(nearest => 100 - percent(nearest, 25.0, 55.0)) else 0
@@ -100,21 +108,69 @@ fn Model.is_palm(self, id: ContactId) -> Bool {
   can_be_rejected and (patch.size() >= 30.0 or points >= 100)
 }
 
-fn Model.judge(edit self, time: Duration) {
-  for id in @patches.keys() {
-    if @patches[id].kind != :provisional { continue }
-    if (time - @patches[id].landed).abs() >= 500ms {
-      @patches[id].kind = :finger
-    } else if @is_palm(id) {
-      @patches[id].kind = :palm
-    }
-  }
+fn Model.is_due(self, lifted: Lifted, time: Duration) -> Bool {
+  time - lifted.time >= @hold or (time - lifted.patch.landed).abs() >= 500ms
 }
 
-fn Model.touch(edit self, time: Duration, contact: Contact) {
+// What every timed report does first.
+fn Model.pass(edit self, time: Duration, pen: Pen? = none) -> List<Event> {
+  @reports.push((time, pen))
+  for _, edit patch in @patches {
+    if patch.kind == :provisional and (time - patch.landed).abs() >= 500ms { patch.kind = :finger }
+  }
+
+  due = @held.filter(lifted => @is_due(lifted, time))
+  @held = @held.filter(lifted => not @is_due(lifted, time))
+  due.map(lifted => Event.released(lifted.stroke))
+}
+
+fn Model.judge(edit self) -> List<Event> {
+  palms = @held.filter(lifted => @is_palm(lifted.patch, @patches.values()))
+  @held = @held.filter(lifted => not @is_palm(lifted.patch, @patches.values()))
+  var events = palms.map(lifted => Event.canceled(lifted.stroke))
+  for id in @patches.keys() {
+    if @patches[id].kind != :provisional { continue }
+    others = @patches.keys().filter(other => other != id).map(other => @patches[other])
+    if @is_palm(@patches[id], others) {
+      @patches[id].kind = :palm
+      if @patches[id].stroke is some(stroke) { events.push(:canceled(stroke)) }
+    }
+  }
+
+  events
+}
+
+fn Model.touch(edit self, time: Duration, contact: Contact) -> List<Event> {
+  var events = @pass(time)
   @patches.get_or_insert(contact.id, Patch { landed: time, reports: [] }).reports.push(contact)
-  @reports.push((time, none))
-  @judge(time)
+  events.append(@judge())
+  edit patch = @patches[contact.id]
+  if patch.kind == :palm { return events }
+  if patch.stroke is some(stroke) { return events + [:moved(stroke, contact)] }
+  stroke = StrokeId(@strokes)
+  @strokes += 1
+  patch.stroke = stroke
+  events + [:began(stroke, contact)]
+}
+
+fn Model.lift(edit self, id: ContactId, time: Duration?) -> List<Event> {
+  events = if time is some(now) { @pass(now) } else { List<Event>() }
+  patch = @patches.swap_remove(id) else return events
+  if patch.kind == :palm { return events }
+  stroke = patch.stroke else panic("it was forwarded")
+  is_flick = patch.reports.any(report => distance(patch.start(), report.at) >= 10.0)
+  if time is some(now) and patch.kind == :provisional and @hold != 0s and not is_flick {
+    @held.push(Lifted { stroke, patch, time: now })
+    return events + [:lifted(stroke)]
+  }
+
+  events + [:released(stroke)]
+}
+
+fn Model.next_due(self) -> Duration? {
+  (
+    @held.map(lifted => lifted.time + @hold) + @held.map(lifted => lifted.patch.landed + 500ms)
+  ).min()
 }
 
 fn Model.learn(edit self, tip: Point) {
@@ -129,10 +185,10 @@ fn Model.learn(edit self, tip: Point) {
   @belief = if across > 0.0 { min(@belief + 1, 5) } else { max(@belief - 1, -5) }
 }
 
-fn Model.pen(edit self, time: Duration, pen: Pen) {
-  @reports.push((time, pen))
+fn Model.pen(edit self, time: Duration, pen: Pen) -> List<Event> {
+  released = @pass(time, pen)
   if pen is :down(tip) { @learn(tip) } else { @has_stroke_taught = false }
-  @judge(time)
+  [Event.pen(pen)] + released + @judge()
 }
 
 fn Model.hand(self) -> Hand? {
@@ -169,36 +225,38 @@ fn next_report(edit rng: random.Rng, model: Model, id: ContactId, spread: F64) -
 const middle = Point { x: 200.0, y: 150.0 }
 const nowhere = Point { x: 0.0 / 0.0, y: 150.0 }
 
-test "every verdict, and the hand, agree with the model after each report" (seed: u32) {
+test "the events, verdicts, due time and hand agree with the model after each report" (seed: u32) {
   var rng = random.new(seed)
   start = rng.below(3)
-  var sorter = Sorter(hand: [some(Hand.left), none, some(Hand.right)][start])
-  var model = Model { belief: [-5, 0, 5][start] }, time = 0s
+  hold = [0s, 50ms, 200ms, 1h][rng.below(4)]
+  var sorter = Sorter(hand: [some(Hand.left), none, some(Hand.right)][start], hold: hold)
+  var model = Model { hold, belief: [-5, 0, 5][start] }, time = 0s
   spread = [30.0, 70.0, 120.0][rng.below(3)]
   id_count = if rng.chance(0.25) { 12 } else { 4 }
   for _ in 0..500 {
     // Times are whole tens of milliseconds, so that they often fall exactly on a limit.
     time += 10ms * if rng.chance(0.03) { rng.between(-250, 250) } else { rng.between(-1, 6) }
     id = rng.below(id_count)
-    match rng.below(10) {
+    match rng.below(11) {
       0..=1 => {
-        _ = sorter.lift(id)
-        model.patches.swap_remove(id)
+        stamp = if rng.chance(0.8) { some(time) } else { none }
+        expect sorter.lift(id, stamp) == model.lift(id, stamp)
       }
       2..=3 => {
         at = if rng.chance(0.1) { nowhere } else { near(edit rng, middle, spread) }
         pen = [Pen.hover(at), :down(at), :away][rng.below(3)]
-        _ = sorter.pen(time, pen)
-        model.pen(time, pen)
+
+        // As text, since a NaN equals nothing.
+        expect "{sorter.pen(time, pen)}" == "{model.pen(time, pen)}"
       }
+      4 => expect sorter.tick(time) == model.pass(time)
       else => {
         contact = next_report(edit rng, model, id, spread)
-        _ = sorter.touch(time, contact)
-        model.touch(time, contact)
+        expect sorter.touch(time, contact) == model.touch(time, contact)
       }
     }
 
-    expect sorter.hand() == model.hand()
+    expect sorter.hand() == model.hand() and sorter.next_due() == model.next_due()
     for each_id in 0..id_count {
       expect sorter.verdict(each_id).map(kind_of) == model.patches.get(each_id)?.kind
     }
