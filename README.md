@@ -12,6 +12,7 @@ fn show(events: [Event]) {
       :pen(pen) => if pen is :down(at) { Console.print("ink at {at.x}, {at.y}") }
       :began(stroke, _) => Console.print("start stroke {Int(stroke)}")
       :moved(stroke, _) => Console.print("extend stroke {Int(stroke)}")
+      :lifted(stroke) => Console.print("hold stroke {Int(stroke)}")
       :released(stroke) => Console.print("keep stroke {Int(stroke)}")
       :canceled(stroke) => Console.print("erase stroke {Int(stroke)}")
     }

@@ -50,12 +50,14 @@ pub type Hold = Duration where it >= 0s
 
 pub const default_hold: Hold = 200ms
 
+type Tracks = Map<ContactId, Track>
+
 // Sorts one tablet's reports. Each `time` is when the report was made, counted from any fixed start
 // on a clock that the pen and the contacts share.
 pub type Sorter {
   pub readonly grace: Grace,
   pub readonly hold: Hold,
-  tracks: Map<ContactId, Track>,
+  tracks: Tracks,
   held: Map<StrokeId, Held>,  // In the order that their lifts were reported.
   stroke_count: Size,
   pen_memory: PenMemory,
@@ -123,7 +125,7 @@ pub fn Sorter.pen(edit self, time: Duration, pen: Pen) -> List<Event> {
   claim @grace == old @grace and @hold == old @hold and @stroke_count == old @stroke_count
   claim @presence() == presence_after((old self).presence(), time, pen)
   claim if @pen_memory.is_down() { pen is :down(_) }
-  claim @spares_clear_fingers(old self)
+  claim @spares_clear_fingers(old self) and @spares_clear_taps(old self, time)
 
   // One pen stroke moves the belief about the hand by a step at most.
   claim (@handedness.lean - old @handedness.lean).abs() <= 1
@@ -137,7 +139,10 @@ pub fn Sorter.pen(edit self, time: Duration, pen: Pen) -> List<Event> {
 
   @pen_memory.see(time, pen)
   @learn(pen)
-  endings = @review(time, @scene())
+  prove (@handedness.lean - old @handedness.lean).abs() <= 1
+  scene = @scene()
+  endings = @review(time, scene)
+  proof plain_cases_in(self, scene)
   proof phases_join([:pen(pen)], endings)
   [:pen(pen)] + endings
 }
@@ -152,7 +157,10 @@ pub fn Sorter.touch(edit self, time: Duration, contact: Contact) -> List<Event>
   claim if succeeds { @presence() == presence_at((old self).presence(), time) }
   claim @presence() == :unseen or identical(@pen_memory, old @pen_memory)
   claim if succeeds { @has_measured(old self, contact) }
-  claim if succeeds { @gets_plain_cases_right(old self, contact) }
+  claim if succeeds {
+    @gets_plain_cases_right(old self, contact) and @spares_clear_taps(old self, time)
+  }
+
   claim if succeeds {
     @has_taken(old self, time, contact, result) and @is_told_by(old self, result)
   }
@@ -204,7 +212,7 @@ pub fn Sorter.tick(edit self, time: Duration) -> List<Event> {
   claim @has_only_waited(old self, time)
 
   @pen_memory.forget_if_stale(time)
-  for _, edit track in @tracks { track.settle(time, @grace) }
+  settle_all(edit @tracks, time, @grace)
   @release_due(time)
 }
 
@@ -218,36 +226,86 @@ pub fn Sorter.lift_all(edit self) -> List<Event> {
   claim @is_told_by(old self, result)
   claim identical(self, Sorter { ..old self, tracks: @tracks, held: @held })
 
-  var events = @held.map((stroke, _) => Event.released(stroke))
-  @held.clear()
-  for id in @tracks.keys() { events.append(@lift(id)) }
+  var events = @end_held(:release, _ => true)
+  ids = @tracks.keys()
+  for at, id in ids {
+    invariant @is_told_by(old self, events)
+    invariant every other: ContactId {
+      if @tracks.has(other) { ids[at..].has(other) }
+    }
+
+    events.append(@lift(id))
+  }
+
   events
 }
 
 fn Sorter.release_due(edit self, time: Duration) -> List<Event> {
-  var events = List<Event>()
-  @held.retain((stroke, held) => {
-    is_due = held.is_due(time, @grace)
-    if is_due { events.push(:released(stroke)) }
-    not is_due
-  })
+  claim every event in result { (old self).is_due_release(event, time) }
+  claim every stroke: StrokeId { @holds_until_due(old self, stroke, time) }
+  claim @is_told_by(old self, result)
+  claim identical(self, Sorter { ..old self, held: @held })
 
-  events
+  grace = @grace
+  @end_held(:release, held => held.is_due(time, grace))
 }
 
-fn Sorter.cancel_held_palms(edit self, scene: Scene) -> List<Event> {
-  var events = List<Event>()
-  @held.retain((stroke, held) => {
-    is_palm = scene.is_palm(held.trace)
-    if is_palm { events.push(:canceled(stroke)) }
-    not is_palm
-  })
+type Ending = release | cancellation
 
+table event_for(ending: Ending, stroke: StrokeId) -> Event {
+  :release      | _ => :released(stroke)
+  :cancellation | _ => :canceled(stroke)
+}
+
+// Ends the chosen held strokes, in the order of their lifts.
+fn Sorter.end_held(edit self, ending: Ending, is_chosen: pure fn(Held) -> Bool) -> List<Event> {
+  claim every event in result {
+    event is :released(stroke) | :canceled(stroke)
+      and event == event_for(ending, stroke)
+      and (old @held).has(stroke)
+      and not @held.has(stroke)
+  }
+
+  claim every stroke: StrokeId {
+    if (old @held).get(stroke) is some(held) and is_chosen(held) {
+      not @held.has(stroke)
+    } else {
+      identical(@held.get(stroke), (old @held).get(stroke))
+    }
+  }
+
+  claim @is_told_by(old self, result)
+  claim identical(self, Sorter { ..old self, held: @held })
+
+  var events = List<Event>()
+  for stroke, held in @held {
+    invariant every event in events {
+      event is :released(ended) | :canceled(ended)
+        and event == event_for(ending, ended)
+        and @held.has(ended)
+        and is_chosen(@held[ended])
+    }
+
+    invariant every other: StrokeId {
+      has_ended = @held.has(other) and not _rest.has(other) and is_chosen(@held[other])
+      phase_after(@phase(other), events, other) == if has_ended { :ended } else { @phase(other) }
+    }
+
+    if is_chosen(held) { events.push(event_for(ending, stroke)) }
+  }
+
+  if not events.is_empty() { @held.retain((_, held) => not is_chosen(held)) }
   events
 }
 
 fn Sorter.learn(edit self, pen: Pen) {
   claim every side: Hand { @has_learned(old self, pen, side) }
+  claim @is_within_a_stroke_of(old self)
+  claim if old @handedness.has_counted_stroke {
+    @handedness.lean == old @handedness.lean and @handedness.has_counted_stroke == (pen is :down(_))
+  }
+
+  claim identical(self, Sorter { ..old self, handedness: @handedness })
 
   match pen {
     :down(tip) => if @scene().palm_side(tip) is some(side) { @handedness.see_palm(side) }
@@ -259,7 +317,7 @@ fn Sorter.land(edit self, time: Duration, contact: Contact) -> List<Event> {
   require contact.is_valid() and not @tracks.has(contact.id)
   claim @has_taken(old self, time, contact, result)
   claim @has_measured(old self, contact) and identical(@pen_memory, old @pen_memory)
-  claim @gets_plain_cases_right(old self, contact)
+  claim @gets_plain_cases_right(old self, contact) and @spares_clear_taps(old self, time)
   claim @is_told_by(old self, result)
 
   trace = Trace(time, contact)
@@ -276,10 +334,8 @@ fn Sorter.land(edit self, time: Duration, contact: Contact) -> List<Event> {
   }
 
   prove every other in scene.traces { identical(@trace(other.id), some(other)) }
-  prove every id: ContactId {
-    if @is_clear_finger(id) { not scene.is_palm(@tracks[id].trace) }
-  }
-
+  proof plain_cases_in(self, scene)
+  prove @spares_clear_fingers(old self)
   events
 }
 
@@ -290,52 +346,133 @@ fn Sorter.follow(edit self, time: Duration, contact: Contact) -> List<Event> {
   require contact.is_valid() and @tracks.has(contact.id)
   claim @has_taken(old self, time, contact, result)
   claim @has_measured(old self, contact) and identical(@pen_memory, old @pen_memory)
-  claim @gets_plain_cases_right(old self, contact)
+  claim @gets_plain_cases_right(old self, contact) and @spares_clear_taps(old self, time)
   claim @is_told_by(old self, result)
 
   // The review comes before the move, so that a report that gives a palm away draws nothing.
-  @tracks[contact.id].trace.follow(contact)
-  prove @is_told_by(old self, [])
+  @measure(contact)
   scene = @scene()
-  prove if contact.size >= 30.0 { scene.is_palm(@tracks[contact.id].trace) }
   var events = @review(time, scene)
   prove @is_told_by(old self, events)
-  prove every id: ContactId {
-    if @is_clear_finger(id) { not scene.is_palm(@tracks[id].trace) }
-  }
-
+  proof plain_cases_in(self, scene)
+  prove @spares_clear_fingers(old self)
+  prove if contact.size >= 30.0 { @verdict(contact.id) is some(:palm | :finger(_)) }
+  proof drawn_is_open(self, contact.id)
   if @tracks[contact.id].verdict.stroke() is some(stroke) { events.push(:moved(stroke, contact)) }
   events
+}
+
+fn Sorter.measure(edit self, contact: Contact) {
+  require contact.is_valid() and @tracks.has(contact.id)
+  claim @has_measured(old self, contact)
+  claim if contact.size >= 30.0 {
+    @trace(contact.id) is some(trace) and trace.largest_size >= 30.0
+  }
+
+  claim every id: ContactId {
+    @verdict(id) == (old self).verdict(id) and @landed(id) == (old self).landed(id)
+  }
+
+  claim every stroke: StrokeId { @phase(stroke) == (old self).phase(stroke) }
+  claim identical(self, Sorter { ..old self, tracks: @tracks })
+
+  @tracks[contact.id].trace.follow(contact)
 }
 
 // Releases the held strokes that are due. Then judges each held or provisional contact again, and
 // cancels the strokes of those that are palms.
 fn Sorter.review(edit self, time: Duration, scene: Scene) -> List<Event> {
   claim every event in result { @is_due_ending(old self, event, time) }
-  claim @has_reviewed_held(old self, time)
+  claim @has_reviewed_held(old self, time) and @heeds_for_held(old self, time, scene)
+  claim every id: ContactId { identical(@trace(id), (old self).trace(id)) }
+  claim every id: ContactId {
+    @is_reviewed(old self, id, time) and @heeds(old self, id, scene)
+  }
+
+  claim every id: ContactId {
+    if @trace(id) is some(trace) and trace.largest_size >= 30.0 {
+      @verdict(id) is some(:palm | :finger(_))
+    }
+  }
+
+  claim @is_told_by(old self, result)
+  claim identical(self, Sorter { ..old self, tracks: @tracks, held: @held })
+
+  var events = @review_held(time, scene)
+  canceled = @review_glass(time, scene)
+  proof phases_join(events, canceled)
+  events.append(canceled)
+  events
+}
+
+fn Sorter.review_held(edit self, time: Duration, scene: Scene) -> List<Event> {
+  claim every event in result { @is_due_ending(old self, event, time) }
+  claim @has_reviewed_held(old self, time) and @heeds_for_held(old self, time, scene)
+  claim @is_told_by(old self, result)
+  claim identical(self, Sorter { ..old self, held: @held })
+
+  released = @release_due(time)
+  canceled = @end_held(:cancellation, held => scene.is_palm(held.trace))
+  proof phases_join(released, canceled)
+  released + canceled
+}
+
+fn Sorter.review_glass(edit self, time: Duration, scene: Scene) -> List<Event> {
+  claim every event in result { @is_due_cancellation(old self, event, time) }
   claim every id: ContactId { identical(@trace(id), (old self).trace(id)) }
   claim every id: ContactId {
     @is_reviewed(old self, id, time) and @heeds(old self, id, scene)
   }
 
   claim @is_told_by(old self, result)
-  claim identical(self, Sorter { ..old self, tracks: @tracks, held: @held })
+  claim identical(self, Sorter { ..old self, tracks: @tracks })
 
-  var events = @release_due(time)
-  events.append(@cancel_held_palms(scene))
-  for _, edit track in @tracks {
-    invariant @is_told_by(old self, events)
-    invariant every event in events { @is_due_ending(old self, event, time) }
-    invariant every id: ContactId { identical(@trace(id), (old self).trace(id)) }
+  judge_all(edit @tracks, time, @grace, scene)
+}
+
+fn settle_all(edit tracks: Tracks, time: Duration, grace: Grace) {
+  claim every id: ContactId {
+    is_judged(tracks.get(id), (old tracks).get(id), time, grace, none)
+  }
+
+  claim every stroke: StrokeId { drawers_in(tracks, stroke) == drawers_in(old tracks, stroke) }
+
+  for _, edit track in tracks {
     invariant every id: ContactId {
       if _rest.has(id) {
-        identical(@tracks.get(id), (old @tracks).get(id))
+        identical(tracks.get(id), (old tracks).get(id))
       } else {
-        @is_reviewed(old self, id, time) and @heeds(old self, id, scene)
+        is_judged(tracks.get(id), (old tracks).get(id), time, grace, none)
       }
     }
 
-    track.settle(time, @grace)
+    track.settle(time, grace)
+  }
+}
+
+fn judge_all(edit tracks: Tracks, time: Duration, grace: Grace, scene: Scene) -> List<Event> {
+  proved require every stroke: StrokeId { drawers_in(tracks, stroke) <= 1 }
+
+  claim every id: ContactId {
+    is_judged(tracks.get(id), (old tracks).get(id), time, grace, scene)
+  }
+
+  claim every event in result { cancels_palm(old tracks, event, time, grace, scene) }
+  claim every stroke: StrokeId { cancels_if_dropped(tracks, old tracks, result, stroke) }
+
+  var events = List<Event>()
+  for _, edit track in tracks {
+    invariant every event in events { cancels_palm(old tracks, event, time, grace, scene) }
+    invariant every stroke: StrokeId { cancels_if_dropped(tracks, old tracks, events, stroke) }
+    invariant every id: ContactId {
+      if _rest.has(id) {
+        identical(tracks.get(id), (old tracks).get(id))
+      } else {
+        is_judged(tracks.get(id), (old tracks).get(id), time, grace, scene)
+      }
+    }
+
+    track.settle(time, grace)
     if track.verdict is :provisional(_) and scene.is_palm(track.trace) {
       if track.reject() is some(stroke) { events.push(:canceled(stroke)) }
     }

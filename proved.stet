@@ -4,7 +4,7 @@
 import ./evidence { rests_beside }
 import ./palmrest {
   Contact, ContactId, Event, Pen, Point, Sorter, StrokeId, Grace, Hand, Hold, is_well_formed,
-  phase_after, phases_join,
+  keeps_fingers, phase_after, phases_join,
 }
 import ./pen_memory { Presence, is_pen_about, presence_after, presence_at }
 
@@ -149,28 +149,51 @@ pub fn outlast_grace(
   :began(stroke, _) = try play(edit sorter, :touch(landed, contact)).last() else return none
   for report in early {
     invariant sorter.grace == old sorter.grace and sorter.has_issued(stroke)
-    invariant every id: ContactId {
-      if sorter.verdict(id) == :provisional(stroke) { sorter.landed(id) == landed }
-    }
+    invariant dates_from(sorter, stroke, landed)
 
-    _ = play(edit sorter, report)
+    _ = play_after_landing(edit sorter, report, stroke, landed)
   }
 
   var events = List<Event>()
   for at, report in late {
     invariant sorter.grace == old sorter.grace and sorter.has_issued(stroke)
-    invariant every id: ContactId {
-      if sorter.verdict(id) == :provisional(stroke) {
-        sorter.landed(id) == landed and (at == 0 or not is_late)
-      }
-    }
-
+    invariant dates_from(sorter, stroke, landed)
+    invariant if is_late and at > 0 { is_settled(sorter, stroke) }
     invariant if is_late { not events.has(:canceled(stroke)) }
 
-    events.append(play(edit sorter, report))
+    events.append(play_after_landing(edit sorter, report, stroke, landed))
   }
 
   (stroke, events)
+}
+
+// If the stroke can still be taken back, this is when its contact landed.
+spec fn dates_from(sorter: Sorter, stroke: StrokeId, landed: Duration) -> Bool {
+  (if sorter.landing_of_held(stroke) is some(time) { time == landed }) and every id: ContactId {
+    if sorter.verdict(id) == :provisional(stroke) { sorter.landed(id) == landed }
+  }
+}
+
+// Whether a stroke is neither provisional nor held.
+spec fn is_settled(sorter: Sorter, stroke: StrokeId) -> Bool {
+  sorter.due(stroke) is none and every id: ContactId { sorter.verdict(id) != :provisional(stroke) }
+}
+
+fn play_after_landing(
+  edit sorter: Sorter,
+  report: Report,
+  stroke: StrokeId,
+  landed: Duration,
+) -> List<Event> {
+  proved require sorter.has_issued(stroke) and dates_from(sorter, stroke, landed)
+
+  claim sorter.grace == old sorter.grace and sorter.has_issued(stroke)
+  claim dates_from(sorter, stroke, landed)
+  claim if is_settled(old sorter, stroke) or is_past_grace(report, landed, sorter.grace) {
+    is_settled(sorter, stroke) and not result.has(:canceled(stroke))
+  }
+
+  play(edit sorter, report)
 }
 
 // What a session's reports say about the pen.
@@ -185,7 +208,7 @@ spec fn presence_in(reports: [Report]) -> Presence {
 fn after_session(grace: Grace, hand: Hand?, hold: Hold, reports: [Report]) -> Sorter {
   claim result.presence() == presence_in(reports)
   claim every id: ContactId { result.verdict(id) is none }
-  claim result.holds_nothing()
+  claim result.holds_nothing() and result.has_only_fingers()
   claim if hand is none and reports.is_empty() { result.belief_in(:right) == 0 }
 
   var sorter = Sorter(grace, hand, hold)
@@ -220,7 +243,7 @@ pub fn draw_with_finger(
   for at, (time, contact) in touches {
     // The landing has the pen forgotten, so the later reports' times don't matter.
     invariant sorter.presence() == if at == 0 { presence_in(earlier) } else { :unseen }
-    invariant events.size == at and sorter.has_only_fingers()
+    invariant events.size == at and sorter.has_only_fingers() and sorter.holds_nothing()
     invariant if at == 0 { sorter.verdict(id) is none }
     invariant if at > 0 {
       sorter.stroke_of(id) is some(stroke) and draws(events, stroke, touches[..at])
@@ -258,7 +281,7 @@ pub fn make_gesture(
       if report is :touch(time, contact) {
         touch_among_fingers(edit sorter, time, contact)
       } else {
-        play(edit sorter, report)
+        wait_among_fingers(edit sorter, report)
       }
     )
   }
@@ -299,7 +322,20 @@ fn touch_among_fingers(edit sorter: Sorter, time: Duration, contact: Contact) ->
         and (old sorter).stroke_of(contact.id) == stroke
     }
 
-  play(edit sorter, :touch(time, contact))
+  events = sorter.touch(time, contact) catch _ { [] }
+  prove sorter.presence() == :unseen
+  proof keeps_fingers(old sorter, sorter, time, contact, events)
+  events
+}
+
+fn wait_among_fingers(edit sorter: Sorter, report: Report) -> List<Event> {
+  proved require report is :lift(_, _) | :tick(_) | :lift_all
+  proved require sorter.presence() == :unseen and sorter.has_only_fingers()
+
+  claim sorter.presence() == :unseen and sorter.has_only_fingers()
+  claim is_passed_on(report, result)
+
+  play(edit sorter, report)
 }
 
 spec fn is_finger(contact: Contact) -> Bool { is_well_formed(contact) and contact.size <= 22.0 }

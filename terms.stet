@@ -56,6 +56,11 @@ internal spec fn Sorter.holds_nothing(self) -> Bool { @held.is_empty() }
 // When a stroke is due, if it's held.
 internal spec fn Sorter.due(self, stroke: StrokeId) -> Duration? { @held.get(stroke)?.due }
 
+// When a stroke's contact landed, if it's held.
+internal spec fn Sorter.landing_of_held(self, stroke: StrokeId) -> Duration? {
+  @held.get(stroke)?.trace.landed
+}
+
 // Whether a stroke is held, and a report at this time has to release it.
 internal spec fn Sorter.is_due(self, stroke: StrokeId, time: Duration) -> Bool {
   held = @held.get(stroke) else return false
@@ -119,6 +124,11 @@ internal spec fn Sorter.has_lifted(
     due = before.due_after_lift(id, time)
     last: Event = if due is none { :released(stroke) } else { :lifted(stroke) }
     if @due(stroke) != due or events.last() != last { return false }
+    if @held.get(stroke) is some(held)
+        and before.trace(id) is some(trace)
+        and not identical(held.trace, trace.lifted()) {
+      return false
+    }
   }
 
   (every stroke: StrokeId { own == stroke or @holds_until_due(before, stroke, time) })
@@ -160,10 +170,36 @@ internal spec fn Sorter.has_only_waited(self, before: Sorter, time: Duration?) -
     and (@presence() == :unseen or identical(@pen_memory, before.pen_memory))
 }
 
+// What becomes of a contact at this time, as it's weighed against a scene if there is one.
+spec fn is_judged(
+  after: Track?,
+  before: Track?,
+  time: Duration,
+  grace: Duration,
+  scene: Scene?,
+) -> Bool {
+  earlier = before else return after is none
+  track = after else return false
+  if not identical(track.trace, earlier.trace) { return false }
+  :provisional(stroke) = earlier.verdict else return track.verdict == earlier.verdict
+  if (time - track.trace.landed).abs() >= grace { return track.verdict == :finger(stroke) }
+  track.verdict
+    == if scene is some(seen) and seen.is_palm(earlier.trace) { :palm } else { earlier.verdict }
+}
+
 // A contact that's in its grace period is rejected exactly if the evidence is against it.
 spec fn Sorter.heeds(self, before: Sorter, id: ContactId, scene: Scene) -> Bool {
   if before.tracks.get(id) is some(track) and track.verdict is :provisional(_) {
     @verdict(id) is some(:finger(_)) or (@verdict(id) == :palm) == scene.is_palm(track.trace)
+  }
+}
+
+// So is a held one that isn't due.
+spec fn Sorter.heeds_for_held(self, before: Sorter, time: Duration, scene: Scene) -> Bool {
+  every stroke: StrokeId {
+    if before.held.get(stroke) is some(held) and not before.is_due(stroke, time) {
+      @held.has(stroke) != scene.is_palm(held.trace)
+    }
   }
 }
 
@@ -183,7 +219,11 @@ internal spec fn Sorter.spares_clear_fingers(self, before: Sorter) -> Bool {
 
 // Whether a contact is finger-sized, with neither the pen nor anything larger near it.
 internal spec fn Sorter.is_clear_finger(self, id: ContactId) -> Bool {
-  trace = @trace(id) else return false
+  @trace(id) is some(trace) and @is_in_the_clear(trace)
+}
+
+internal spec fn Sorter.is_in_the_clear(self, trace: Trace) -> Bool {
+  opaque
   trace.largest_size <= 22.0
     and is_clear_of_pen(trace, @pen_memory.tip())
     and every other_id: ContactId {
@@ -191,10 +231,75 @@ internal spec fn Sorter.is_clear_finger(self, id: ContactId) -> Bool {
     }
 }
 
-// Everything on the glass is finger-sized, and is being forwarded.
+// A held finger that's in the clear stays held until it's due.
+internal spec fn Sorter.spares_clear_taps(self, before: Sorter, time: Duration) -> Bool {
+  every stroke: StrokeId {
+    if before.held.get(stroke) is some(held) and @is_in_the_clear(held.trace) {
+      @held.has(stroke) or before.is_due(stroke, time)
+    }
+  }
+}
+
+proof fn plain_cases_in(sorter: Sorter, scene: Scene) {
+  require every other in scene.traces { identical(sorter.trace(other.id), some(other)) }
+  require identical(scene.tip, sorter.pen_memory.tip())
+
+  claim every trace: Trace {
+    if sorter.is_in_the_clear(trace) {
+      not scene.is_palm(trace)
+    } else if trace.largest_size >= 30.0 {
+      scene.is_palm(trace)
+    }
+  }
+}
+
+// Everything that's on the glass or held is finger-sized, and none of it is rejected.
 internal spec fn Sorter.has_only_fingers(self) -> Bool {
-  every _, track in @tracks {
-    track.verdict is not :palm and track.trace.largest_size <= 22.0
+  (every id: ContactId {
+    if @trace(id) is some(trace) { trace.largest_size <= 22.0 and @verdict(id) != :palm }
+  })
+    and every stroke: StrokeId {
+      if @held.get(stroke) is some(held) { held.trace.largest_size <= 22.0 }
+    }
+}
+
+// Among fingers, and with no pen about, everything is in the clear, so a touch cancels nothing.
+internal proof fn keeps_fingers(
+  before: Sorter,
+  after: Sorter,
+  time: Duration,
+  contact: Contact,
+  events: [Event],
+) {
+  require before.has_only_fingers() and contact.size <= 22.0 and after.presence() == :unseen
+  require after.has_measured(before, contact) and after.has_reviewed_held(before, time)
+  require after.spares_clear_fingers(before) and after.spares_clear_taps(before, time)
+
+  claim after.has_only_fingers()
+  claim if before.holds_nothing() { after.holds_nothing() }
+  claim every event in events {
+    if after.is_due_ending(before, event, time) {
+      event is :released(_) and not before.holds_nothing()
+    }
+  }
+
+  prove every id: ContactId {
+    if after.trace(id) is some(trace) { trace.largest_size <= 22.0 }
+  }
+
+  fingers_are_clear(after)
+  prove every id: ContactId { after.verdict(id) != :palm }
+  prove every stroke, _ in after.held { before.held.has(stroke) }
+}
+
+proof fn fingers_are_clear(sorter: Sorter) {
+  require sorter.presence() == :unseen
+  require every id: ContactId {
+    if sorter.trace(id) is some(trace) { trace.largest_size <= 22.0 }
+  }
+
+  claim every trace: Trace {
+    if trace.largest_size <= 22.0 { sorter.is_in_the_clear(trace) }
   }
 }
 
@@ -302,13 +407,49 @@ internal spec fn phase_after(start: Phase, events: [Event], stroke: StrokeId) ->
   next_phase(phase_after(start, events[..events.size - 1], stroke), last, stroke)
 }
 
-internal spec fn Sorter.drawers(self, stroke: StrokeId) -> Int {
-  @tracks.values().count(track => track.verdict.stroke() == stroke)
+internal spec fn Sorter.drawers(self, stroke: StrokeId) -> Int { drawers_in(@tracks, stroke) }
+
+spec fn drawers_in(tracks: Tracks, stroke: StrokeId) -> Int {
+  tracks.values().count(track => track.verdict.stroke() == stroke)
+}
+
+// Whether an event cancels the stroke of a palm that's still in its grace period.
+spec fn cancels_palm(
+  tracks: Tracks,
+  event: Event,
+  time: Duration,
+  grace: Duration,
+  scene: Scene,
+) -> Bool {
+  event is :canceled(stroke) and any id: ContactId {
+    tracks.get(id) is some(track)
+      and track.verdict == :provisional(stroke)
+      and (time - track.trace.landed).abs() < grace
+      and scene.is_palm(track.trace)
+  }
+}
+
+// The events end a stroke if it's no longer drawn, and otherwise leave it be.
+spec fn cancels_if_dropped(
+  tracks: Tracks,
+  before: Tracks,
+  events: [Event],
+  stroke: StrokeId,
+) -> Bool {
+  if drawers_in(tracks, stroke) == drawers_in(before, stroke) {
+    every start: Phase { phase_after(start, events, stroke) == start }
+  } else {
+    drawers_in(tracks, stroke) == 0 and phase_after(:open, events, stroke) == :ended
+  }
 }
 
 internal spec fn Sorter.phase(self, stroke: StrokeId) -> Phase {
   if not @has_issued(stroke) { return :unused }
   if @drawers(stroke) > 0 { :open } else if @held.has(stroke) { :held } else { :ended }
+}
+
+proof fn drawn_is_open(sorter: Sorter, id: ContactId) {
+  claim if sorter.stroke_of(id) is some(stroke) { sorter.phase(stroke) == :open }
 }
 
 // Whether the events take an application from each stroke's earlier phase to its present one.
