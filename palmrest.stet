@@ -4,7 +4,7 @@
 
 pub module
 
-part terms
+part glass, terms
 
 must only panic explicitly
 
@@ -136,6 +136,7 @@ pub fn Sorter.pen(edit self, time: Duration, pen: Pen) -> List<Event> {
   claim if pen is :down(_) and old @handedness.has_counted_stroke { @handedness.has_counted_stroke }
   claim every side: Hand { @has_learned(old self, pen, side) }
   claim every id: ContactId { identical(@trace(id), (old self).trace(id)) }
+  claim identical(@glass(), (old self).glass().after_pen(time, pen))
 
   @pen_memory.see(time, pen)
   @learn(pen)
@@ -143,6 +144,8 @@ pub fn Sorter.pen(edit self, time: Duration, pen: Pen) -> List<Event> {
   scene = @scene()
   endings = @review(time, scene)
   proof plain_cases_in(self, scene)
+  prove @is_told_by(old self, endings)
+  prove every start: Phase, stroke: StrokeId { phase_after(start, [:pen(pen)], stroke) == start }
   proof phases_join([:pen(pen)], endings)
   [:pen(pen)] + endings
 }
@@ -165,6 +168,8 @@ pub fn Sorter.touch(edit self, time: Duration, contact: Contact) -> List<Event>
     @has_taken(old self, time, contact, result) and @is_told_by(old self, result)
   }
 
+  claim identical(@glass(), (old self).glass().after_touch(time, contact))
+
   if not contact.is_valid() { fail InvalidContact { id: contact.id } }
   @pen_memory.forget_if_stale(time)
   if @tracks.has(contact.id) { @follow(time, contact) } else { @land(time, contact) }
@@ -186,6 +191,7 @@ pub fn Sorter.lift(edit self, id: ContactId, time: Duration? = none) -> List<Eve
   claim every other: ContactId { other == id or @has_aged(old self, other, time) }
   claim @is_told_by(old self, result)
   claim @has_only_waited(old self, time)
+  claim identical(@glass(), (old self).glass().after_lift(id, time))
 
   var events = if time is some(now) { @tick(now) } else { List<Event>() }
   track = @tracks.swap_remove(id) else return events
@@ -210,6 +216,7 @@ pub fn Sorter.tick(edit self, time: Duration) -> List<Event> {
   claim every id: ContactId { @has_aged(old self, id, time) }
   claim @is_told_by(old self, result)
   claim @has_only_waited(old self, time)
+  claim identical(@glass(), (old self).glass().after_tick(time))
 
   @pen_memory.forget_if_stale(time)
   settle_all(edit @tracks, time, @grace)
@@ -225,10 +232,12 @@ pub fn Sorter.lift_all(edit self) -> List<Event> {
   claim every event in result { event is :released(_) }
   claim @is_told_by(old self, result)
   claim identical(self, Sorter { ..old self, tracks: @tracks, held: @held })
+  claim identical(@glass(), (old self).glass().after_lifts((old @tracks).keys()))
 
   var events = @end_held(:release, _ => true)
   ids = @tracks.keys()
   for at, id in ids {
+    invariant identical(@glass(), (old self).glass().after_lifts(ids[..at]))
     invariant @is_told_by(old self, events)
     invariant every other: ContactId {
       if @tracks.has(other) { ids[at..].has(other) }
@@ -306,6 +315,7 @@ fn Sorter.learn(edit self, pen: Pen) {
   }
 
   claim identical(self, Sorter { ..old self, handedness: @handedness })
+  claim identical(@glass(), (old self).glass().taught(pen))
 
   match pen {
     :down(tip) => if @scene().palm_side(tip) is some(side) { @handedness.see_palm(side) }
@@ -319,6 +329,7 @@ fn Sorter.land(edit self, time: Duration, contact: Contact) -> List<Event> {
   claim @has_measured(old self, contact) and identical(@pen_memory, old @pen_memory)
   claim @gets_plain_cases_right(old self, contact) and @spares_clear_taps(old self, time)
   claim @is_told_by(old self, result)
+  claim identical(@glass(), (old self).glass().after_landing(time, contact))
 
   trace = Trace(time, contact)
   var scene = @scene()
@@ -348,6 +359,7 @@ fn Sorter.follow(edit self, time: Duration, contact: Contact) -> List<Event> {
   claim @has_measured(old self, contact) and identical(@pen_memory, old @pen_memory)
   claim @gets_plain_cases_right(old self, contact) and @spares_clear_taps(old self, time)
   claim @is_told_by(old self, result)
+  claim identical(@glass(), (old self).glass().after_move(time, contact))
 
   // The review comes before the move, so that a report that gives a palm away draws nothing.
   @measure(contact)
@@ -375,6 +387,7 @@ fn Sorter.measure(edit self, contact: Contact) {
 
   claim every stroke: StrokeId { @phase(stroke) == (old self).phase(stroke) }
   claim identical(self, Sorter { ..old self, tracks: @tracks })
+  claim identical(@glass(), (old self).glass().measured(contact))
 
   @tracks[contact.id].trace.follow(contact)
 }
@@ -389,6 +402,7 @@ fn Sorter.review(edit self, time: Duration, scene: Scene) -> List<Event> {
     @is_reviewed(old self, id, time) and @heeds(old self, id, scene)
   }
 
+  claim identical(@glass(), (old self).glass().judged(time, scene))
   claim every id: ContactId {
     if @trace(id) is some(trace) and trace.largest_size >= 30.0 {
       @verdict(id) is some(:palm | :finger(_))
@@ -424,6 +438,7 @@ fn Sorter.review_glass(edit self, time: Duration, scene: Scene) -> List<Event> {
     @is_reviewed(old self, id, time) and @heeds(old self, id, scene)
   }
 
+  claim identical(@glass(), (old self).glass().judged(time, scene))
   claim @is_told_by(old self, result)
   claim identical(self, Sorter { ..old self, tracks: @tracks })
 
@@ -451,8 +466,8 @@ fn settle_all(edit tracks: Tracks, time: Duration, grace: Grace) {
 }
 
 fn judge_all(edit tracks: Tracks, time: Duration, grace: Grace, scene: Scene) -> List<Event> {
-  proved require every stroke: StrokeId { drawers_in(tracks, stroke) <= 1 }
-
+  claim never panics
+  claim terminates
   claim every id: ContactId {
     is_judged(tracks.get(id), (old tracks).get(id), time, grace, scene)
   }
@@ -482,14 +497,13 @@ fn judge_all(edit tracks: Tracks, time: Duration, grace: Grace, scene: Scene) ->
 }
 
 fn Sorter.scene(self) -> Scene {
+  claim identical(result, @glass().scene())
   claim every trace in result.traces { identical(@trace(trace.id), some(trace)) }
   claim every _, track in @tracks {
     any trace in result.traces { identical(trace, track.trace) }
   }
 
-  Scene {
-    traces: @tracks.map((_, track) => track.trace),
-    tip: @pen_memory.tip(),
-    lean: @handedness.lean,
-  }
+  Scene { traces: traces_of(@tracks), tip: @pen_memory.tip(), lean: @handedness.lean }
 }
+
+fn traces_of(tracks: Tracks) -> List<Trace> { tracks.map((_, track) => track.trace) }

@@ -3,7 +3,7 @@
 
 import ./evidence { rests_beside }
 import ./palmrest {
-  Contact, ContactId, Event, Pen, Point, Sorter, StrokeId, Grace, Hand, Hold, is_well_formed,
+  Contact, ContactId, Event, Pen, Point, Sorter, StrokeId, Glass, Grace, Hand, Hold, is_well_formed,
   keeps_fingers, phase_after, phases_join,
 }
 import ./pen_memory { Presence, is_pen_about, presence_after, presence_at }
@@ -325,6 +325,7 @@ fn touch_among_fingers(edit sorter: Sorter, time: Duration, contact: Contact) ->
   events = sorter.touch(time, contact) catch _ { [] }
   prove sorter.presence() == :unseen
   proof keeps_fingers(old sorter, sorter, time, contact, events)
+  prove if (old sorter).holds_nothing() { events[0] is :began(_, _) | :moved(_, _) }
   events
 }
 
@@ -423,4 +424,54 @@ fn make_dot(edit sorter: Sorter, dot: Dot, side: Hand) {
   _ = sorter.pen(dot.time, :down(dot.tip))
   _ = sorter.pen(dot.time, dot.raised)
   _ = sorter.lift_all()
+}
+
+// Plays one session with two hold periods. Each contact on the glass has the same verdict and the
+// same stroke in both, and the pen and the hand are the same too.
+pub fn compare_holds(
+  grace: Grace,
+  hand: Hand?,
+  holds: (Hold, Hold),
+  reports: [Report],
+) -> (Sorter, Sorter) {
+  claim identical(result.0.glass(), result.1.glass())
+  claim every id: ContactId { result.0.verdict(id) == result.1.verdict(id) }
+  claim result.0.hand() == result.1.hand()
+
+  var one = Sorter(grace, hand, holds.0), other = Sorter(grace, hand, holds.1)
+  for report in reports {
+    invariant identical(one.glass(), other.glass())
+
+    play_to_both(edit one, edit other, report)
+  }
+
+  (one, other)
+}
+
+// Glass's steps for a touch and for the pen could run out of memory. They're run here, so that
+// they're known to have returned.
+fn play_to_both(edit one: Sorter, edit other: Sorter, report: Report) {
+  proved require identical(one.glass(), other.glass())
+
+  claim identical(one.glass(), other.glass())
+
+  match report {
+    :touch(time, contact) => {
+      after = one.glass().after_touch(time, contact)
+      _ = one.touch(time, contact) catch _ { [] }
+      prove identical(one.glass(), after)
+      _ = other.touch(time, contact) catch _ { [] }
+      prove identical(other.glass(), after)
+    }
+    :pen(time, pen) => {
+      after = one.glass().after_pen(time, pen)
+      _ = one.pen(time, pen)
+      prove identical(one.glass(), after)
+      _ = other.pen(time, pen)
+      prove identical(other.glass(), after)
+    }
+    :lift(id, time) => _ = (one.lift(id, time), other.lift(id, time))
+    :tick(time) => _ = (one.tick(time), other.tick(time))
+    :lift_all => _ = (one.lift_all(), other.lift_all())
+  }
 }

@@ -436,6 +436,7 @@ spec fn cancels_if_dropped(
   events: [Event],
   stroke: StrokeId,
 ) -> Bool {
+  if drawers_in(before, stroke) > 1 { return true }  // A Sorter has no such stroke.
   if drawers_in(tracks, stroke) == drawers_in(before, stroke) {
     every start: Phase { phase_after(start, events, stroke) == start }
   } else {
