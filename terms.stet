@@ -449,7 +449,7 @@ internal spec fn Sorter.phase(self, stroke: StrokeId) -> Phase {
   if @drawers(stroke) > 0 { :open } else if @held.has(stroke) { :held } else { :ended }
 }
 
-proof fn drawn_is_open(sorter: Sorter, id: ContactId) {
+internal proof fn drawn_is_open(sorter: Sorter, id: ContactId) {
   claim if sorter.stroke_of(id) is some(stroke) { sorter.phase(stroke) == :open }
 }
 
