@@ -30,28 +30,58 @@ fn main() {
   show(sorter.pen(150ms, :down(Point { x: 150.0, y: 90.0 })))  // ink at 150, 90; erase stroke 0
 
   show(sorter.pen(400ms, :away))
-  show(sorter.lift(1))
+  show(sorter.lift(1, 450ms))
 }
 ```
 demo/main.stet is a longer example, a notepad that keeps and erases marks.
 
 | Call | What it does |
 |-|-|
-| `Sorter(grace: 500ms, hand: none)` | Starts sorting one tablet. Both arguments are optional, and `hand` may be `:left` or `:right`. |
+| `Sorter(grace: 500ms, hand: none, hold: 200ms)` | Starts sorting one tablet. Each argument is optional, and `hand` may be `:left` or `:right`. |
 | `touch(time, contact)` | Reports a contact that has landed or moved. It fails with `InvalidContact`, and changes nothing, if a number isn't finite or the size is negative. |
 | `pen(time, pen)` | Reports the pen as `:hover(point)`, `:down(point)` or `:away`. End each pen stroke with `:hover` or `:away`. |
-| `lift(id)` | Reports that a contact has left the glass. |
-| `lift_all()` | Lifts every contact, for when reports stop, as when the window loses the focus. It leaves the pen alone, so report that as `:away` too. |
+| `lift(id, time)` | Reports that a contact has left the glass. A brief touch's stroke is then held, as said below. Leave out the time to release it at once. |
+| `tick(time)` | Reports the time alone, which releases the held strokes that are due. |
+| `next_due()` | Gives the earliest time at which a held stroke is due, or none if nothing is held. |
+| `lift_all()` | Releases every held stroke and lifts every contact, for when reports stop, as when the window loses the focus. It leaves the pen alone, so report that as `:away` too. |
 | `verdict(id)` | Says whether a contact is `:provisional`, a `:finger` for good, or a `:palm`. |
 | `hand()` | Says which hand is writing, or none while that's unclear. |
 
 - **Lengths are in millimeters,** with x to the writer's right and y toward the writer. A contact's size is its longest diameter, or 0 if the tablet doesn't say.
-- **Times are Durations** from any fixed start, on one clock for the pen and the contacts. There's no timer to run.
+- **Times are Durations** from any fixed start, on one clock for the pen, the contacts and the timer. You only need a timer if you give lifts a time.
 - **Keep marks by stroke,** and not by contact. A tablet reuses its contact ids, but a Sorter never uses a `StrokeId` twice. Every Sorter numbers its strokes from 0, so keep each one's marks apart.
 - **The grace period is 500 ms** from a contact's landing, unless you pass another. A stroke can be taken back only within it.
 
+## Holding a brief touch
+A knuckle often brushes the glass and lifts just before the palm or the pen lands. So a lift with a time holds the stroke, if its grace period isn't over and its contact has never been 10 mm or more from where it landed. You get `:lifted` at once, which tells a double tap from two fingers, and `:released` or `:canceled` later. Wait for the release before you press a button. A flick isn't held, and nothing is if `hold` is 0.
+
+A held stroke is due a hold period after its lift, or at the end of its grace period if that's earlier. The first report that's stamped then or later releases it. Until then it's weighed against the pen and the contacts on the glass, but counts for nothing itself, and its contact's id is free.
+
+The tablet may send nothing after a tap. So after each call, set a timer for `next_due()`, or stop it if that's none. When it fires, pass on any reports that are waiting, and then call `tick`.
+
+```stet
+import local/palmrest { Contact, Point, Sorter }
+import tasks
+
+fn main() {
+  start = Clock.monotonic()
+  var sorter = Sorter()
+
+  _ = sorter.touch(0ms, Contact { id: 1, at: Point { x: 50.0, y: 50.0 }, size: 9.0 })
+  Console.print("{sorter.lift(1, 60ms)}")  // [lifted(0)]
+
+  // A real application waits for the timer or the tablet's next report, whichever comes first.
+  while sorter.next_due() is some(due) {
+    _ = tasks.sleep(start + due - Clock.monotonic())
+    Console.print("{sorter.tick(due)} at {due}")  // [released(0)] at 260ms
+  }
+}
+```
+
+In one call's events, the pen's report comes first, and the reported contact's own `:began`, `:moved`, `:lifted` or `:released` comes last. Held strokes that are released together come in the order that their lifts were reported.
+
 ## How it decides
-Each report has every contact that's still in its grace period weighed again. One that's 30 mm across, or has 100 points, is a palm, except as said below for one that's finger-sized. A contact's size here is the largest that it has had.
+Each report of the pen or of a touch has every contact that's still in its grace period weighed again, whether it's on the glass or held. One that's 30 mm across, or has 100 points, is a palm, except as said below for one that's finger-sized. A contact's size here is the largest that it has had.
 
 | Sign | Points |
 |-|-|
@@ -69,40 +99,49 @@ The hand is learned from the side of the pen that the palm rests on. The belief 
 
 ## Limits
 - **A hand whose patches all stay at 22 mm or less keeps its marks,** unless the pen comes near in time. Its reports can't be told from those of a gesture.
-- **A hand keeps its mark if it gives itself away too late:** after the grace period, or after it has lifted.
+- **A hand keeps its mark if it gives itself away too late:** after the grace period, or after its stroke has been released.
+- **A tap's release comes up to a hold period late, and a real tap can be taken back** if the pen or a palm comes near in that time. A shorter `hold` makes both less, and catches fewer knuckles.
 - **A kept contact of over 22 mm that has looked like a palm** by size and growth still counts against its neighbors until it lifts, and can teach the hand. So a thumb that spreads from 10 to 24 mm as it swipes gets a still finger beside it rejected.
 - **Pass reports on in nearly the order that they were made.** One that's stamped a whole grace period before a landing is taken for a jump of the clock, and ends that grace period. So with a grace period of 50 ms and a pen that lags by 50 ms, a hand that lands small keeps its mark.
 - **The hand isn't learned if the palm never looks like one,** as on a tablet that gives no sizes, or reports a resting hand at a steady size under 30 mm. Pass `hand` there.
 - **A pen that's silent for 2 s is forgotten, even if it was down,** and so is one that left 500 ms ago. A hand that lands then is judged without it.
 
 ## What's proved
-These hold for any reports, in any order and with any times. The laws about whole sessions are in proved.stet.
+These hold for any reports, in any order and with any times and periods. The laws about whole sessions are in proved.stet.
 - A pen report never fails, and comes back unchanged as the first event of the same call.
-- Every stroke begins once, may move, and has had exactly one release or cancellation by the time its contact has lifted. Nothing is heard of it afterward.
+- Every stroke begins once, may move, and has had exactly one release or cancellation by the time its contact has lifted and it's no longer held. Nothing is heard of it afterward.
+- A lift holds just the strokes that are said above, with that due time, and `next_due()` is the earliest of those times.
+- A held stroke ends exactly once, and no later than the first report that's stamped at or after its due time. That report can't cancel it. Only `lift_all` or a jump of the clock releases it sooner.
+- Whatever the hold period, after any session each contact on the glass has the same verdict and the same stroke, the pen is remembered the same, and the same hand is learned.
+- A lift or a tick never cancels a stroke.
 - A contact that's judged to be a palm stays one, and draws nothing, until it lifts. Each valid report of a contact that isn't a palm is forwarded unchanged, and once, by the same call.
 - The pen counts as down only if its last report said so.
 - A contact has a size to measure its growth from as soon as, and only when, a report has given one that isn't 0.
 - A contact's report is refused exactly if a number isn't finite or its size is negative, and then nothing changes.
 - Once a stroke has begun, it's never canceled by a report that's stamped at or after the end of its grace period, nor by any report that follows one. A report that's refused as invalid doesn't count.
 - A report of 30 mm or more gets its contact rejected, unless its grace period is over, which a jump of the clock can bring about early.
-- No report gets a finger-sized contact rejected while it's clear of the pen and of everything over 22 mm. It's clear of the pen if none is about, or if it's at least 160 mm from where the tip is remembered or 80 mm beyond that. It's clear of another contact from 55 mm off that one's edge.
-- After any session, if the glass is clear and no pen is about as a gesture begins, and only finger-sized contacts are then reported, every report of them is forwarded and no stroke is canceled. There may be any number, and they may spread, move and lift in any way.
-- After any session, a finger-sized contact that's alone on the glass, with no pen about, makes one stroke that has all of its reports and is released. No pen is about if none has been seen, if it left at least 500 ms ago, or if it hasn't left and its last position is at least 2 s old. Once any report has found no pen about, there's none until the pen is next seen, whatever the clock does.
+- No report gets a finger-sized contact rejected, or its held stroke canceled, while it's clear of the pen and of everything over 22 mm. It's clear of the pen if none is about, or if it's at least 160 mm from where the tip is remembered or 80 mm beyond that. It's clear of another contact from 55 mm off that one's edge.
+- After any session, if the glass is clear, nothing is held and no pen is about as a gesture begins, and only finger-sized contacts are then reported, every report of them is forwarded and no stroke is canceled. There may be any number, and they may spread, move and lift in any way.
+- After any session, a finger-sized contact that's alone on the glass, with no pen about, makes one stroke that has all of its reports, and a lift with no time releases it. No pen is about if none has been seen, if it left at least 500 ms ago, or if it hasn't left and its last position is at least 2 s old. Once any report has found no pen about, there's none until the pen is next seen, whatever the clock does.
 - One pen stroke never turns `hand()` from one hand to the other.
 - The belief moves toward a hand only when the pen is down, and a contact that has been over 22 mm across was last reported beside the tip on that side. "Beside" is within 110 mm, at least 10 mm to the side and no more than 40 mm beyond it. So a finger-sized contact teaches nothing, and a palm on the right never counts for the left hand.
 - Until its fifth step, a pen stroke moves the belief a step toward a palm of 30 mm or more that's beside the tip as it lands, if anything else on the glass is finger-sized or is beside it on the same side. With such a palm alone, `hand()` gives its side after three dots of the pen from scratch, and after eight whatever came before.
-- Every call that takes a report ends, and `pen`, `lift` and `lift_all` never panic. `touch` can panic only once a Sorter has begun 2^56 strokes, which would take 2,000 years at a million a second. That's the one call of `panic` that `stet add` mentions.
+- Every call that takes a report ends, and `pen`, `lift`, `tick` and `lift_all` never panic. `touch` can panic only once a Sorter has begun 2^56 strokes, which would take 2,000 years at a million a second. That's the one call of `panic` that `stet add` mentions.
 
 ## What's only tested
 The proofs of a verdict stop at the two plain cases, a finger-sized contact in the clear and a 30 mm contact. These are only tested:
 - The points in the table, and how they add up. Each sign is tested at both ends of its range, and random sessions are compared with a plain model of the table (tests/model.tests). So a change to a weight has to be made in the table, the tests and the model too.
 - What becomes of a finger-sized contact that isn't in the clear, and that a finger-sized one never counts as a palm against a larger one.
+- Measuring how far a contact has been from where it landed, which tells a flick from a brief touch.
+- Which held strokes that aren't in the clear get canceled, and the order of the held strokes that one call ends.
 - That leaving out a size doesn't count against a contact.
 - Which position of the pen is remembered, and that it counts as down while it writes.
 - Which palm teaches the hand when there's one on each side, and whether one of under 30 mm does.
 
-A negative `grace` is checked at run time, and panics.
+A negative `grace` or `hold` is checked at run time, and panics.
+
+test/readme.sh adds the package to a new program, and runs this page's examples there.
 
 How well the signs tell a hand from a finger is tested on simulated writers of either hand, on tablets with and without hover. **The weights haven't been tried on recordings from a real tablet.** If yours reports sizes on another scale, convert them so that a fingertip is about 10 mm.
 
-A report takes about 1.5 µs with ten contacts in their grace period. That grows with the square of their number, to about 0.1 ms for a hundred.
+A report takes about 1.5 µs with ten contacts in their grace period. That grows with the square of their number, to about 0.1 ms for a hundred. A held stroke costs a report about as much as one more contact.

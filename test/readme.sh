@@ -1,5 +1,5 @@
 #!/bin/sh
-# Adds the package to a new program, and runs README.md's example there. `stet add` doesn't copy
+# Adds the package to a new program, and runs README.md's examples there. `stet add` doesn't copy
 # proofs/found/, so this fails if a proof that it needs can't be found again without that.
 set -eu
 
@@ -23,4 +23,9 @@ check_example 1 <<END
 start stroke 0
 ink at 150, 90
 erase stroke 0
+END
+
+check_example 2 <<END
+[lifted(0)]
+[released(0)] at 260ms
 END
