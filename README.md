@@ -113,7 +113,7 @@ These hold for any reports, in any order and with any times and periods. The law
 - A lift holds just the strokes that are said above, with that due time, and `next_due()` is the earliest of those times.
 - A held stroke ends exactly once, and no later than the first report that's stamped at or after its due time. That report can't cancel it. Only `lift_all` or a jump of the clock releases it sooner.
 - Whatever the hold period, after any session each contact on the glass has the same verdict and the same stroke, the pen is remembered the same, and the same hand is learned.
-- A lift or a tick never cancels a stroke.
+- A lift or a tick never cancels a stroke. If no lift is given a time, nothing is held, and only lifts release strokes.
 - A contact that's judged to be a palm stays one, and draws nothing, until it lifts. Each valid report of a contact that isn't a palm is forwarded unchanged, and once, by the same call.
 - The pen counts as down only if its last report said so.
 - A contact has a size to measure its growth from as soon as, and only when, a report has given one that isn't 0.

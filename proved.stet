@@ -4,7 +4,7 @@
 import ./evidence { rests_beside }
 import ./palmrest {
   Contact, ContactId, Event, Pen, Point, Sorter, StrokeId, Glass, Grace, Hand, Hold, drawn_is_open,
-  is_well_formed, keeps_fingers, phase_after, phases_join,
+  is_well_formed, keeps_fingers, nothing_is_due, phase_after, phases_join,
 }
 import ./pen_memory { Presence, is_pen_about, presence_after, presence_at }
 
@@ -261,6 +261,22 @@ proof fn held_counts(events: [Event], stroke: StrokeId) {
   }
 
   if events.size > 0 { held_counts(events[..events.size - 1], stroke) }
+}
+
+// A caller who gives no lift a time never hears of a held stroke, and gets releases only from
+// lifts.
+pub fn play_without_holding(edit sorter: Sorter, report: Report) -> List<Event> {
+  proved require sorter.holds_nothing() and report is not :lift(_, some(_))
+
+  claim sorter.holds_nothing()
+  claim every event in result { event is not :lifted(_) }
+  claim every event in result {
+    if event is :released(_) { report is :lift(_, _) | :lift_all }
+  }
+
+  events = play(edit sorter, report)
+  proof nothing_is_due(sorter)
+  events
 }
 
 // What a session's reports say about the pen.

@@ -56,6 +56,14 @@ internal spec fn Sorter.holds_nothing(self) -> Bool { @held.is_empty() }
 // When a stroke is due, if it's held.
 internal spec fn Sorter.due(self, stroke: StrokeId) -> Duration? { @held.get(stroke)?.due }
 
+internal proof fn nothing_is_due(sorter: Sorter) {
+  require every stroke: StrokeId { sorter.due(stroke) is none }
+
+  claim sorter.holds_nothing()
+
+  prove every stroke, _ in sorter.held { sorter.due(stroke) is not none }
+}
+
 // When a stroke's contact landed, if it's held.
 internal spec fn Sorter.landing_of_held(self, stroke: StrokeId) -> Duration? {
   @held.get(stroke)?.trace.landed
