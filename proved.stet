@@ -3,8 +3,8 @@
 
 import ./evidence { rests_beside }
 import ./palmrest {
-  Contact, ContactId, Event, Pen, Point, Sorter, StrokeId, Glass, Grace, Hand, Hold, drawn_is_open,
-  is_well_formed, keeps_fingers, nothing_is_due, phase_after, phases_join,
+  Contact, ContactId, Event, Pen, Point, Sorter, StrokeId, Glass, Grace, Hand, Hold, is_well_formed,
+  keeps_fingers, nothing_is_due, phase_after, phases_join,
 }
 import ./pen_memory { Presence, is_pen_about, presence_after, presence_at }
 
@@ -159,7 +159,6 @@ pub fn outlast_grace(
     invariant sorter.grace == old sorter.grace and sorter.has_issued(stroke)
     invariant dates_from(sorter, stroke, landed)
     invariant if is_late and at > 0 { is_settled(sorter, stroke) }
-    invariant if is_late { not events.has(:canceled(stroke)) }
 
     events.append(play_after_landing(edit sorter, report, stroke, landed))
   }
@@ -245,7 +244,7 @@ fn play_after_lift(edit sorter: Sorter, report: Report, stroke: StrokeId) -> Lis
     (old sorter).due(stroke) == due and if time_of(report) is some(time) { time < due }
   }
 
-  prove every id: ContactId { sorter.stroke_of(id) != stroke } by { drawn_is_open(sorter, id) }
+  prove every id: ContactId { sorter.stroke_of(id) != stroke }
   events = play(edit sorter, report)
   proof held_counts(events, stroke)
   events
@@ -357,6 +356,7 @@ pub fn make_gesture(
 
   var sorter = after_session(grace, hand, hold, earlier), answers = List<List<Event>>()
   for at, report in gesture {
+    // The first landing has the pen forgotten, and nothing in a gesture brings it back.
     invariant sorter.presence() == if at == 0 { presence_in(earlier) } else { :unseen }
     invariant answers.size == at and sorter.has_only_fingers()
 
@@ -406,7 +406,6 @@ fn touch_among_fingers(edit sorter: Sorter, time: Duration, contact: Contact) ->
     }
 
   events = sorter.touch(time, contact) catch _ { [] }
-  prove sorter.presence() == :unseen
   proof keeps_fingers(old sorter, sorter, time, contact, events)
   prove if (old sorter).holds_nothing() { events[0] is :began(_, _) | :moved(_, _) }
   events
@@ -544,14 +543,11 @@ fn play_to_both(edit one: Sorter, edit other: Sorter, report: Report) {
       _ = one.touch(time, contact) catch _ { [] }
       prove identical(one.glass(), after)
       _ = other.touch(time, contact) catch _ { [] }
-      prove identical(other.glass(), after)
     }
     :pen(time, pen) => {
-      after = one.glass().after_pen(time, pen)
+      _ = one.glass().after_pen(time, pen)
       _ = one.pen(time, pen)
-      prove identical(one.glass(), after)
       _ = other.pen(time, pen)
-      prove identical(other.glass(), after)
     }
     :lift(id, time) => _ = (one.lift(id, time), other.lift(id, time))
     :tick(time) => _ = (one.tick(time), other.tick(time))

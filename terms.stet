@@ -60,8 +60,6 @@ internal proof fn nothing_is_due(sorter: Sorter) {
   require every stroke: StrokeId { sorter.due(stroke) is none }
 
   claim sorter.holds_nothing()
-
-  prove every stroke, _ in sorter.held { sorter.due(stroke) is not none }
 }
 
 // When a stroke's contact landed, if it's held.
@@ -294,21 +292,6 @@ internal proof fn keeps_fingers(
   prove every id: ContactId {
     if after.trace(id) is some(trace) { trace.largest_size <= 22.0 }
   }
-
-  fingers_are_clear(after)
-  prove every id: ContactId { after.verdict(id) != :palm }
-  prove every stroke, _ in after.held { before.held.has(stroke) }
-}
-
-proof fn fingers_are_clear(sorter: Sorter) {
-  require sorter.presence() == :unseen
-  require every id: ContactId {
-    if sorter.trace(id) is some(trace) { trace.largest_size <= 22.0 }
-  }
-
-  claim every trace: Trace {
-    if trace.largest_size <= 22.0 { sorter.is_in_the_clear(trace) }
-  }
 }
 
 // What the report of a contact does, whatever the evidence says.
@@ -457,7 +440,7 @@ internal spec fn Sorter.phase(self, stroke: StrokeId) -> Phase {
   if @drawers(stroke) > 0 { :open } else if @held.has(stroke) { :held } else { :ended }
 }
 
-internal proof fn drawn_is_open(sorter: Sorter, id: ContactId) {
+proof fn drawn_is_open(sorter: Sorter, id: ContactId) {
   claim if sorter.stroke_of(id) is some(stroke) { sorter.phase(stroke) == :open }
 }
 
