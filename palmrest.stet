@@ -445,6 +445,8 @@ fn Sorter.review_glass(edit self, time: Duration, scene: Scene) -> List<Event> {
   judge_all(edit @tracks, time, @grace, scene)
 }
 
+// Ends the grace periods that are over. This and judge_all take just the tracks, so that nothing
+// that's held can affect them.
 fn settle_all(edit tracks: Tracks, time: Duration, grace: Grace) {
   claim every id: ContactId {
     is_judged(tracks.get(id), (old tracks).get(id), time, grace, none)
@@ -465,6 +467,7 @@ fn settle_all(edit tracks: Tracks, time: Duration, grace: Grace) {
   }
 }
 
+// Ends those too, and rejects each contact that's still provisional and is a palm.
 fn judge_all(edit tracks: Tracks, time: Duration, grace: Grace, scene: Scene) -> List<Event> {
   claim never panics
   claim terminates

@@ -246,6 +246,7 @@ internal spec fn Sorter.spares_clear_taps(self, before: Sorter, time: Duration) 
   }
 }
 
+// A scene of the Sorter's own pen and contacts judges the two plain cases as they should be.
 proof fn plain_cases_in(sorter: Sorter, scene: Scene) {
   require every other in scene.traces { identical(sorter.trace(other.id), some(other)) }
   require identical(scene.tip, sorter.pen_memory.tip())
