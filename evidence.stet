@@ -2,11 +2,13 @@
 // whether a contact can still be rejected.
 //
 // Each sign is worth some points, and a contact that reaches palm_points is a palm, unless it's
-// finger-sized with no pen or palm nearby. Lengths are in millimeters.
+// finger-sized with no palm nearby, and is on the toolbar or has no pen nearby either. Lengths are
+// in millimeters.
 
 import ./handedness { Hand, Lean }
 import ./input { Contact, ContactId, Point }
 import ./pen_memory { Tip }
+import ./toolbar as toolbars { Toolbar }
 
 const palm_points = 100
 
@@ -86,6 +88,10 @@ fn Trace.growth(self) -> F64 {
 
 fn Trace.is_finger_sized(self) -> Bool { @largest_size <= finger_size }
 
+pub fn Trace.is_finger_on(self, toolbar: Toolbar?) -> Bool {
+  toolbar is some(area) and area.contains(@at) and @is_finger_sized()
+}
+
 fn Trace.size_points(self) -> Int { ramp(@largest_size, fingertip_size, palm_size) }
 
 // A fingertip spreads by a few millimeters as it presses, and a hand by far more as it settles.
@@ -155,7 +161,7 @@ fn Trace.pen_points(self, tip: Tip, lean: Lean) -> Int {
 
 // All that a contact is judged against. The traces are those on the glass, which may include its
 // own.
-pub data Scene { traces: List<Trace>, tip: Tip?, lean: Lean }
+pub data Scene { traces: List<Trace>, tip: Tip?, lean: Lean, toolbar: Toolbar? }
 
 pub fn Scene.is_palm(self, trace: Trace) -> Bool {
   claim never panics
@@ -168,6 +174,9 @@ pub fn Scene.is_palm(self, trace: Trace) -> Bool {
   }
 
   var nearby = trace.edge_points(@traces)
+
+  // The hand that holds the pen taps the toolbar too, so the pen alone says nothing there.
+  if nearby == 0 and trace.is_finger_on(@toolbar) { return false }
   if @tip is some(tip) { nearby += trace.pen_points(tip, @lean) }
 
   // Fingers that spread as they press can look just like the side of a hand, so it takes a pen or a

@@ -159,6 +159,6 @@ test for_side {
 
 test "the signs add up, and a palm has 100 points" {
   // Beside a hovering pen there are 70 points, and 19.5 mm makes up the rest.
-  scene = Scene { traces: [], tip: Tip { at: origin, is_down: false }, lean: 0 }
+  scene = Scene { traces: [], tip: Tip { at: origin, is_down: false }, lean: 0, toolbar: none }
   expect scene.is_palm(spread(19.5, 19.5)) and not scene.is_palm(spread(19.4, 19.4))
 }

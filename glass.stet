@@ -9,6 +9,7 @@ internal data Glass {
   stroke_count: Size,
   pen_memory: PenMemory,
   handedness: Handedness,
+  toolbar: Toolbar?,
 }
 
 internal fn Sorter.glass(self) -> Glass {
@@ -18,6 +19,7 @@ internal fn Sorter.glass(self) -> Glass {
     stroke_count: @stroke_count,
     pen_memory: @pen_memory,
     handedness: @handedness,
+    toolbar: @toolbar,
   }
 }
 
@@ -102,5 +104,10 @@ fn Glass.judged(take self, time: Duration, scene: Scene) -> Glass {
 }
 
 fn Glass.scene(self) -> Scene {
-  Scene { traces: traces_of(@tracks), tip: @pen_memory.tip(), lean: @handedness.lean }
+  Scene {
+    traces: traces_of(@tracks),
+    tip: @pen_memory.tip(),
+    lean: @handedness.lean,
+    toolbar: @toolbar,
+  }
 }

@@ -13,6 +13,7 @@ import ./handedness { Handedness }
 import ./held as holding { Held }
 import ./input
 import ./pen_memory { PenMemory, Presence, presence_after, presence_at }
+import ./toolbar as toolbars { Toolbar }
 import ./track as tracking { Track }
 
 pub type Point = input.Point
@@ -40,6 +41,13 @@ InvalidContact is Shown {
   }
 }
 
+// A corner of a toolbar wasn't finite.
+pub data InvalidToolbar {}
+
+InvalidToolbar is Shown {
+  fn text(self) -> Text { "a toolbar needs finite corners" }
+}
+
 // How long after a contact lands its stroke may still be taken back.
 pub type Grace = Duration where it >= 0s
 
@@ -62,6 +70,7 @@ pub type Sorter {
   stroke_count: Size,
   pen_memory: PenMemory,
   handedness: Handedness,
+  toolbar: Toolbar?,
 }
   claim every _, track in @tracks {
     if track.verdict.stroke() is some(stroke) { @has_issued(stroke) }
@@ -92,6 +101,7 @@ pub fn Sorter.new(
     stroke_count: 0,
     pen_memory: PenMemory(),
     handedness: Handedness(hand),
+    toolbar: none,
   }
 }
 
@@ -111,6 +121,16 @@ pub fn Sorter.next_due(self) -> Duration? {
 
   @held.map((_, held) => held.due).min()
 }
+
+// Says where the toolbar is, by any two opposite corners, in place of any earlier one. From the
+// next report, the pen alone gets no finger there rejected.
+pub fn Sorter.set_toolbar(edit self, corner: Point, opposite: Point) fails InvalidToolbar {
+  if not (corner.is_finite() and opposite.is_finite()) { fail InvalidToolbar {} }
+  @toolbar = Toolbar(corner, opposite)
+}
+
+// Says that there's no toolbar, from the next report.
+pub fn Sorter.remove_toolbar(edit self) { @toolbar = none }
 
 // Takes a report of the pen. The first event is always that report. End each pen stroke with :hover
 // or :away, since the hand is learned a stroke at a time.
@@ -506,7 +526,12 @@ fn Sorter.scene(self) -> Scene {
     any trace in result.traces { identical(trace, track.trace) }
   }
 
-  Scene { traces: traces_of(@tracks), tip: @pen_memory.tip(), lean: @handedness.lean }
+  Scene {
+    traces: traces_of(@tracks),
+    tip: @pen_memory.tip(),
+    lean: @handedness.lean,
+    toolbar: @toolbar,
+  }
 }
 
 fn traces_of(tracks: Tracks) -> List<Trace> { tracks.map((_, track) => track.trace) }

@@ -1,0 +1,147 @@
+// The pen hand's fingers on a toolbar.
+
+import palmrest { Contact, InvalidToolbar, Pen, Point, Sorter }
+import ./helpers { contact, first }
+
+const top_left = Point { x: 190.0, y: 50.0 }
+const top_right = Point { x: 230.0, y: 50.0 }
+const bottom_left = Point { x: 190.0, y: 80.0 }
+const bottom_right = Point { x: 230.0, y: 80.0 }
+
+const tip = Point { x: 150.0, y: 90.0 }
+const down: Pen = :down(tip)
+const finger: Contact = contact(1, 200.0, 70.0, 10.0)
+
+fn with_toolbar(corner: Point = top_left, opposite: Point = bottom_right) -> Sorter {
+  var sorter = Sorter(hand: :right)
+  sorter.set_toolbar(corner, opposite)
+  sorter
+}
+
+// The finger has landed on the toolbar at 0 ms, and been kept as the pen landed at 100 ms.
+fn with_finger_and_pen() -> Sorter {
+  var sorter = with_toolbar()
+  expect sorter.touch(0ms, finger) == [:began(first, finger)]
+  expect sorter.pen(100ms, down) == [:pen(down)]
+  sorter
+}
+
+// The finger has tapped from 0 to 60 ms, and only then has the toolbar been put under it.
+fn with_held_tap() -> Sorter {
+  var sorter = Sorter(hand: :right)
+  _ = sorter.touch(0ms, finger)
+  expect sorter.lift(1, 60ms) == [:lifted(first)]
+  sorter.set_toolbar(top_left, bottom_right)
+  sorter
+}
+
+test "a toolbar's edges are inside it, whichever corners are given" {
+  (corner, opposite) = each(
+    (top_left, bottom_right),
+    (bottom_right, top_left),
+    (top_right, bottom_left),
+    (bottom_left, top_right),
+  )
+  (x, y, is_inside) = each(
+    (190.0, 80.0, true),
+    (189.0, 80.0, false),
+    (190.0, 81.0, false),
+    (230.0, 50.0, true),
+    (230.001, 50.0, false),
+    (230.0, 49.999, false),
+  )
+
+  var sorter = with_toolbar(corner, opposite)
+  _ = sorter.pen(0ms, down)
+  landing = contact(1, x, y, 10.0)
+  expect sorter.touch(50ms, landing) == if is_inside { [:began(first, landing)] } else { [] }
+}
+
+test "a toolbar may be a point, or as large as a number can be" {
+  far = F64.max_value()
+  (corner, opposite) =
+    each((finger.at, finger.at), (Point { x: far, y: -far }, Point { x: -far, y: far }))
+  var sorter = with_toolbar(corner, opposite)
+  _ = sorter.pen(0ms, down)
+  expect sorter.touch(50ms, finger) == [:began(first, finger)]
+}
+
+test "a finger that slides off the toolbar is weighed against the pen" {
+  var sorter = with_toolbar()
+  landing = contact(1, 200.0, 78.0, 10.0)
+  expect sorter.touch(0ms, landing) == [:began(first, landing)]
+  expect sorter.pen(100ms, down) == [:pen(down)]
+  expect sorter.touch(150ms, contact(1, 200.0, 81.0, 10.0)) == [:canceled(first)]
+}
+
+test "so is a contact on the toolbar that passes 22 mm" {
+  var sorter = with_toolbar()
+  _ = sorter.pen(0ms, down)
+  landing = Contact { ..finger, size: each(22.0, 0.0) }
+  expect sorter.touch(50ms, landing) == [:began(first, landing)]
+  expect sorter.touch(100ms, Contact { ..finger, size: 23.0 }) == [:canceled(first)]
+}
+
+test "a knuckle on the toolbar gets the pen's points if a palm gives it even one" {
+  // The last two palms' edges are 54.9 and 55 mm away.
+  (x, y, is_clear) =
+    each((210.0, 120.0, false), (210.0, 160.0, true), (200.0, 144.9, false), (200.0, 145.0, true))
+
+  var sorter = with_toolbar()
+  _ = sorter.touch(0ms, contact(2, x, y, 40.0)) + sorter.pen(50ms, down)
+  expect sorter.touch(100ms, finger) == if is_clear { [:began(first, finger)] } else { [] }
+}
+
+test "fingers that land together and spread on the toolbar are kept, whatever the pen does" {
+  var sorter = with_toolbar()
+  _ = sorter.pen(0ms, down) + sorter.pen(10ms, each(down, :hover(tip), :away, :down(finger.at)))
+  for size in [8.0, 22.0] {
+    for id in 0..3 {
+      _ = sorter.touch(50ms, contact(id, 195.0 + 15.0 * F64(id), 70.0, size))
+    }
+  }
+
+  for id in 0..3 { expect sorter.verdict(id) is some(:provisional(_)) }
+}
+
+test "removing or moving the toolbar counts from the next report" {
+  var sorter = with_finger_and_pen()
+  if each(true, false) { sorter.remove_toolbar() } else { sorter.set_toolbar(top_left, tip) }
+  expect sorter.verdict(1) == :provisional(first)
+  expect sorter.pen(110ms, down) == [:pen(down), :canceled(first)]
+}
+
+test "a corner that isn't finite is refused, and the toolbar stays" {
+  var sorter = with_finger_and_pen()
+  number = each(0.0 / 0.0, F64.infinity(), -F64.infinity())
+  bad = each(Point { x: number, y: 0.0 }, Point { x: 0.0, y: number })
+  good = Point { x: 10.0, y: 10.0 }
+  (corner, opposite) = each((bad, good), (good, bad))
+  expect sorter.set_toolbar(corner, opposite) fails InvalidToolbar {}
+  expect sorter.pen(110ms, down) == [:pen(down)]
+}
+
+test "a toolbar that's put under a held stroke keeps it until it's due" {
+  var sorter = with_held_tap()
+  expect sorter.pen(130ms, down) == [:pen(down)]
+  expect sorter.next_due() == 260ms and sorter.tick(260ms) == [:released(first)]
+}
+
+test "but not once a palm lands beside it, even with its id, or the toolbar is removed" {
+  var beside_palm = with_held_tap(), removed = with_held_tap()
+  _ = beside_palm.pen(100ms, down)
+  expect beside_palm.touch(130ms, contact(each(1, 2), 210.0, 120.0, 40.0)) == [:canceled(first)]
+  removed.remove_toolbar()
+  expect removed.pen(130ms, down) == [:pen(down), :canceled(first)]
+}
+
+test "a rejected contact stays rejected on the toolbar, until it lifts" {
+  var sorter = with_toolbar()
+  outside = contact(1, 200.0, 85.0, 10.0)
+  _ = sorter.pen(0ms, down)
+  expect sorter.touch(50ms, outside) == []
+  expect sorter.touch(60ms, finger) == []
+  sorter.set_toolbar(top_left, outside.at)
+  expect sorter.touch(70ms, outside) == [] and sorter.lift(1, 80ms) == []
+  expect sorter.touch(90ms, outside) == [:began(first, outside)]
+}
