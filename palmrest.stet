@@ -196,8 +196,8 @@ pub fn Sorter.touch(edit self, time: Duration, contact: Contact) -> List<Event>
 }
 
 // Takes the report that a contact has left the glass. With no time, its stroke is released at once.
-// With one, a brief touch's stroke is held, and the call first does all that `tick` does, even if
-// the id isn't on the glass.
+// With one, a brief touch's stroke is held, unless it's a finger's on the toolbar, and the call
+// first does all that `tick` does, even if the id isn't on the glass.
 pub fn Sorter.lift(edit self, id: ContactId, time: Duration? = none) -> List<Event> {
   claim never panics
   claim terminates
@@ -216,7 +216,7 @@ pub fn Sorter.lift(edit self, id: ContactId, time: Duration? = none) -> List<Eve
   var events = if time is some(now) { @tick(now) } else { List<Event>() }
   track = @tracks.swap_remove(id) else return events
   stroke = track.verdict.stroke() else return events
-  if time is some(now) and @hold > 0s and track.is_brief_touch() {
+  if time is some(now) and @hold > 0s and track.is_worth_holding(@toolbar) {
     @held[stroke] = Held(track.trace, now, @hold, @grace)
     events.push(:lifted(stroke))
   } else {

@@ -145,3 +145,38 @@ test "a rejected contact stays rejected on the toolbar, until it lifts" {
   expect sorter.touch(70ms, outside) == [] and sorter.lift(1, 80ms) == []
   expect sorter.touch(90ms, outside) == [:began(first, outside)]
 }
+
+test "a tap just after a word is released as it lifts, and gives nothing with no toolbar" {
+  var sorter = with_toolbar(), plain = Sorter(hand: :right)
+  _ = sorter.pen(0ms, down) + sorter.pen(300ms, :away)
+  _ = plain.pen(0ms, down) + plain.pen(300ms, :away)
+  expect sorter.touch(600ms, finger) == [:began(first, finger)]
+  expect sorter.lift(1, 700ms) == [:released(first)] and sorter.next_due() is none
+  expect plain.touch(600ms, finger) == [] and plain.lift(1, 700ms) == []
+}
+
+test "a lift goes by where the contact was last reported, and the largest that it has been" {
+  (from_y, from_size, to_y, is_held) =
+    each((81.0, 22.0, 80.0, false), (80.0, 22.0, 81.0, true), (80.0, 22.001, 80.0, true))
+
+  var sorter = with_toolbar()
+  _ = sorter.touch(0ms, contact(1, 200.0, from_y, from_size))
+  _ = sorter.touch(30ms, contact(1, 200.0, to_y, 10.0))
+  expect sorter.lift(1, 60ms) == if is_held { [:lifted(first)] } else { [:released(first)] }
+}
+
+test "and by the toolbar as it is at the lift" {
+  var popped_up = Sorter(), removed = with_toolbar()
+  _ = popped_up.touch(0ms, finger) + removed.touch(0ms, finger)
+  popped_up.set_toolbar(top_left, bottom_right)
+  removed.remove_toolbar()
+  expect popped_up.lift(1, 60ms) == [:released(first)]
+  expect removed.lift(1, 60ms) == [:lifted(first)]
+}
+
+test "a finger on the toolbar isn't held even if a palm gives it some points" {
+  var sorter = with_toolbar()
+  _ = sorter.touch(0ms, contact(2, 210.0, 120.0, 40.0))
+  expect sorter.touch(100ms, finger) == [:began(first, finger)]
+  expect sorter.lift(1, 160ms) == [:released(first)]
+}
