@@ -2,7 +2,9 @@
 // keeps every report and works each sign out afresh. It shares no code or constant with the
 // package.
 
-import palmrest { Contact, ContactId, Event, Hand, Pen, Point, Sorter, StrokeId, Verdict }
+import palmrest {
+  Contact, ContactId, Event, Hand, InvalidToolbar, Pen, Point, Sorter, StrokeId, Verdict,
+}
 import random
 
 type Kind = provisional | finger | palm
@@ -24,6 +26,7 @@ type Model {
   patches: Map<ContactId, Patch> = Map(),
   held: List<Lifted> = [],
   strokes: Int = 0,
+  corners: (Point, Point)? = none,       // The toolbar's, as they were given.
   reports: List<(Duration, Pen?)> = [],  // Any report but the pen's has only its time here.
 }
 
@@ -94,10 +97,18 @@ fn Model.pen_points(self, at: Point) -> Int {
   ((if is_down { 100 } else { 70 }) + side) * reach / 100
 }
 
+fn is_between(value: F64, a: F64, b: F64) -> Bool { a <= value <= b or b <= value <= a }
+
+fn Model.is_toolbar_finger(self, patch: Patch) -> Bool {
+  (a, b) = @corners else return false
+  patch.size() <= 22.0 and is_between(patch.at().x, a.x, b.x) and is_between(patch.at().y, a.y, b.y)
+}
+
 fn Model.is_palm(self, patch: Patch, others: [Patch]) -> Bool {
   palms = others.filter(other => other.is_palm_by_shape())
   gap = palms.map(palm => distance(patch.at(), palm.at()) - palm.size() / 2.0).min()
   beside_palm = gap.map(nearest => 100 - percent(nearest, 25.0, 55.0)) else 0
+  if @is_toolbar_finger(patch) and beside_palm == 0 { return false }
   companions = others.count(other => {
     (other.landed - patch.landed).abs() <= 150ms and distance(other.start(), patch.start()) <= 35.0
   })
@@ -158,6 +169,7 @@ fn Model.lift(edit self, id: ContactId, time: Duration?) -> List<Event> {
   patch = @patches.swap_remove(id) else return events
   if patch.kind == :palm { return events }
   stroke = patch.stroke else panic("it was forwarded")
+  if @is_toolbar_finger(patch) { return events + [:released(stroke)] }
   is_flick = patch.reports.any(report => distance(patch.start(), report.at) >= 10.0)
   if time is some(now) and patch.kind == :provisional and @hold != 0s and not is_flick {
     @held.push(Lifted { stroke, patch, time: now })
@@ -225,7 +237,23 @@ fn next_report(edit rng: random.Rng, model: Model, id: ContactId, spread: F64) -
 const middle = Point { x: 200.0, y: 150.0 }
 const nowhere = Point { x: 0.0 / 0.0, y: 150.0 }
 
+fn change_toolbar(edit rng: random.Rng, edit sorter: Sorter, edit model: Model, spread: F64) {
+  (corner, opposite) = (near(edit rng, middle, 2.0 * spread), near(edit rng, middle, 2.0 * spread))
+  match rng.below(5) {
+    0 => {
+      sorter.remove_toolbar()
+      model.corners = none
+    }
+    1 => expect sorter.set_toolbar(corner, nowhere) fails InvalidToolbar {}
+    else => {
+      sorter.set_toolbar(corner, opposite)
+      model.corners = (corner, opposite)
+    }
+  }
+}
+
 test "the events, verdicts, due time and hand agree with the model after each report" (seed: u32) {
+  has_toolbars = each(false, true)
   var rng = random.new(seed)
   start = rng.below(3)
   hold = [0s, 50ms, 200ms, 1h][rng.below(4)]
@@ -234,6 +262,10 @@ test "the events, verdicts, due time and hand agree with the model after each re
   spread = [30.0, 70.0, 120.0][rng.below(3)]
   id_count = if rng.chance(0.25) { 12 } else { 4 }
   for _ in 0..500 {
+    if has_toolbars and rng.chance(0.1) {
+      change_toolbar(edit rng, edit sorter, edit model, spread)
+    }
+
     // Times are whole tens of milliseconds, so that they often fall exactly on a limit.
     time += 10ms * if rng.chance(0.03) { rng.between(-250, 250) } else { rng.between(-1, 6) }
     id = rng.below(id_count)

@@ -111,8 +111,20 @@ fn Watcher.play(edit self, edit sorter: Sorter, time: Duration, report: Report) 
   }
 }
 
+fn random_point(edit rng: random.Rng) -> Point {
+  Point { x: rng.float() * 250.0, y: rng.float() * 150.0 }
+}
+
+fn maybe_change_toolbar(edit rng: random.Rng, edit sorter: Sorter) {
+  match rng.below(40) {
+    0 => sorter.remove_toolbar()
+    1..=3 => sorter.set_toolbar(random_point(edit rng), random_point(edit rng))
+    else => {}
+  }
+}
+
 fn random_report(edit rng: random.Rng) -> Report {
-  at = Point { x: rng.float() * 250.0, y: rng.float() * 150.0 }
+  at = random_point(edit rng)
   id = rng.below(5)
   match rng.below(42) {
     0 => :lift_all
@@ -127,11 +139,13 @@ fn random_report(edit rng: random.Rng) -> Report {
 }
 
 test "the rules hold in a random session, whose clock sometimes steps back" (seed: u32) {
+  has_toolbars = each(false, true)
   var rng = random.new(seed)
   grace = rng.choice([0s, 100ms, 500ms, 5s]) else panic("the list isn't empty")
   hold = rng.choice([0s, 50ms, 200ms, 1h]) else panic("the list isn't empty")
   var sorter = Sorter(grace, hold: hold), watcher = Watcher { grace, hold }, time = 0s
   for _ in 0..600 {
+    if has_toolbars { maybe_change_toolbar(edit rng, edit sorter) }
     time += rng.between(-10, 80) * 1ms
     watcher.play(edit sorter, time, random_report(edit rng))
   }
@@ -179,4 +193,15 @@ test "the hold period changes nothing but how a held stroke ends" (seed: u32) {
   }
 
   expect not lifted.is_empty()
+}
+
+test "wherever the toolbar is, the same hand is learned" (seed: u32) {
+  var rng = random.new(seed), time = 0s, plain = Sorter(), with_toolbars = Sorter()
+  for _ in 0..1000 {
+    maybe_change_toolbar(edit rng, edit with_toolbars)
+    time += rng.between(-10, 80) * 1ms
+    report = random_report(edit rng)
+    _ = send(edit plain, time, report) + send(edit with_toolbars, time, report)
+    expect with_toolbars.hand() == plain.hand()
+  }
 }
