@@ -8,7 +8,7 @@
 import ./handedness { Hand, Lean }
 import ./input { Contact, ContactId, Point }
 import ./pen_memory { Tip }
-import ./toolbar as toolbars { Toolbar }
+import ./toolbar as toolbars { Toolbar, is_inside }
 
 const palm_points = 100
 
@@ -168,7 +168,7 @@ pub fn Scene.is_palm(self, trace: Trace) -> Bool {
   claim terminates
   claim if trace.largest_size >= 30.0 { result }
   claim if trace.largest_size <= 22.0
-      and is_clear_of_pen(trace, @tip)
+      and (is_clear_of_pen(trace, @tip) or is_inside(trace.at, @toolbar))
       and every other in @traces { is_clear_of(trace, other) } {
     not result
   }

@@ -13,7 +13,7 @@ import ./handedness { Handedness }
 import ./held as holding { Held }
 import ./input
 import ./pen_memory { PenMemory, Presence, presence_after, presence_at }
-import ./toolbar as toolbars { Toolbar }
+import ./toolbar as toolbars { Toolbar, is_inside, lies_between }
 import ./track as tracking { Track }
 
 pub type Point = input.Point
@@ -91,7 +91,7 @@ pub fn Sorter.new(
 ) -> Sorter {
   claim result.grace == grace and result.hand() == hand and result.is_between_strokes()
   claim result.presence() == :unseen and result.stroke_count == 0
-  claim result.hold == hold and result.holds_nothing()
+  claim result.hold == hold and result.holds_nothing() and result.toolbar is none
 
   Sorter {
     grace,
@@ -125,12 +125,25 @@ pub fn Sorter.next_due(self) -> Duration? {
 // Says where the toolbar is, by any two opposite corners, in place of any earlier one. From the
 // next report, the pen alone gets no finger there rejected.
 pub fn Sorter.set_toolbar(edit self, corner: Point, opposite: Point) fails InvalidToolbar {
+  claim never panics
+  claim succeeds == [corner.x, corner.y, opposite.x, opposite.y].all(number => number.is_finite())
+  claim if fails { identical(self, old self) }
+  claim if succeeds {
+    every at: Point { @has_toolbar_at(at) == lies_between(at, corner, opposite) }
+  }
+
+  claim identical(self, Sorter { ..old self, toolbar: @toolbar })
+
   if not (corner.is_finite() and opposite.is_finite()) { fail InvalidToolbar {} }
   @toolbar = Toolbar(corner, opposite)
 }
 
 // Says that there's no toolbar, from the next report.
-pub fn Sorter.remove_toolbar(edit self) { @toolbar = none }
+pub fn Sorter.remove_toolbar(edit self) {
+  claim identical(self, Sorter { ..old self, toolbar: none })
+
+  @toolbar = none
+}
 
 // Takes a report of the pen. The first event is always that report. End each pen stroke with :hover
 // or :away, since the hand is learned a stroke at a time.

@@ -15,6 +15,8 @@ pub type Report =
   | lift(ContactId, Duration?)
   | tick(Duration)
   | lift_all
+  | set_toolbar(Point, Point)
+  | remove_toolbar
 
 // When a report is stamped, unless it has no time or is refused.
 spec fn time_of(report: Report) -> Duration? {
@@ -22,7 +24,7 @@ spec fn time_of(report: Report) -> Duration? {
     :touch(time, contact) => if is_well_formed(contact) { time } else { none }
     :pen(time, _) | :tick(time) => time
     :lift(_, time) => time
-    :lift_all => none
+    :lift_all | :set_toolbar(_, _) | :remove_toolbar => none
   }
 }
 
@@ -35,6 +37,14 @@ fn play(edit sorter: Sorter, report: Report) -> List<Event> {
     :lift(id, time) => sorter.lift(id, time)
     :tick(time) => sorter.tick(time)
     :lift_all => sorter.lift_all()
+    :set_toolbar(corner, opposite) => {
+      sorter.set_toolbar(corner, opposite) catch _ {}
+      []
+    }
+    :remove_toolbar => {
+      sorter.remove_toolbar()
+      []
+    }
   }
 }
 
@@ -375,7 +385,7 @@ pub fn make_gesture(
 spec fn is_of_fingers(report: Report) -> Bool {
   match report {
     :touch(_, contact) => is_finger(contact)
-    :lift(_, _) | :tick(_) | :lift_all => true
+    :lift(_, _) | :tick(_) | :lift_all | :set_toolbar(_, _) | :remove_toolbar => true
     :pen(_, _) => false
   }
 }
@@ -412,7 +422,7 @@ fn touch_among_fingers(edit sorter: Sorter, time: Duration, contact: Contact) ->
 }
 
 fn wait_among_fingers(edit sorter: Sorter, report: Report) -> List<Event> {
-  proved require report is :lift(_, _) | :tick(_) | :lift_all
+  proved require report is not :touch(_, _) | :pen(_, _)
   proved require sorter.presence() == :unseen and sorter.has_only_fingers()
 
   claim sorter.presence() == :unseen and sorter.has_only_fingers()
@@ -552,5 +562,6 @@ fn play_to_both(edit one: Sorter, edit other: Sorter, report: Report) {
     :lift(id, time) => _ = (one.lift(id, time), other.lift(id, time))
     :tick(time) => _ = (one.tick(time), other.tick(time))
     :lift_all => _ = (one.lift_all(), other.lift_all())
+    :set_toolbar(_, _) | :remove_toolbar => _ = (play(edit one, report), play(edit other, report))
   }
 }

@@ -25,6 +25,8 @@ internal spec fn Sorter.trace(self, id: ContactId) -> Trace? { @tracks.get(id)?.
 
 internal spec fn Sorter.presence(self) -> Presence { @pen_memory.presence() }
 
+internal spec fn Sorter.has_toolbar_at(self, at: Point) -> Bool { is_inside(at, @toolbar) }
+
 // A contact is where it was last reported, and is as large as its largest report. A report says
 // nothing about any other contact.
 internal spec fn Sorter.has_measured(self, before: Sorter, contact: Contact) -> Bool {
@@ -114,6 +116,7 @@ internal spec fn Sorter.due_after_lift(self, id: ContactId, time: Duration?) -> 
   trace = try @trace(id)
   is_in_grace = @verdict(id) is some(:provisional(_)) and (now - trace.landed).abs() < @grace
   if not is_in_grace or @hold == 0s or not (trace.farthest < 10.0) { return none }
+  if trace.largest_size <= 22.0 and @has_toolbar_at(trace.at) { return none }
   min(now + @hold, trace.landed + @grace)
 }
 
@@ -223,7 +226,8 @@ internal spec fn Sorter.spares_clear_fingers(self, before: Sorter) -> Bool {
   }
 }
 
-// Whether a contact is finger-sized, with neither the pen nor anything larger near it.
+// Whether a contact is finger-sized, with nothing larger near it, and is either on the toolbar or
+// away from the pen.
 internal spec fn Sorter.is_clear_finger(self, id: ContactId) -> Bool {
   @trace(id) is some(trace) and @is_in_the_clear(trace)
 }
@@ -231,7 +235,7 @@ internal spec fn Sorter.is_clear_finger(self, id: ContactId) -> Bool {
 internal spec fn Sorter.is_in_the_clear(self, trace: Trace) -> Bool {
   opaque
   trace.largest_size <= 22.0
-    and is_clear_of_pen(trace, @pen_memory.tip())
+    and (is_clear_of_pen(trace, @pen_memory.tip()) or @has_toolbar_at(trace.at))
     and every other_id: ContactId {
       if @trace(other_id) is some(other) { is_clear_of(trace, other) }
     }
@@ -246,10 +250,11 @@ internal spec fn Sorter.spares_clear_taps(self, before: Sorter, time: Duration) 
   }
 }
 
-// A scene of the Sorter's own pen and contacts judges the two plain cases as they should be.
+// A scene of the Sorter's own pen, contacts and toolbar judges the two plain cases as they should
+// be.
 proof fn plain_cases_in(sorter: Sorter, scene: Scene) {
   require every other in scene.traces { identical(sorter.trace(other.id), some(other)) }
-  require identical(scene.tip, sorter.pen_memory.tip())
+  require identical(scene.tip, sorter.pen_memory.tip()) and identical(scene.toolbar, sorter.toolbar)
 
   claim every trace: Trace {
     if sorter.is_in_the_clear(trace) {

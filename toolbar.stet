@@ -20,3 +20,14 @@ pub fn Toolbar.new(corner: Point, opposite: Point) -> Toolbar {
 pub fn Toolbar.contains(self, at: Point) -> Bool {
   @left <= at.x <= @right and @top <= at.y <= @bottom
 }
+
+pub spec fn is_inside(at: Point, toolbar: Toolbar?) -> Bool {
+  toolbar is some(area) and area.contains(at)
+}
+
+// Whether a point is in the rectangle with these corners. It shares nothing with Toolbar, so that a
+// slip there can't pass.
+pub spec fn lies_between(at: Point, corner: Point, opposite: Point) -> Bool {
+  (corner.x <= at.x <= opposite.x or opposite.x <= at.x <= corner.x)
+    and (corner.y <= at.y <= opposite.y or opposite.y <= at.y <= corner.y)
+}
