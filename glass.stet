@@ -46,8 +46,17 @@ internal fn Glass.after_touch(take self, time: Duration, contact: Contact) -> Gl
   claim terminates
 
   if not contact.is_valid() { return self }
+  now = @without_stale_pen(time)
+  if @tracks.has(contact.id) {
+    now.after_move(time, contact)
+  } else {
+    now.after_landing(time, contact)
+  }
+}
+
+fn Glass.without_stale_pen(take self, time: Duration) -> Glass {
   @pen_memory.forget_if_stale(time)
-  if @tracks.has(contact.id) { @after_move(time, contact) } else { @after_landing(time, contact) }
+  self
 }
 
 fn Glass.after_landing(self, time: Duration, contact: Contact) -> Glass {
@@ -60,8 +69,8 @@ fn Glass.after_landing(self, time: Duration, contact: Contact) -> Glass {
   if scene.is_palm(trace) {
     after.tracks[contact.id] = Track.rejected(trace)
   } else {
-    after.stroke_count = Size.of(@stroke_count + 1) else return after  // A Sorter panics here.
     after.tracks[contact.id] = Track.forwarded(trace, StrokeId(@stroke_count))
+    after.stroke_count = Size.of(@stroke_count + 1) else return after  // A Sorter panics here.
   }
 
   after
@@ -109,5 +118,68 @@ fn Glass.scene(self) -> Scene {
     tip: @pen_memory.tip(),
     lean: @handedness.lean,
     toolbar: @toolbar,
+  }
+}
+
+// The lemmas below show that if two Glasses learn alike, they still do after the same step,
+// whatever their toolbars and verdicts.
+
+proof fn positions_agree(one: Tracks, other: Tracks, id: ContactId) {
+  require have_same_traces(one, other)
+
+  claim one.position(id) == other.position(id)
+  claim identical(one.get(id)?.trace, other.get(id)?.trace)
+}
+
+proof fn removals_agree(one: Tracks, other: Tracks, id: ContactId) {
+  require have_same_traces(one, other)
+
+  claim are_same_traces(
+    map_without_key(one.entry_list(), id),
+    map_without_key(other.entry_list(), id),
+  )
+
+  positions_agree(one, other, id)
+}
+
+internal proof fn lifts_agree(one: Glass, other: Glass, id: ContactId, time: Duration?) {
+  require learn_alike(one, other)
+
+  claim learn_alike(one.after_lift(id, time), other.after_lift(id, time))
+
+  if time is some(now) {
+    removals_agree(one.after_tick(now).tracks, other.after_tick(now).tracks, id)
+  } else {
+    removals_agree(one.tracks, other.tracks, id)
+  }
+}
+
+proof fn landings_agree(one: Glass, other: Glass, time: Duration, contact: Contact) {
+  require learn_alike(one, other) and contact.is_valid()
+  require not one.tracks.has(contact.id) and not other.tracks.has(contact.id)
+
+  claim learn_alike(one.after_landing(time, contact), other.after_landing(time, contact))
+}
+
+proof fn measures_agree(one: Glass, other: Glass, contact: Contact) {
+  require learn_alike(one, other) and contact.is_valid()
+  require one.tracks.has(contact.id) and other.tracks.has(contact.id)
+
+  claim learn_alike(one.measured(contact), other.measured(contact))
+
+  positions_agree(one.tracks, other.tracks, contact.id)
+}
+
+internal proof fn touches_agree(one: Glass, other: Glass, time: Duration, contact: Contact) {
+  require learn_alike(one, other)
+
+  claim learn_alike(one.after_touch(time, contact), other.after_touch(time, contact))
+
+  if not contact.is_valid() { return }
+  positions_agree(one.tracks, other.tracks, contact.id)
+  if one.tracks.has(contact.id) {
+    measures_agree(one.without_stale_pen(time), other.without_stale_pen(time), contact)
+  } else {
+    landings_agree(one.without_stale_pen(time), other.without_stale_pen(time), time, contact)
   }
 }

@@ -486,6 +486,7 @@ fn settle_all(edit tracks: Tracks, time: Duration, grace: Grace) {
   }
 
   claim every stroke: StrokeId { drawers_in(tracks, stroke) == drawers_in(old tracks, stroke) }
+  claim have_same_traces(tracks, old tracks)
 
   for _, edit track in tracks {
     invariant every id: ContactId {
@@ -510,6 +511,7 @@ fn judge_all(edit tracks: Tracks, time: Duration, grace: Grace, scene: Scene) ->
 
   claim every event in result { cancels_palm(old tracks, event, time, grace, scene) }
   claim every stroke: StrokeId { cancels_if_dropped(tracks, old tracks, result, stroke) }
+  claim have_same_traces(tracks, old tracks)
 
   var events = List<Event>()
   for _, edit track in tracks {

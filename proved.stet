@@ -4,7 +4,7 @@
 import ./evidence { rests_beside }
 import ./palmrest {
   Contact, ContactId, Event, Pen, Point, Sorter, StrokeId, Glass, Grace, Hand, Hold, is_well_formed,
-  keeps_fingers, nothing_is_due, phase_after, phases_join,
+  keeps_fingers, learn_alike, lifts_agree, nothing_is_due, phase_after, phases_join, touches_agree,
 }
 import ./pen_memory { Presence, is_pen_about, presence_after, presence_at }
 
@@ -564,4 +564,69 @@ fn play_to_both(edit one: Sorter, edit other: Sorter, report: Report) {
     :lift_all => _ = (one.lift_all(), other.lift_all())
     :set_toolbar(_, _) | :remove_toolbar => _ = (play(edit one, report), play(edit other, report))
   }
+}
+
+// Plays one session with its toolbars and without any. The same hand is learned in both.
+pub fn compare_toolbars(
+  grace: Grace,
+  hand: Hand?,
+  hold: Hold,
+  reports: [Report],
+) -> (Sorter, Sorter) {
+  claim result.0.hand() == result.1.hand()
+  claim every side: Hand { result.0.belief_in(side) == result.1.belief_in(side) }
+
+  var one = Sorter(grace, hand, hold), other = Sorter(grace, hand, hold)
+  for report in reports {
+    invariant learn_alike(one.glass(), other.glass())
+
+    teach_both(edit one, edit other, report)
+  }
+
+  (one, other)
+}
+
+// Only the first is told of toolbars.
+fn teach_both(edit one: Sorter, edit other: Sorter, report: Report) {
+  proved require learn_alike(one.glass(), other.glass())
+
+  claim learn_alike(one.glass(), other.glass())
+
+  match report {
+    :touch(time, contact) => touch_both(edit one, edit other, time, contact)
+    :pen(time, pen) => pen_both(edit one, edit other, time, pen)
+    :lift(id, time) => lift_both(edit one, edit other, id, time)
+    :tick(time) => _ = (one.tick(time), other.tick(time))
+    :lift_all => _ = (one.lift_all(), other.lift_all())
+    :set_toolbar(_, _) | :remove_toolbar => _ = play(edit one, report)
+  }
+}
+
+fn touch_both(edit one: Sorter, edit other: Sorter, time: Duration, contact: Contact) {
+  proved require learn_alike(one.glass(), other.glass())
+
+  claim learn_alike(one.glass(), other.glass())
+
+  _ = (one.glass().after_touch(time, contact), other.glass().after_touch(time, contact))
+  proof touches_agree(one.glass(), other.glass(), time, contact)
+  _ = one.touch(time, contact) catch _ { [] }
+  _ = other.touch(time, contact) catch _ { [] }
+}
+
+fn pen_both(edit one: Sorter, edit other: Sorter, time: Duration, pen: Pen) {
+  proved require learn_alike(one.glass(), other.glass())
+
+  claim learn_alike(one.glass(), other.glass())
+
+  _ = (one.glass().after_pen(time, pen), other.glass().after_pen(time, pen))
+  _ = (one.pen(time, pen), other.pen(time, pen))
+}
+
+fn lift_both(edit one: Sorter, edit other: Sorter, id: ContactId, time: Duration?) {
+  proved require learn_alike(one.glass(), other.glass())
+
+  claim learn_alike(one.glass(), other.glass())
+
+  proof lifts_agree(one.glass(), other.glass(), id, time)
+  _ = (one.lift(id, time), other.lift(id, time))
 }

@@ -371,6 +371,26 @@ internal spec fn Sorter.has_learned(self, before: Sorter, pen: Pen, side: Hand) 
     }
 }
 
+// The same contacts have been measured the same, whatever their verdicts. They're in the same order
+// too, since that settles a tie between two palms.
+spec fn have_same_traces(one: Tracks, other: Tracks) -> Bool {
+  are_same_traces(one.entry_list(), other.entry_list())
+}
+
+spec fn are_same_traces(
+  one: [MapEntry<ContactId, Track>],
+  other: [MapEntry<ContactId, Track>],
+) -> Bool {
+  one.size == other.size and every at, entry in one {
+    entry.key == other[at].key and identical(entry.value.trace, other[at].value.trace)
+  }
+}
+
+// Both have the same belief about the hand, and the same contacts to learn from.
+internal spec fn learn_alike(one: Glass, other: Glass) -> Bool {
+  identical(one.handedness, other.handedness) and have_same_traces(one.tracks, other.tracks)
+}
+
 // The glass is clear, and the pen's next stroke will count.
 internal spec fn Sorter.is_between_strokes(self) -> Bool {
   @tracks.is_empty() and not @handedness.has_counted_stroke
