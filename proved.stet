@@ -7,6 +7,7 @@ import ./palmrest {
   keeps_fingers, learn_alike, lifts_agree, nothing_is_due, phase_after, phases_join, touches_agree,
 }
 import ./pen_memory { Presence, is_pen_about, presence_after, presence_at }
+import ./toolbar { lies_between }
 
 // Any call that changes a Sorter.
 pub type Report =
@@ -438,6 +439,65 @@ spec fn draws(events: [Event], stroke: StrokeId, touches: [(Duration, Contact)])
   events.size == touches.size and every at, (_, contact) in touches {
     identical(events[at], if at == 0 { :began(stroke, contact) } else { :moved(stroke, contact) })
   }
+}
+
+// After any session, a toolbar is set. Any number of fingers then land, move and lift inside it,
+// while the pen does anything. Every touch is forwarded, and nothing is canceled or held.
+pub fn press_buttons(
+  grace: Grace,
+  hand: Hand?,
+  hold: Hold,
+  earlier: [Report],
+  corner: Point,
+  opposite: Point,
+  reports: [Report],
+) -> List<List<Event>> {
+  proved require corner.is_finite() and opposite.is_finite()
+  proved require every report in reports { report is not :set_toolbar(_, _) | :remove_toolbar }
+  proved require every report in reports {
+    if report is :touch(_, contact) {
+      is_finger(contact) and lies_between(contact.at, corner, opposite)
+    }
+  }
+
+  claim succeeds and result.size == reports.size
+  claim succeeds and every at, report in reports { is_unhindered(report, result[at]) }
+
+  var sorter = after_session(grace, hand, hold, earlier), answers = List<List<Event>>()
+  sorter.set_toolbar(corner, opposite)
+  spec start = sorter
+  for at, report in reports {
+    invariant answers.size == at
+      and sorter.has_only_toolbar_fingers()
+      and sorter.has_toolbar_of(start)
+
+    answers.push(play_on_toolbar(edit sorter, report))
+  }
+
+  answers
+}
+
+spec fn is_unhindered(report: Report, events: [Event]) -> Bool {
+  (every event in events { event is not :canceled(_) | :lifted(_) })
+    and if report is :touch(_, contact) {
+      events.last() is some(:began(_, sent) | :moved(_, sent)) and identical(sent, contact)
+    }
+}
+
+fn play_on_toolbar(edit sorter: Sorter, report: Report) -> List<Event> {
+  proved require sorter.has_only_toolbar_fingers()
+  proved require report is not :set_toolbar(_, _) | :remove_toolbar
+  proved require if report is :touch(_, contact) {
+    is_finger(contact) and sorter.has_toolbar_at(contact.at)
+  }
+
+  claim sorter.has_only_toolbar_fingers() and sorter.has_toolbar_of(old sorter)
+  claim is_unhindered(report, result)
+
+  events = play(edit sorter, report)
+  prove sorter.has_toolbar_of(old sorter)
+  proof nothing_is_due(sorter)
+  events
 }
 
 // Whatever happens while the pen stays down, a writer isn't taken for one of the other hand.

@@ -300,6 +300,19 @@ internal proof fn keeps_fingers(
   }
 }
 
+// Nothing is held, and everything on the glass is a finger on the toolbar that isn't rejected.
+internal spec fn Sorter.has_only_toolbar_fingers(self) -> Bool {
+  @holds_nothing() and every id: ContactId {
+    if @trace(id) is some(trace) {
+      trace.largest_size <= 22.0 and @has_toolbar_at(trace.at) and @verdict(id) != :palm
+    }
+  }
+}
+
+internal spec fn Sorter.has_toolbar_of(self, other: Sorter) -> Bool {
+  identical(@toolbar, other.toolbar)
+}
+
 // What the report of a contact does, whatever the evidence says.
 internal spec fn Sorter.has_taken(
   self,
