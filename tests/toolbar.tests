@@ -1,7 +1,7 @@
 // The pen hand's fingers on a toolbar.
 
 import palmrest { Contact, InvalidToolbar, Pen, Point, Sorter }
-import ./helpers { contact, first }
+import ./helpers { contact, first, second }
 
 const top_left = Point { x: 190.0, y: 50.0 }
 const top_right = Point { x: 230.0, y: 50.0 }
@@ -90,6 +90,13 @@ test "a knuckle on the toolbar gets the pen's points if a palm gives it even one
   var sorter = with_toolbar()
   _ = sorter.touch(0ms, contact(2, x, y, 40.0)) + sorter.pen(50ms, down)
   expect sorter.touch(100ms, finger) == if is_clear { [:began(first, finger)] } else { [] }
+}
+
+test "a large neighbor that doesn't look like a palm doesn't let the pen count" {
+  var sorter = with_toolbar()
+  _ = sorter.touch(0ms, contact(2, 210.0, 90.0, 29.0))
+  expect sorter.pen(50ms, down) == [:pen(down), :canceled(first)]
+  expect sorter.touch(100ms, finger) == [:began(second, finger)]
 }
 
 test "fingers that land together and spread on the toolbar are kept, whatever the pen does" {
