@@ -44,6 +44,8 @@ demo/main.stet is a longer example, a notepad that keeps and erases marks.
 | `tick(time)` | Reports the time alone, which releases the held strokes that are due. |
 | `next_due()` | Gives the earliest time at which a held stroke is due, or none if nothing is held. |
 | `lift_all()` | Releases every held stroke and lifts every contact, for when reports stop, as when the window loses the focus. It leaves the pen alone, so report that as `:away` too. |
+| `set_toolbar(corner, opposite)` | Says where the toolbar is, in place of any earlier one. It fails with `InvalidToolbar`, and changes nothing, if a corner isn't finite. |
+| `remove_toolbar()` | Says that there's no toolbar, as at first. |
 | `verdict(id)` | Says whether a contact is `:provisional`, a `:finger` for good, or a `:palm`. |
 | `hand()` | Says which hand is writing, or none while that's unclear. |
 
@@ -53,7 +55,7 @@ demo/main.stet is a longer example, a notepad that keeps and erases marks.
 - **The grace period is 500 ms** from a contact's landing, unless you pass another. A stroke can be taken back only within it.
 
 ## Holding a brief touch
-A knuckle often brushes the glass and lifts just before the palm or the pen lands. So a lift with a time holds the stroke, if its grace period isn't over and its contact has never been 10 mm or more from where it landed. You get `:lifted` at once, which tells a double tap from two fingers, and `:released` or `:canceled` later. Wait for the release before you press a button. A flick isn't held, and nothing is if `hold` is 0.
+A knuckle often brushes the glass and lifts just before the palm or the pen lands. So a lift with a time holds the stroke, if its grace period isn't over and its contact has never been 10 mm or more from where it landed. You get `:lifted` at once, which tells a double tap from two fingers, and `:released` or `:canceled` later. Wait for the release before you press a button. A flick isn't held, nor is a finger on the toolbar, and nothing is if `hold` is 0.
 
 A held stroke is due a hold period after its lift, or at the end of its grace period if that's earlier. The first report that's stamped then or later releases it. Until then it's weighed against the pen and the contacts on the glass, but counts for nothing itself, and its contact's id is free.
 
@@ -80,6 +82,28 @@ fn main() {
 
 In one call's events, the pen's report comes first, and the reported contact's own `:began`, `:moved`, `:lifted` or `:released` comes last. Held strokes that are released together come in the order that their lifts were reported.
 
+## The toolbar
+A writer finishes a word and taps Undo with a finger of the pen hand, just where a resting hand would be. Say where your toolbar is, and that finger works. The toolbar is an upright rectangle, given by any two opposite corners, and its edges count as inside.
+
+```stet
+import local/palmrest { Contact, Point, Sorter }
+
+fn main() {
+  var sorter = Sorter(hand: :right)
+  sorter.set_toolbar(Point { x: 190.0, y: 50.0 }, Point { x: 230.0, y: 80.0 })
+
+  _ = sorter.pen(0ms, :down(Point { x: 150.0, y: 90.0 }))
+  _ = sorter.pen(300ms, :away)
+
+  _ = sorter.touch(600ms, Contact { id: 1, at: Point { x: 200.0, y: 70.0 }, size: 10.0 })
+  Console.print("{sorter.lift(1, 700ms)}")  // [released(0)]
+}
+```
+
+- **A finger-sized contact inside it is forwarded whatever the pen does,** unless a palm gives it points. Its stroke, held or not, isn't taken back while that's so where it was last reported. Any other contact is weighed as usual, with the pen's points too.
+- **A finger-sized contact that lifts there is released at once,** so a button doesn't lag. A stroke that was already held is still due when it was.
+- **Set, move or remove it at any time.** That gives no events, and counts from the next report.
+
 ## How it decides
 Each report of the pen or of a touch has every contact that's still in its grace period weighed again, whether it's on the glass or held. One that's 30 mm across, or has 100 points, is a palm, except as said below for one that's finger-sized. A contact's size here is the largest that it has had.
 
@@ -93,7 +117,7 @@ Each report of the pen or of a touch has every contact that's still in its grace
 | Being near the pen. This fades out from 110 to 160 mm away, and from 40 to 80 mm beyond its tip | 70 if it hovers or has just left, 100 if it's down |
 | There, being from 0 to 20 mm to the writing hand's side, or to the other | up to 50 more, or 50 fewer |
 
-**A contact is finger-sized** until the report in which it passes 22 mm, and so is one with no size. It can be rejected only while it has some points for being near the pen or off the edge of a palm, and it's then weighed by the whole table. Its size, its growth and the others that landed with it are never enough without one of those two, so a pen or a palm that's too far away to give it points changes nothing. It never counts as a palm against its neighbors, and doesn't teach the hand.
+**A contact is finger-sized** until the report in which it passes 22 mm, and so is one with no size. It can be rejected only while it has some points for being near the pen or off the edge of a palm, and it's then weighed by the whole table. On the toolbar, some of those have to be a palm's. Its size, its growth and the others that landed with it are never enough without one of those two, so a pen or a palm that's too far away to give it points changes nothing. It never counts as a palm against its neighbors, and doesn't teach the hand.
 
 The hand is learned from the side of the pen that the palm rests on. The belief has five steps each way, each worth 10 of the last row's points, and a pen stroke moves it by one. `hand()` answers from the third step, so learning takes three strokes from scratch, and at most eight when the tablet changes hands.
 
@@ -101,13 +125,15 @@ The hand is learned from the side of the pen that the palm rests on. The belief 
 - **A hand whose patches all stay at 22 mm or less keeps its marks,** unless the pen comes near in time. Its reports can't be told from those of a gesture.
 - **A hand keeps its mark if it gives itself away too late:** after the grace period, or after its stroke has been released.
 - **A tap's release comes up to a hold period late, and a real tap can be taken back** if the pen or a palm comes near in that time. A shorter `hold` makes both less, and catches fewer knuckles.
+- **A knuckle that touches the toolbar with no palm near it presses a button.** It can't be told from a finger, and it isn't held, so a palm that lands after it has lifted comes too late.
+- **A finger that's been rejected stays so on the toolbar,** whether it slides there or the toolbar is put under it. It has to lift and land again.
 - **A kept contact of over 22 mm that has looked like a palm** by size and growth still counts against its neighbors until it lifts, and can teach the hand. So a thumb that spreads from 10 to 24 mm as it swipes gets a still finger beside it rejected.
 - **Pass reports on in nearly the order that they were made.** One that's stamped a whole grace period before a landing is taken for a jump of the clock, and ends that grace period. So with a grace period of 50 ms and a pen that lags by 50 ms, a hand that lands small keeps its mark.
 - **The hand isn't learned if the palm never looks like one,** as on a tablet that gives no sizes, or reports a resting hand at a steady size under 30 mm. Pass `hand` there.
 - **A pen that's silent for 2 s is forgotten, even if it was down,** and so is one that left 500 ms ago. A hand that lands then is judged without it.
 
 ## What's proved
-These hold for any reports, in any order and with any times and periods. The laws about whole sessions are in proved.stet.
+These hold for any reports, in any order and with any times, periods and toolbars. The laws about whole sessions are in proved.stet.
 - A pen report never fails, and comes back unchanged as the first event of the same call.
 - Every stroke begins once, may move, and has had exactly one release or cancellation by the time its contact has lifted and it's no longer held. Nothing is heard of it afterward.
 - A lift holds just the strokes that are said above, with that due time, and `next_due()` is the earliest of those times.
@@ -121,6 +147,10 @@ These hold for any reports, in any order and with any times and periods. The law
 - Once a stroke has begun, it's never canceled by a report that's stamped at or after the end of its grace period, nor by any report that follows one. A report that's refused as invalid doesn't count.
 - A report of 30 mm or more gets its contact rejected, unless its grace period is over, which a jump of the clock can bring about early.
 - No report gets a finger-sized contact rejected, or its held stroke canceled, while it's clear of the pen and of everything over 22 mm. It's clear of the pen if none is about, or if it's at least 160 mm from where the tip is remembered or 80 mm beyond that. It's clear of another contact from 55 mm off that one's edge.
+- Nor does any report get one rejected or canceled while it's inside the toolbar and clear of everything over 22 mm, wherever the pen is and whatever it's doing.
+- After any session, if the glass is clear and nothing is held as a toolbar is set, and only finger-sized contacts inside it are then reported, every report of them is forwarded and no stroke is canceled or held for as long as that toolbar stays, whatever the pen does.
+- Wherever the toolbar is, and whenever it's changed, the same hand is learned as with none.
+- There's no toolbar at first or once it's removed. One that's set covers just the points between its corners, edges included. It's refused exactly if a corner isn't finite, and then nothing changes. Setting or removing it changes nothing else.
 - After any session, if the glass is clear, nothing is held and no pen is about as a gesture begins, and only finger-sized contacts are then reported, every report of them is forwarded and no stroke is canceled. There may be any number, and they may spread, move and lift in any way.
 - After any session, a finger-sized contact that's alone on the glass, with no pen about, makes one stroke that has all of its reports, and a lift with no time releases it. No pen is about if none has been seen, if it left at least 500 ms ago, or if it hasn't left and its last position is at least 2 s old. Once any report has found no pen about, there's none until the pen is next seen, whatever the clock does.
 - One pen stroke never turns `hand()` from one hand to the other.
@@ -129,9 +159,9 @@ These hold for any reports, in any order and with any times and periods. The law
 - Every call that takes a report ends, and `pen`, `lift`, `tick` and `lift_all` never panic. `touch` can panic only once a Sorter has begun 2^56 strokes, which would take 2,000 years at a million a second. That's the one call of `panic` that `stet add` mentions.
 
 ## What's only tested
-The proofs of a verdict stop at the two plain cases, a finger-sized contact in the clear and a 30 mm contact. These are only tested:
+The proofs of a verdict stop at the two plain cases, a finger-sized contact in the clear and a 30 mm contact. On the toolbar, the pen doesn't keep one from being in the clear. These are only tested:
 - The points in the table, and how they add up. Each sign is tested at both ends of its range, and random sessions are compared with a plain model of the table (tests/model.tests). So a change to a weight has to be made in the table, the tests and the model too.
-- What becomes of a finger-sized contact that isn't in the clear, and that a finger-sized one never counts as a palm against a larger one.
+- What becomes of a finger-sized contact that isn't in the clear, such as one on the toolbar near something over 22 mm, and that a finger-sized one never counts as a palm against a larger one.
 - Measuring how far a contact has been from where it landed, which tells a flick from a brief touch.
 - Which held strokes that aren't in the clear get canceled, and the order of the held strokes that one call ends.
 - That leaving out a size doesn't count against a contact.

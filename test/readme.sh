@@ -29,3 +29,7 @@ check_example 2 <<END
 [lifted(0)]
 [released(0)] at 260ms
 END
+
+check_example 3 <<END
+[released(0)]
+END
