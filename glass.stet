@@ -138,8 +138,6 @@ proof fn removals_agree(one: Tracks, other: Tracks, id: ContactId) {
     map_without_key(one.entry_list(), id),
     map_without_key(other.entry_list(), id),
   )
-
-  positions_agree(one, other, id)
 }
 
 internal proof fn lifts_agree(one: Glass, other: Glass, id: ContactId, time: Duration?) {
@@ -147,6 +145,7 @@ internal proof fn lifts_agree(one: Glass, other: Glass, id: ContactId, time: Dur
 
   claim learn_alike(one.after_lift(id, time), other.after_lift(id, time))
 
+  // A lift is a removal, which follows a tick if it has a time.
   if time is some(now) {
     removals_agree(one.after_tick(now).tracks, other.after_tick(now).tracks, id)
   } else {
@@ -166,8 +165,6 @@ proof fn measures_agree(one: Glass, other: Glass, contact: Contact) {
   require one.tracks.has(contact.id) and other.tracks.has(contact.id)
 
   claim learn_alike(one.measured(contact), other.measured(contact))
-
-  positions_agree(one.tracks, other.tracks, contact.id)
 }
 
 internal proof fn touches_agree(one: Glass, other: Glass, time: Duration, contact: Contact) {

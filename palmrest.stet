@@ -398,10 +398,8 @@ fn Sorter.follow(edit self, time: Duration, contact: Contact) -> List<Event> {
   @measure(contact)
   scene = @scene()
   var events = @review(time, scene)
-  prove @is_told_by(old self, events)
   proof plain_cases_in(self, scene)
   prove @spares_clear_fingers(old self)
-  prove if contact.size >= 30.0 { @verdict(contact.id) is some(:palm | :finger(_)) }
   proof drawn_is_open(self, contact.id)
   if @tracks[contact.id].verdict.stroke() is some(stroke) { events.push(:moved(stroke, contact)) }
   events

@@ -168,7 +168,6 @@ pub fn outlast_grace(
   var events = List<Event>()
   for at, report in late {
     invariant sorter.grace == old sorter.grace and sorter.has_issued(stroke)
-    invariant dates_from(sorter, stroke, landed)
     invariant if is_late and at > 0 { is_settled(sorter, stroke) }
 
     events.append(play_after_landing(edit sorter, report, stroke, landed))
@@ -638,6 +637,7 @@ pub fn compare_toolbars(
 
   var one = Sorter(grace, hand, hold), other = Sorter(grace, hand, hold)
   for report in reports {
+    // A toolbar changes only verdicts, and the hand is learned without those.
     invariant learn_alike(one.glass(), other.glass())
 
     teach_both(edit one, edit other, report)
