@@ -134,38 +134,60 @@ The hand is learned from the side of the pen that the palm rests on. The belief 
 
 ## What's proved
 These hold for any reports, in any order and with any times, periods and toolbars. The laws about whole sessions are in proved.stet.
+
+**The pen**
 - A pen report never fails, and comes back unchanged as the first event of the same call.
-- Every stroke begins once, may move, and has had exactly one release or cancellation by the time its contact has lifted and it's no longer held. Nothing is heard of it afterward.
-- A lift holds just the strokes that are said above, with that due time, and `next_due()` is the earliest of those times.
-- A held stroke ends exactly once, and no later than the first report that's stamped at or after its due time. That report can't cancel it. Only `lift_all` or a jump of the clock releases it sooner.
-- Whatever the hold period, after any session each contact on the glass has the same verdict and the same stroke, the pen is remembered the same, and the same hand is learned.
-- A lift or a tick never cancels a stroke. If no lift is given a time, nothing is held, and only lifts release strokes.
-- A contact that's judged to be a palm stays one, and draws nothing, until it lifts. Each valid report of a contact that isn't a palm is forwarded unchanged, and once, by the same call.
 - The pen counts as down only if its last report said so.
-- A contact has a size to measure its growth from as soon as, and only when, a report has given one that isn't 0.
-- A contact's report is refused exactly if a number isn't finite or its size is negative, and then nothing changes.
-- Once a stroke has begun, it's never canceled by a report that's stamped at or after the end of its grace period, nor by any report that follows one. A report that's refused as invalid doesn't count.
-- A report of 30 mm or more gets its contact rejected, unless its grace period is over, which a jump of the clock can bring about early.
-- No report gets a finger-sized contact rejected, or its held stroke canceled, while it's clear of the pen and of everything over 22 mm. It's clear of the pen if none is about, or if it's at least 160 mm from where the tip is remembered or 80 mm beyond that. It's clear of another contact from 55 mm off that one's edge.
-- Nor does any report get one rejected or canceled while it's inside the toolbar and clear of everything over 22 mm, wherever the pen is and whatever it's doing.
-- After any session, if the glass is clear and nothing is held as a toolbar is set, and only finger-sized contacts inside it are then reported, every report of them is forwarded and no stroke is canceled or held for as long as that toolbar stays, whatever the pen does.
+- *No pen is about* if none has been seen, if it left at least 500 ms ago, or if it hasn't left and its last position is at least 2 s old. Once a report has found no pen about, there's none until the pen is next seen, whatever the clock does.
+
+**Strokes**
+- Each valid report of a contact that isn't a palm is forwarded unchanged, and once, by the same call.
+- Every stroke begins once, and ends in exactly one release or cancellation by the time it's neither on the glass nor held. Nothing is heard of it afterward.
+- Once a stroke has begun, it's never canceled by a valid report that's stamped at or after the end of its grace period, nor by any report that follows one.
+- A lift or a tick never cancels a stroke.
+
+**Held strokes**
+- A lift holds just the strokes that [Holding a brief touch](#holding-a-brief-touch) says, with the due time given there. `next_due()` is the earliest of those times.
+- A held stroke ends no later than the first report that's stamped at or after its due time. That report can't cancel it. Only `lift_all` or a jump of the clock releases it sooner.
+- If no lift is given a time, nothing is held, and only lifts release strokes.
+- The hold period makes no difference to the verdicts and strokes of the contacts on the glass, to how the pen is remembered, or to which hand is learned.
+
+**Palms**
+- A report of 30 mm or more gets its contact rejected, unless its grace period is over. A jump of the clock can end that early.
+- A contact that's judged to be a palm stays one, and draws nothing, until it lifts.
+
+**Fingers**
+- No report rejects a finger-sized contact, or cancels its stroke, held or not, while it's *in the clear*. That takes both of these:
+  - It's at least 55 mm off the edge of everything on the glass that has been over 22 mm.
+  - It's inside the toolbar, or no pen is about, or it's at least 160 mm from the pen's tip or 80 mm beyond it.
+- A gesture of finger-sized contacts has every report forwarded and no stroke canceled, however many there are and however they spread, move and lift. That's so if it begins with nothing on the glass, nothing held and no pen about, and neither the pen nor anything larger is reported during it.
+- If such a gesture has just one finger, it makes one stroke with all of its reports, and a lift with no time releases it.
+
+**The toolbar**
+- There's no toolbar at first or once it's removed. One that's set covers just the points between its corners, edges included. Setting or removing it changes nothing else.
+- Finger-sized contacts inside it have every report forwarded and no stroke canceled or held, whatever the pen does. That's so if it was set with nothing on the glass and nothing held, for as long as it stays and nothing but the pen and those fingers touches the glass.
 - Wherever the toolbar is, and whenever it's changed, the same hand is learned as with none.
-- There's no toolbar at first or once it's removed. One that's set covers just the points between its corners, edges included. It's refused exactly if a corner isn't finite, and then nothing changes. Setting or removing it changes nothing else.
-- After any session, if the glass is clear, nothing is held and no pen is about as a gesture begins, and only finger-sized contacts are then reported, every report of them is forwarded and no stroke is canceled. There may be any number, and they may spread, move and lift in any way.
-- After any session, a finger-sized contact that's alone on the glass, with no pen about, makes one stroke that has all of its reports, and a lift with no time releases it. No pen is about if none has been seen, if it left at least 500 ms ago, or if it hasn't left and its last position is at least 2 s old. Once any report has found no pen about, there's none until the pen is next seen, whatever the clock does.
-- One pen stroke never turns `hand()` from one hand to the other.
-- The belief moves toward a hand only when the pen is down, and a contact that has been over 22 mm across was last reported beside the tip on that side. "Beside" is within 110 mm, at least 10 mm to the side and no more than 40 mm beyond it. So a finger-sized contact teaches nothing, and a palm on the right never counts for the left hand.
-- Until its fifth step, a pen stroke moves the belief a step toward a palm of 30 mm or more that's beside the tip as it lands, if anything else on the glass is finger-sized or is beside it on the same side. With such a palm alone, `hand()` gives its side after three dots of the pen from scratch, and after eight whatever came before.
+
+**Learning the hand**
+- One pen stroke never turns `hand()` from one hand to the other. A pen stroke lasts until `:hover` or `:away` is reported, however long the pen is silent.
+- The belief moves toward a hand only when the pen is down, and a contact that has been over 22 mm is *beside* the tip on that side: within 110 mm, at least 10 mm to the side and no more than 40 mm beyond it. So fingers alone teach nothing, and a palm on the right never counts for the left hand.
+- A pen stroke that lands with a palm of 30 mm or more beside it moves the belief a step toward that side, up to the fifth step. That's so if everything else on the glass is finger-sized, or is beside the tip on the same side.
+- With such a palm alone, `hand()` gives its side after three taps of the pen from scratch. It takes eight at most after any earlier writing, once that writing's last stroke has ended.
+
+**Refusals and panics**
+- A contact's report is refused exactly if a number isn't finite or its size is negative, and a toolbar exactly if a corner isn't finite. Nothing changes then.
+- Only a size of exactly 0 is taken to mean that the tablet gave none.
 - Every call that takes a report ends, and `pen`, `lift`, `tick` and `lift_all` never panic. `touch` can panic only once a Sorter has begun 2^56 strokes, which would take 2,000 years at a million a second. That's the one call of `panic` that `stet add` mentions.
 
 ## What's only tested
-The proofs of a verdict stop at the two plain cases, a finger-sized contact in the clear and a 30 mm contact. On the toolbar, the pen doesn't keep one from being in the clear. These are only tested:
+The proofs of a verdict stop at the two plain cases, a finger-sized contact in the clear and a 30 mm contact. These are only tested:
 - The points in the table, and how they add up. Each sign is tested at both ends of its range, and random sessions are compared with a plain model of the table (tests/model.tests). So a change to a weight has to be made in the table, the tests and the model too.
 - What becomes of a finger-sized contact that isn't in the clear, such as one on the toolbar near something over 22 mm, and that a finger-sized one never counts as a palm against a larger one.
 - Measuring how far a contact has been from where it landed, which tells a flick from a brief touch.
+- That a held stroke is weighed where its contact was last reported. The proofs go by the position that's kept for it.
 - Which held strokes that aren't in the clear get canceled, and the order of the held strokes that one call ends.
 - That leaving out a size doesn't count against a contact.
-- Which position of the pen is remembered, and that it counts as down while it writes.
+- Which position of the pen is remembered, and that it counts as down while it writes. Being in the clear goes by the remembered position.
 - Which palm teaches the hand when there's one on each side, and whether one of under 30 mm does.
 
 A negative `grace` or `hold` is checked at run time, and panics.
