@@ -13,15 +13,15 @@ fn one_of_three(id: ContactId, size: F64) -> Contact {
 
 // Three fingers land lightly and spread, which is worth 100 points. Each report has to be
 // forwarded.
-fn press_three(edit sorter: Sorter) {
+fn press_three(edit sorter: Sorter, landed: Duration = 0ms) {
   for id in 1..=3 {
     finger = one_of_three(id, 3.0)
-    expect sorter.touch(0ms, finger) == [:began(StrokeId(id - 1), finger)]
+    expect sorter.touch(landed, finger) == [:began(StrokeId(id - 1), finger)]
   }
 
   for id in 1..=3 {
     finger = one_of_three(id, 15.0)
-    expect sorter.touch(50ms, finger) == [:moved(StrokeId(id - 1), finger)]
+    expect sorter.touch(landed + 50ms, finger) == [:moved(StrokeId(id - 1), finger)]
   }
 }
 
@@ -163,4 +163,24 @@ test "a gesture may have ten fingers" {
   }
 
   for id in 0..10 { expect sorter.lift(id) == [:released(StrokeId(id))] }
+}
+
+test "the free hand's finger may spread to 22 mm while the pen writes, and no further" {
+  var sorter = Sorter(hand: :right)
+  _ = sorter.pen(0ms, :down(Point { x: 150.0, y: 90.0 }))
+  light = contact(1, 60.0, 100.0, 3.0)
+  expect sorter.touch(400ms, light) == [:began(first, light)]
+  for (time, size) in [(450ms, 15.0), (460ms, 22.0)] {
+    pressed = Contact { ..light, size }
+    expect sorter.touch(time, pressed) == [:moved(first, pressed)]
+  }
+
+  expect sorter.touch(470ms, Contact { ..light, size: 23.0 }) == [:canceled(first)]
+}
+
+test "three of the free hand's fingers may spread just after the pen leaves" {
+  var sorter = Sorter(hand: :right)
+  _ = sorter.pen(0ms, :down(Point { x: 250.0, y: 100.0 })) + sorter.pen(10ms, :away)
+  press_three(edit sorter, 400ms)
+  expect lift_three(edit sorter) == three_released
 }
