@@ -187,6 +187,16 @@ pub fn Scene.is_palm(self, trace: Trace) -> Bool {
   trace.largest_size >= palm_size or points >= palm_points
 }
 
+// In any scene, a still, finger-sized contact fares as if it had landed at its full size.
+pub proof fn light_landing_costs_nothing(scene: Scene, light: Trace, full: Trace) {
+  require full.largest_size <= 22.0 and identical(full.first_size, some(full.largest_size))
+  require identical(full, Trace { ..light, first_size: full.first_size })
+  require light.movement_points() == 0 and full.movement_points() == 0
+
+  claim light.shape_points() == full.shape_points()
+  claim scene.is_palm(light) == scene.is_palm(full)
+}
+
 // The side of the tip that the nearest palm is on, if that's clear. It goes by shape alone, since a
 // contact that was rejected for its side would only confirm what's already believed.
 pub fn Scene.palm_side(self, tip: Point) -> Hand? {

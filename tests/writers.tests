@@ -1,5 +1,6 @@
 // Whole sessions of made-up writers, at 100 reports a second. For each word the hand lands in two
-// patches ahead of the pen, spreads, and slides along with it, while the other hand taps.
+// patches ahead of the pen, spreads, and slides along with it, while the other hand taps with a
+// finger that spreads too.
 
 import palmrest { Contact, ContactId, Event, Hand, Pen, Point, Sorter, StrokeId }
 import random
@@ -63,7 +64,9 @@ fn Page.write_word(edit self, edit rng: random.Rng, hand: Hand, senses_hover: Bo
     // Until the hand is known, a tap this close to the pen would be taken for a palm.
     tap_across = if @sorter.hand() is none { 170.0 } else { 70.0 }
     if writing == 50 {
-      @touch(contact(other_finger, tip.x - side * tap_across, 120.0, 12.0))
+      tap = contact(other_finger, tip.x - side * tap_across, 120.0, between(edit rng, 2.0, 12.0))
+      @touch(tap)
+      @touch(Contact { ..tap, size: between(edit rng, 12.0, 22.0) })
     }
 
     if writing == 60 { @draw(@sorter.lift(other_finger)) }
