@@ -18,6 +18,7 @@ None.
 12. Whatever the hold period, the pen and the contacts on the glass fare the same, and the same hand is learned.
 13. The pen alone never gets a finger on the toolbar rejected.
 14. Wherever the toolbar is, the same hand is learned.
+15. A still, finger-sized contact never has more points for having landed lightly than it would have had for landing at its full size.
 
 ## Other rules
 - The grace period is 500 ms from landing, unless the caller states another.

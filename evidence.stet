@@ -94,8 +94,11 @@ pub fn Trace.is_finger_on(self, toolbar: Toolbar?) -> Bool {
 
 fn Trace.size_points(self) -> Int { ramp(@largest_size, fingertip_size, palm_size) }
 
-// A fingertip spreads by a few millimeters as it presses, and a hand by far more as it settles.
-fn Trace.growth_points(self) -> Int { 60 * ramp(@growth(), 4.0, 12.0) / 100 }
+// A hand spreads as it settles. So does a finger that lands lightly, so growth only counts once a
+// contact is larger than that.
+fn Trace.growth_points(self) -> Int {
+  if @is_finger_sized() { 0 } else { 60 * ramp(@growth(), 4.0, 12.0) / 100 }
+}
 
 // A finger goes somewhere, and a resting hand doesn't. The middle of a patch shifts as the patch
 // spreads, so that much of its movement doesn't count.
@@ -179,8 +182,8 @@ pub fn Scene.is_palm(self, trace: Trace) -> Bool {
   if nearby == 0 and trace.is_finger_on(@toolbar) { return false }
   if @tip is some(tip) { nearby += trace.pen_points(tip, @lean) }
 
-  // Fingers that spread as they press can look just like the side of a hand, so it takes a pen or a
-  // palm nearby to reject one.
+  // The fingers of a gesture can look just like the side of a hand, so whatever the weights, it
+  // takes a pen or a palm nearby to reject one.
   if trace.is_finger_sized() and nearby == 0 { return false }
 
   points = nearby + trace.shape_points() + trace.movement_points() + trace.cluster_points(@traces)

@@ -26,7 +26,7 @@ test for_size {
   80.0 => 100
 }
 
-fn for_growth(growth: F64) -> Int { spread(8.0, 8.0 + growth).growth_points() }
+fn for_growth(growth: F64) -> Int { spread(23.0, 23.0 + growth).growth_points() }
 
 test for_growth {
   -5.0 => 0
@@ -36,6 +36,10 @@ test for_growth {
   11.9 => 58
   12.0 => 60
   40.0 => 60
+}
+
+test "growth gives no points up to 22 mm, and past that all of it counts" {
+  expect spread(3.0, 22.0).growth_points() == 0 and spread(3.0, 22.001).growth_points() == 60
 }
 
 fn for_movement(slide: F64, growth: F64) -> Int {

@@ -11,8 +11,7 @@ fn one_of_three(id: ContactId, size: F64) -> Contact {
   contact(id, 83.0 + F64(id) * 17.0, 100.0, size)
 }
 
-// Three fingers land lightly and spread, which is worth 100 points. Each report has to be
-// forwarded.
+// Three fingers land lightly and spread. Each report has to be forwarded.
 fn press_three(edit sorter: Sorter, landed: Duration = 0ms) {
   for id in 1..=3 {
     finger = one_of_three(id, 3.0)
@@ -105,7 +104,7 @@ test "a thumb that spreads to 22 mm neither counts against a finger nor teaches 
   expect sorter.lift(1) == [:released(first)]
 }
 
-// Whether a thumb at the origin is kept as it spreads from 8 to 22 mm, which is worth 106 points.
+// Whether a thumb at the origin is kept as it spreads from 8 to 22 mm, which is worth 46 points.
 fn keeps_thumb(take sorter: Sorter) -> Bool {
   _ = sorter.touch(1s, contact(1, 0.0, 0.0, 8.0))
   _ = sorter.touch(1.05s, contact(1, 0.0, 0.0, 22.0))
@@ -118,12 +117,16 @@ fn keeps_thumb_with_pen_at(x: F64, y: F64) -> Bool {
   keeps_thumb(sorter)
 }
 
-// One point from the pen is enough to have the whole table count.
+// It takes 54 points from the pen, or from a palm, to make up the rest.
 test keeps_thumb_with_pen_at {
   160.0, 0.0 => true
-  159.9, 0.0 => false
+  159.9, 0.0 => true
+  133.6, 0.0 => true
+  133.4, 0.0 => false
   0.0, 80.0  => true
-  0.0, 79.5  => false
+  0.0, 79.5  => true
+  0.0, 58.5  => true
+  0.0, 58.3  => false
 }
 
 fn keeps_thumb_off_palm(gap: F64) -> Bool {
@@ -134,7 +137,9 @@ fn keeps_thumb_off_palm(gap: F64) -> Bool {
 
 test keeps_thumb_off_palm {
   55.0 => true
-  54.9 => false
+  54.9 => true
+  39.2 => true
+  39.0 => false
 }
 
 test "a thumb isn't taken back for a pen that was near it before it spread" {

@@ -90,6 +90,15 @@ test "once the hand is learned, the other hand's finger works beside a pen that'
   expect sorter.touch(10ms, on_side(other(hand), 9.0)) is [:began(_, _)]
 }
 
+test "a broad one needs the belief's fifth step, however lightly it lands" {
+  strokes = each(4, 5)
+  var sorter = Sorter()
+  write(edit sorter, [on_side(:right, 40.0)], strokes)
+  _ = sorter.pen(0s, :down(tip))
+  for size in [each(3.0, 21.3), 21.3] { _ = sorter.touch(10ms, on_side(:left, size)) }
+  expect (sorter.verdict(1) == :palm) == (strokes == 4)
+}
+
 // What a palm teaches when it rests this far to the right of the tip, and toward the writer.
 fn taught_by_palm(across: F64, down: F64) -> Hand? {
   var sorter = Sorter()

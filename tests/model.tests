@@ -58,7 +58,8 @@ fn Patch.growth(self) -> F64 {
 }
 
 fn Patch.shape(self) -> Int {
-  percent(@size(), 15.0, 30.0) + 60 * percent(@growth(), 4.0, 12.0) / 100
+  for_growth = if @size() > 22.0 { 60 * percent(@growth(), 4.0, 12.0) / 100 } else { 0 }
+  percent(@size(), 15.0, 30.0) + for_growth
 }
 
 fn Patch.is_palm_by_shape(self) -> Bool { @size() > 22.0 and @shape() >= 100 }

@@ -14,7 +14,7 @@ test "a steady thumb is kept if its first report has no size" {
 test "a tap of three fingers is kept if its first reports have no size" {
   var sorter = Sorter()
 
-  // Growth only counts against a finger if something is near, such as this pen at its reach's edge.
+  // A finger can only be rejected if something is near, such as this pen at its reach's edge.
   if each(false, true) { _ = sorter.pen(0s, :hover(Point { x: 17.0, y: -100.0 })) }
   for id in 0..3 { _ = sorter.touch(0s, contact(id, F64(id) * 17.0, 50.0, 0.0)) }
   for id in 0..3 {

@@ -61,12 +61,14 @@ fn Page.write_word(edit self, edit rng: random.Rng, hand: Hand, senses_hover: Bo
       @pen(:away)
     }
 
-    // Until the hand is known, a tap this close to the pen would be taken for a palm.
-    tap_across = if @sorter.hand() is none { 170.0 } else { 70.0 }
     if writing == 50 {
+      // A tap close to the pen would be taken for a palm until the hand is known, and a broad one
+      // until the belief has taken its last step.
+      size = between(edit rng, 12.0, 22.0)
+      tap_across = if @sorter.hand() is none or size >= 19.5 { 170.0 } else { 70.0 }
       tap = contact(other_finger, tip.x - side * tap_across, 120.0, between(edit rng, 2.0, 12.0))
       @touch(tap)
-      @touch(Contact { ..tap, size: between(edit rng, 12.0, 22.0) })
+      @touch(Contact { ..tap, size })
     }
 
     if writing == 60 { @draw(@sorter.lift(other_finger)) }
