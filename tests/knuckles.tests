@@ -121,3 +121,23 @@ test "nor does it teach the hand" {
 
   expect sorter.hand() == if lifts { none } else { :right }
 }
+
+// The knuckle slips this far, and a palm then lands beside it.
+fn palm_after_slip(slip: F64) -> List<Event> {
+  var sorter = with_knuckle(Sorter(hand: :right))
+  _ = sorter.touch(40ms, contact(1, 190.0 + slip, 115.0, 8.0))
+  sorter.touch(200ms, contact(2, 200.0, 140.0, 45.0))
+}
+
+test palm_after_slip {
+  3.0  => [:canceled(first)]
+  9.0  => [:canceled(first)]
+  10.0 => []
+}
+
+test "the pen cancels a held knuckle that slipped" {
+  var sorter = with_knuckle()
+  _ = sorter.touch(40ms, contact(1, 193.0, 115.0, 8.0))
+  expect sorter.lift(1, 60ms) == [:lifted(first)]
+  expect sorter.pen(130ms, to_its_left) == [:pen(to_its_left), :canceled(first)]
+}
