@@ -119,6 +119,7 @@ fn Trace.points_beside(self, other: Trace) -> Int {
 
 fn Trace.edge_points(self, traces: [Trace]) -> Int {
   claim if every other in traces { is_clear_of(self, other) } { result == 0 }
+  claim if any other in traces { is_at_edge_of(self, other) } { result == 100 }
 
   var most = 0
   for other in traces {
@@ -157,6 +158,8 @@ fn within_reach(at: Point, tip: Point) -> Percent {
 // one that's writing. As the hand is learned, hovering becomes enough on its side, and the other
 // side is freed for the other hand's fingers.
 fn Trace.pen_points(self, tip: Tip, lean: Lean) -> Int {
+  claim if is_under_pen_hand(self, tip, lean) { result >= 100 }
+
   rightward = 2 * ramp(@at.x - tip.at.x, -20.0, 20.0) - 100
   points = (if tip.is_down { 100 } else { 70 }) + 10 * lean * rightward / 100
   points * within_reach(@at, tip.at) / 100
@@ -174,6 +177,12 @@ pub fn Scene.is_palm(self, trace: Trace) -> Bool {
       and (is_clear_of_pen(trace, @tip) or is_inside(trace.at, @toolbar))
       and every other in @traces { is_clear_of(trace, other) } {
     not result
+  }
+
+  // A knuckle is given away by a plain palm, or by a pen that's writing, even if it has slipped.
+  claim if trace.farthest < 10.0 and any other in @traces { is_at_edge_of(trace, other) } { result }
+  claim if trace.farthest < 10.0 and is_under_pen_hand(trace, @tip, @lean) {
+    result or is_inside(trace.at, @toolbar)
   }
 
   var nearby = trace.edge_points(@traces)
@@ -194,10 +203,18 @@ pub fn Scene.is_palm(self, trace: Trace) -> Bool {
 pub proof fn light_landing_costs_nothing(scene: Scene, light: Trace, full: Trace) {
   require full.largest_size <= 22.0 and identical(full.first_size, some(full.largest_size))
   require identical(full, Trace { ..light, first_size: full.first_size })
-  require light.movement_points() == 0 and full.movement_points() == 0
+  require light.farthest < 10.0
 
   claim light.shape_points() == full.shape_points()
+  claim light.movement_points() == full.movement_points()
   claim scene.is_palm(light) == scene.is_palm(full)
+}
+
+// In any scene, a contact that has slipped by less than 10 mm fares as if it hadn't moved.
+pub proof fn slip_gains_nothing(scene: Scene, slipped: Trace) {
+  require slipped.farthest < 10.0
+
+  claim scene.is_palm(slipped) == scene.is_palm(Trace { ..slipped, farthest: 0.0 })
 }
 
 // The side of the tip that the nearest palm is on, if that's clear. It goes by shape alone, since a
@@ -243,6 +260,21 @@ pub spec fn is_clear_of_pen(trace: Trace, tip: Tip?) -> Bool {
 // The other contact is too small, or too far away, to count against this one as a palm.
 pub spec fn is_clear_of(trace: Trace, other: Trace) -> Bool {
   other.largest_size <= 22.0 or length(trace.at, other.at) - other.largest_size / 2.0 >= 55.0
+}
+
+// The other contact is a plain palm, and this one is within 25 mm of its edge.
+spec fn is_at_edge_of(trace: Trace, other: Trace) -> Bool {
+  (other.id != trace.id or trace.has_lifted)
+    and other.largest_size >= 30.0
+    and length(trace.at, other.at) - other.largest_size / 2.0 <= 25.0
+}
+
+// The pen is down, and the contact is beside its tip, on a side that the belief doesn't lean from.
+spec fn is_under_pen_hand(trace: Trace, tip: Tip?, lean: Lean) -> Bool {
+  pen = tip else return false
+  pen.is_down
+    and ((lean >= 0 and rests_beside(trace.at, pen.at, :right))
+      or (lean <= 0 and rests_beside(trace.at, pen.at, :left)))
 }
 
 // Where a palm has to be to teach the hand.
