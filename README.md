@@ -111,7 +111,7 @@ Each report of the pen or of a touch has every contact that's still in its grace
 |-|-|
 | Size, from 15 to 30 mm | 0 to 100 |
 | Growth since the first report that gave a size, from 4 to 12 mm, once the contact is over 22 mm | 0 to 60 |
-| Movement beyond what growth explains, from 2 to 10 mm | 0 to -60 |
+| Movement beyond what growth explains, from 2 to 10 mm, once the contact has been 10 mm or more from where it landed | 0 to -60 |
 | Being from 55 to 25 mm off the edge of a contact that's a palm by size and growth: over 22 mm, with 100 points from the first two rows | 0 to 100 |
 | Each of up to two others that landed within 35 mm and 150 ms | 20 |
 | Being near the pen. This fades out from 110 to 160 mm away, and from 40 to 80 mm beyond its tip | 70 if it hovers or has just left, 100 if it's down |
@@ -124,6 +124,7 @@ The hand is learned from the side of the pen that the palm rests on. The belief 
 ## Limits
 - **A hand whose patches all stay at 22 mm or less keeps its marks,** unless the pen comes near in time. Its reports can't be told from those of a gesture.
 - **A small knuckle's spreading doesn't give it away,** since a finger that lands lightly spreads just as much.
+- **A finger that has only begun to move is weighed as a still one.** Until it has gone 10 mm it can't be told from a knuckle that slips, so the pen or a palm can get a swipe taken back.
 - **A hand keeps its mark if it gives itself away too late:** after the grace period, or after its stroke has been released.
 - **A tap's release comes up to a hold period late, and a real tap can be taken back** if the pen or a palm comes near in that time. A shorter `hold` makes both less, and catches fewer knuckles.
 - **A knuckle that touches the toolbar with no palm near it presses a button.** It can't be told from a finger, and it isn't held, so a palm that lands after it has lifted comes too late.
@@ -161,9 +162,14 @@ These hold for any reports, in any order and with any times, periods and toolbar
 - No report rejects a finger-sized contact, or cancels its stroke, held or not, while it's *in the clear*. That takes both of these:
   - It's at least 55 mm off the edge of everything on the glass that has been over 22 mm.
   - It's inside the toolbar, or no pen is about, or it's at least 160 mm from the pen's tip or 80 mm beyond it.
-- A still, finger-sized contact is weighed just as if it had landed at its full size, whatever is around it.
 - A gesture of finger-sized contacts has every report forwarded and no stroke canceled, however many there are and however they spread, move and lift. That's so if it begins with nothing on the glass, nothing held and no pen about, and neither the pen nor anything larger is reported during it.
 - If such a gesture has just one finger, it makes one stroke with all of its reports, and a lift with no time releases it.
+
+**Still contacts,** which have never been 10 mm or more from where they landed
+- One is weighed just as if it hadn't moved at all, whatever is around it.
+- A finger-sized one is weighed just as if it had landed at its full size.
+- One is weighed as a palm within 25 mm of the edge of another contact that has been 30 mm or more.
+- So is one that's off the toolbar and beside the tip of a pen that's down, unless the belief leans toward the other hand. *Beside* is as for learning the hand, below.
 
 **The toolbar**
 - There's no toolbar at first or once it's removed. One that's set covers just the points between its corners, edges included. Setting or removing it changes nothing else.

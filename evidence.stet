@@ -100,9 +100,11 @@ fn Trace.growth_points(self) -> Int {
   if @is_finger_sized() { 0 } else { 60 * ramp(@growth(), 4.0, 12.0) / 100 }
 }
 
-// A finger goes somewhere, and a resting hand doesn't. The middle of a patch shifts as the patch
+// A finger goes somewhere, and a resting hand only slips. The middle of a patch shifts as the patch
 // spreads, so that much of its movement doesn't count.
-fn Trace.movement_points(self) -> Int { -60 * ramp(@farthest - @growth(), 2.0, 10.0) / 100 }
+fn Trace.movement_points(self) -> Int {
+  if @has_stayed_put() { 0 } else { -60 * ramp(@farthest - @growth(), 2.0, 10.0) / 100 }
+}
 
 fn Trace.shape_points(self) -> Int { @size_points() + @growth_points() }
 

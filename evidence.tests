@@ -49,14 +49,17 @@ fn for_movement(slide: F64, growth: F64) -> Int {
 test for_movement {
   0.0, 0.0  => 0
   2.0, 0.0  => 0
-  2.2, 0.0  => -1
-  6.0, 0.0  => -30
-  9.9, 0.0  => -58
+  2.2, 0.0  => 0
+  6.0, 0.0  => 0
+  9.9, 0.0  => 0
   10.0, 0.0 => -60
   90.0, 0.0 => -60
   9.0, 7.0  => 0
   13.0, 7.0 => -30
   17.0, 7.0 => -60
+  10.0, 8.0 => 0
+  10.2, 8.0 => -1
+  17.9, 8.0 => -58
 }
 
 // A fingertip that lands long after a 40 mm palm, this far off its edge.

@@ -96,14 +96,21 @@ test "held strokes are released, and then canceled, before any on the glass is c
     == [Event.pen(to_its_left), :released(StrokeId(3))] + canceled
 }
 
+test "a contact that looks like a palm and has only slipped is canceled, so it's never held" {
+  var sorter = Sorter()
+  _ = sorter.touch(0ms, contact(1, 190.0, 115.0, 23.8))
+  expect sorter.touch(20ms, contact(1, 199.0, 115.0, 29.0)) == [:canceled(first)]
+  expect sorter.lift(1, 60ms) == []
+}
+
 // A thumb looks like a palm by its size and growth, and slides just enough to be kept. It may lift.
 fn press_thumb(edit sorter: Sorter, time: Duration, lifts: Bool) {
   _ = sorter.touch(time, contact(1, 190.0, 115.0, 23.8))
-  _ = sorter.touch(time + 20ms, contact(1, 199.0, 115.0, 29.0))
-  if lifts { expect sorter.lift(1, time + 60ms) is [:lifted(_)] }
+  _ = sorter.touch(time + 20ms, contact(1, 200.0, 115.0, 29.0))
+  if lifts { expect sorter.lift(1, time + 60ms) is [:released(_)] }
 }
 
-test "a held contact that looks like a palm doesn't count against a finger beside it" {
+test "a lifted contact that looks like a palm doesn't count against a finger beside it" {
   lifts = each(true, false)
   var sorter = Sorter()
   press_thumb(edit sorter, 0s, lifts)

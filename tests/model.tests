@@ -66,6 +66,7 @@ fn Patch.is_palm_by_shape(self) -> Bool { @size() > 22.0 and @shape() >= 100 }
 
 fn Patch.movement(self) -> Int {
   farthest = @reports.map(report => distance(@start(), report.at)).max() else panic("it has landed")
+  if farthest < 10.0 { return 0 }
   -60 * percent(farthest - @growth(), 2.0, 10.0) / 100
 }
 
