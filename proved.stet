@@ -288,6 +288,27 @@ pub fn play_without_holding(edit sorter: Sorter, report: Report) -> List<Event> 
   events
 }
 
+// However late a timer fires, its report ends nothing that isn't over by the time that it gives.
+pub fn report_time(edit sorter: Sorter, time: Duration) {
+  claim every id: ContactId {
+    if (old sorter).landed(id) is some(landed) and time - landed < sorter.grace {
+      sorter.verdict(id) == (old sorter).verdict(id)
+    }
+  }
+
+  claim every stroke: StrokeId {
+    if (old sorter).due(stroke) is some(due) and time < due { sorter.due(stroke) == due }
+  }
+
+  claim sorter.presence() == match (old sorter).presence() {
+    :in_range(seen) if time - seen >= 2s => :unseen
+    :left(left) if time - left >= 500ms => :unseen
+    else => (old sorter).presence()
+  }
+
+  _ = sorter.tick(time)
+}
+
 // What a session's reports say about the pen.
 spec fn presence_in(reports: [Report]) -> Presence {
   last = reports.last() else return :unseen
