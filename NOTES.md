@@ -19,18 +19,19 @@ None.
 13. The pen alone never gets a finger on the toolbar rejected.
 14. Wherever the toolbar is, the same hand is learned.
 15. A still, finger-sized contact never has more points for having landed lightly than it would have had for landing at its full size.
+16. A report of the time alone never ends the grace period of a contact that landed after that time.
 
 ## Other rules
 - The grace period is 500 ms from landing, unless the caller states another.
 - A timed report is one of the pen, of a valid contact or of the time alone, or a lift with a time, whichever id it lifts. The last two never cancel a stroke.
 - A hand keeps its mark if it gives itself away only after the grace period, or after its stroke has been released.
 - A kept contact of over 22 mm that has looked like a palm still counts against its neighbors, and can teach the hand.
-- A report that's stamped a whole grace period before a landing ends that grace period.
+- A timed report that's stamped a whole grace period before a landing is a jump of the clock, and ends that grace period. A report of the time alone never is one.
 - Where the palm never looks like one, the hand isn't learned, and the caller passes it.
 - A pen that's silent for 2 s is forgotten, even if it was down.
 - Points are whole numbers, and the pen's are counted after its side has added or taken away its share. So in the last few millimeters of its reach the pen may give none, and then it can't get a finger-sized contact rejected.
 - The grace period ends at the first timed report that's stamped at least that long after the landing. So a grace period of 0 means that nothing is taken back.
-- The pen's position counts for 500 ms after it leaves range, and for 2 s after its last report if it's never said to have left. It counts for as long before those times too, since reports can be out of order. The first timed report outside those times has the pen forgotten until it's next seen in range.
+- The pen's position counts for 500 ms after it leaves range, and for 2 s after its last report if it's never said to have left. It counts for as long before those times too, since reports can be out of order. The first timed report outside those times has the pen forgotten until it's next seen in range, though the time alone does so only by being after them.
 - A pen report whose position isn't finite is forwarded and counts as a timed report, and the pen is remembered where it was, for no longer than before. If the report is a `:hover`, the pen no longer counts as down.
 - A pen stroke teaches the hand only if a contact that looks like a palm by its size and growth rests within 110 mm of the tip, no more than 40 mm beyond it, and at least 10 mm to one side. Of several that are within that reach, only the nearest counts, and a tie may go to either.
 - The hold period is 200 ms, unless the caller states another. A negative one is refused.

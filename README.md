@@ -41,7 +41,7 @@ demo/main.stet is a longer example, a notepad that keeps and erases marks.
 | `touch(time, contact)` | Reports a contact that has landed or moved. It fails with `InvalidContact`, and changes nothing, if a number isn't finite or the size is negative. |
 | `pen(time, pen)` | Reports the pen as `:hover(point)`, `:down(point)` or `:away`. End each pen stroke with `:hover` or `:away`. |
 | `lift(id, time)` | Reports that a contact has left the glass. A brief touch's stroke is then held, as said below. Leave out the time to release it at once. |
-| `tick(time)` | Reports the time alone, which releases the held strokes that are due. |
+| `tick(time)` | Reports the time alone, which releases the held strokes that are due. It's never taken for a jump of the clock. |
 | `next_due()` | Gives the earliest time at which a held stroke is due, or none if nothing is held. |
 | `lift_all()` | Releases every held stroke and lifts every contact, for when reports stop, as when the window loses the focus. It leaves the pen alone, so report that as `:away` too. |
 | `set_toolbar(corner, opposite)` | Says where the toolbar is, in place of any earlier one. It fails with `InvalidToolbar`, and changes nothing, if a corner isn't finite. |
@@ -59,7 +59,7 @@ A knuckle often brushes the glass and lifts just before the palm or the pen land
 
 A held stroke is due a hold period after its lift, or at the end of its grace period if that's earlier. The first report that's stamped then or later releases it. Until then it's weighed against the pen and the contacts on the glass, but counts for nothing itself, and its contact's id is free.
 
-The tablet may send nothing after a tap. So after each call, set a timer for `next_due()`, or stop it if that's none. When it fires, pass on any reports that are waiting, and then call `tick`.
+The tablet may send nothing after a tap. So after each call, set a timer for `next_due()`, or stop it if that's none. When it fires, pass on any reports that are waiting, and then call `tick` with the due time, even if they were stamped long after it.
 
 ```stet
 import local/palmrest { Contact, Point, Sorter }
@@ -130,7 +130,7 @@ The hand is learned from the side of the pen that the palm rests on. The belief 
 - **A knuckle that touches the toolbar with no palm near it presses a button.** It can't be told from a finger, and it isn't held, so a palm that lands after it has lifted comes too late.
 - **A finger that's been rejected stays so on the toolbar,** whether it slides there or the toolbar is put under it. It has to lift and land again.
 - **A kept contact of over 22 mm that has looked like a palm** by size and growth still counts against its neighbors until it lifts, and can teach the hand. So a thumb that spreads from 10 to 24 mm as it swipes gets a still finger beside it rejected.
-- **Pass reports on in nearly the order that they were made.** One that's stamped a whole grace period before a landing is taken for a jump of the clock, and ends that grace period. So with a grace period of 50 ms and a pen that lags by 50 ms, a hand that lands small keeps its mark.
+- **Pass reports on in nearly the order that they were made.** A touch, a lift or a pen report that's stamped a whole grace period before a landing is taken for a jump of the clock, and ends that grace period. So with a grace period of 50 ms and a pen that lags by 50 ms, a hand that lands small keeps its mark.
 - **The hand isn't learned if the palm never looks like one,** as on a tablet that gives no sizes, or reports a resting hand at a steady size under 30 mm. Pass `hand` there.
 - **A pen that's silent for 2 s is forgotten, even if it was down,** and so is one that left 500 ms ago. A hand that lands then is judged without it.
 
@@ -147,6 +147,7 @@ These hold for any reports, in any order and with any times, periods and toolbar
 - Every stroke begins once, and ends in exactly one release or cancellation by the time it's neither on the glass nor held. Nothing is heard of it afterward.
 - Once a stroke has begun, it's never canceled by a valid report that's stamped at or after the end of its grace period, nor by any report that follows one.
 - A lift or a tick never cancels a stroke.
+- A tick ends a grace period, releases a held stroke or has the pen forgotten only by being stamped late enough. So it never ends the grace period of a contact that landed after its time.
 
 **Held strokes**
 - A lift holds just the strokes that [Holding a brief touch](#holding-a-brief-touch) says, with the due time given there. `next_due()` is the earliest of those times.

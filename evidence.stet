@@ -8,6 +8,7 @@
 import ./handedness { Hand, Lean }
 import ./input { Contact, ContactId, Point }
 import ./pen_memory { Tip }
+import ./stamp as stamps { Stamp }
 import ./toolbar as toolbars { Toolbar, is_inside }
 
 const palm_points = 100
@@ -72,10 +73,8 @@ pub fn Trace.lifted(self) -> Trace { Trace { ..self, has_lifted: true } }
 // Whether a contact on the glass is some other than this one, whose id is free once it has lifted.
 fn Trace.is_other_than(self, other: Trace) -> Bool { other.id != @id or @has_lifted }
 
-// Whether a report at this time ends the grace period. A time long before the landing does too,
-// since the clock has then jumped, and the stroke's real age is unknown.
-pub fn Trace.is_past_grace(self, time: Duration, grace: Duration) -> Bool {
-  (time - @landed).abs() >= grace
+pub fn Trace.is_past_grace(self, stamp: Stamp, grace: Duration) -> Bool {
+  stamp.ends(grace, @landed)
 }
 
 // Whether it has stayed near where it landed, as a tap or a knuckle does and a flick doesn't.

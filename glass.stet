@@ -55,7 +55,7 @@ internal fn Glass.after_touch(take self, time: Duration, contact: Contact) -> Gl
 }
 
 fn Glass.without_stale_pen(take self, time: Duration) -> Glass {
-  @pen_memory.forget_if_stale(time)
+  @pen_memory.forget_if_stale(:tablet(time))
   self
 }
 
@@ -90,14 +90,14 @@ fn Glass.measured(take self, contact: Contact) -> Glass {
   self
 }
 
-internal fn Glass.after_tick(take self, time: Duration) -> Glass {
-  @pen_memory.forget_if_stale(time)
-  settle_all(edit @tracks, time, @grace)
+internal fn Glass.after_time(take self, stamp: Stamp) -> Glass {
+  @pen_memory.forget_if_stale(stamp)
+  settle_all(edit @tracks, stamp, @grace)
   self
 }
 
 internal fn Glass.after_lift(self, id: ContactId, time: Duration?) -> Glass {
-  var after = if time is some(now) { @after_tick(now) } else { self }
+  var after = if time is some(now) { @after_time(:tablet(now)) } else { self }
   after.tracks.swap_remove(id)
   after
 }
@@ -145,9 +145,9 @@ internal proof fn lifts_agree(one: Glass, other: Glass, id: ContactId, time: Dur
 
   claim learn_alike(one.after_lift(id, time), other.after_lift(id, time))
 
-  // A lift is a removal, which follows a tick if it has a time.
+  // A lift is a removal, before which its time passes if it has one.
   if time is some(now) {
-    removals_agree(one.after_tick(now).tracks, other.after_tick(now).tracks, id)
+    removals_agree(one.after_time(:tablet(now)).tracks, other.after_time(:tablet(now)).tracks, id)
   } else {
     removals_agree(one.tracks, other.tracks, id)
   }

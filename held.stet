@@ -1,6 +1,7 @@
 // A brief touch that has left the glass, and whose stroke can still be taken back.
 
 import ./evidence { Trace }
+import ./stamp as stamps { Stamp }
 
 pub type Held { pub readonly trace: Trace, pub readonly due: Duration }
 
@@ -8,8 +9,8 @@ pub fn Held.new(trace: Trace, lifted: Duration, hold: Duration, grace: Duration)
   Held { trace: trace.lifted(), due: min(lifted + hold, trace.landed + grace) }
 }
 
-// Whether a report at this time releases the stroke. A jump of the clock can end the grace period
-// at a time that's before the due one.
-pub fn Held.is_due(self, time: Duration, grace: Duration) -> Bool {
-  time >= @due or @trace.is_past_grace(time, grace)
+// Whether a report releases the stroke. A jump of the clock can end the grace period at a time
+// that's before the due one.
+pub fn Held.is_due(self, stamp: Stamp, grace: Duration) -> Bool {
+  stamp.time() >= @due or @trace.is_past_grace(stamp, grace)
 }

@@ -13,6 +13,7 @@ import ./handedness { Handedness }
 import ./held as holding { Held }
 import ./input
 import ./pen_memory { PenMemory, Presence, presence_after, presence_at }
+import ./stamp as stamps { Stamp, is_over }
 import ./toolbar as toolbars { Toolbar, is_inside, lies_between }
 import ./track as tracking { Track }
 
@@ -82,6 +83,7 @@ pub type Sorter {
   claim every stroke: StrokeId { @drawers(stroke) <= 1 }
 
   claim every stroke, _ in @held { @has_issued(stroke) and @drawers(stroke) == 0 }
+  claim every _, held in @held { held.due <= held.trace.landed + @grace }
 
 // Pass `hand` to start from a user's setting, or from what an earlier Sorter learned.
 pub fn Sorter.new(
@@ -190,7 +192,10 @@ pub fn Sorter.touch(edit self, time: Duration, contact: Contact) -> List<Event>
   claim terminates
   claim succeeds == is_well_formed(contact)
   claim if fails { identical(self, old self) }
-  claim if succeeds { @presence() == presence_at((old self).presence(), time) }
+  claim if succeeds {
+    @presence() == presence_at((old self).presence(), :tablet(time))
+  }
+
   claim @presence() == :unseen or identical(@pen_memory, old @pen_memory)
   claim if succeeds { @has_measured(old self, contact) }
   claim if succeeds {
@@ -204,13 +209,13 @@ pub fn Sorter.touch(edit self, time: Duration, contact: Contact) -> List<Event>
   claim identical(@glass(), (old self).glass().after_touch(time, contact))
 
   if not contact.is_valid() { fail InvalidContact { id: contact.id } }
-  @pen_memory.forget_if_stale(time)
+  @pen_memory.forget_if_stale(:tablet(time))
   if @tracks.has(contact.id) { @follow(time, contact) } else { @land(time, contact) }
 }
 
 // Takes the report that a contact has left the glass. With no time, its stroke is released at once.
 // With one, a brief touch's stroke is held, unless it's a finger's on the toolbar, and the call
-// first does all that `tick` does, even if the id isn't on the glass.
+// first releases the held strokes that are due, even if the id isn't on the glass.
 pub fn Sorter.lift(edit self, id: ContactId, time: Duration? = none) -> List<Event> {
   claim never panics
   claim terminates
@@ -221,12 +226,15 @@ pub fn Sorter.lift(edit self, id: ContactId, time: Duration? = none) -> List<Eve
   claim if time is none { identical(@held, old @held) }
   claim @has_lifted(old self, id, time, result)
   claim @verdict(id) is none
-  claim every other: ContactId { other == id or @has_aged(old self, other, time) }
+  claim every other: ContactId {
+    other == id or @has_aged(old self, other, stamp_of_lift(time))
+  }
+
   claim @is_told_by(old self, result)
-  claim @has_only_waited(old self, time)
+  claim @has_only_waited(old self, stamp_of_lift(time))
   claim identical(@glass(), (old self).glass().after_lift(id, time))
 
-  var events = if time is some(now) { @tick(now) } else { List<Event>() }
+  var events = if time is some(now) { @pass_time(:tablet(now)) } else { List<Event>() }
   track = @tracks.swap_remove(id) else return events
   stroke = track.verdict.stroke() else return events
   if time is some(now) and @hold > 0s and track.is_worth_holding(@toolbar) {
@@ -240,20 +248,31 @@ pub fn Sorter.lift(edit self, id: ContactId, time: Duration? = none) -> List<Eve
 }
 
 // Takes a report of the time alone, as from a timer that's set for `next_due`. It releases the held
-// strokes that are due, and never cancels one.
+// strokes that are due, and never cancels one. A time that's long past isn't a jump of the clock.
 pub fn Sorter.tick(edit self, time: Duration) -> List<Event> {
   claim never panics
   claim terminates
-  claim every event in result { (old self).is_due_release(event, time) }
-  claim every stroke: StrokeId { @holds_until_due(old self, stroke, time) }
-  claim every id: ContactId { @has_aged(old self, id, time) }
+  claim every event in result { (old self).is_due_release(event, :timer(time)) }
+  claim every stroke: StrokeId { @holds_until_due(old self, stroke, :timer(time)) }
+  claim every id: ContactId { @has_aged(old self, id, :timer(time)) }
   claim @is_told_by(old self, result)
-  claim @has_only_waited(old self, time)
-  claim identical(@glass(), (old self).glass().after_tick(time))
+  claim @has_only_waited(old self, :timer(time))
+  claim identical(@glass(), (old self).glass().after_time(:timer(time)))
 
-  @pen_memory.forget_if_stale(time)
-  settle_all(edit @tracks, time, @grace)
-  @release_due(time)
+  @pass_time(:timer(time))
+}
+
+fn Sorter.pass_time(edit self, stamp: Stamp) -> List<Event> {
+  claim every event in result { (old self).is_due_release(event, stamp) }
+  claim every stroke: StrokeId { @holds_until_due(old self, stroke, stamp) }
+  claim every id: ContactId { @has_aged(old self, id, stamp) }
+  claim @is_told_by(old self, result)
+  claim @has_only_waited(old self, stamp)
+  claim identical(@glass(), (old self).glass().after_time(stamp))
+
+  @pen_memory.forget_if_stale(stamp)
+  settle_all(edit @tracks, stamp, @grace)
+  @release_due(stamp)
 }
 
 // Releases every held stroke, and lifts every contact. Call it when reports stop coming, as when
@@ -282,14 +301,14 @@ pub fn Sorter.lift_all(edit self) -> List<Event> {
   events
 }
 
-fn Sorter.release_due(edit self, time: Duration) -> List<Event> {
-  claim every event in result { (old self).is_due_release(event, time) }
-  claim every stroke: StrokeId { @holds_until_due(old self, stroke, time) }
+fn Sorter.release_due(edit self, stamp: Stamp) -> List<Event> {
+  claim every event in result { (old self).is_due_release(event, stamp) }
+  claim every stroke: StrokeId { @holds_until_due(old self, stroke, stamp) }
   claim @is_told_by(old self, result)
   claim identical(self, Sorter { ..old self, held: @held })
 
   grace = @grace
-  @end_held(:release, held => held.is_due(time, grace))
+  @end_held(:release, held => held.is_due(stamp, grace))
 }
 
 type Ending = release | cancellation
@@ -456,7 +475,7 @@ fn Sorter.review_held(edit self, time: Duration, scene: Scene) -> List<Event> {
   claim @is_told_by(old self, result)
   claim identical(self, Sorter { ..old self, held: @held })
 
-  released = @release_due(time)
+  released = @release_due(:tablet(time))
   canceled = @end_held(:cancellation, held => scene.is_palm(held.trace))
   proof phases_join(released, canceled)
   released + canceled
@@ -478,9 +497,9 @@ fn Sorter.review_glass(edit self, time: Duration, scene: Scene) -> List<Event> {
 
 // Ends the grace periods that are over. This and judge_all take just the tracks, so that nothing
 // that's held can affect them.
-fn settle_all(edit tracks: Tracks, time: Duration, grace: Grace) {
+fn settle_all(edit tracks: Tracks, stamp: Stamp, grace: Grace) {
   claim every id: ContactId {
-    is_judged(tracks.get(id), (old tracks).get(id), time, grace, none)
+    is_judged(tracks.get(id), (old tracks).get(id), stamp, grace, none)
   }
 
   claim every stroke: StrokeId { drawers_in(tracks, stroke) == drawers_in(old tracks, stroke) }
@@ -491,11 +510,11 @@ fn settle_all(edit tracks: Tracks, time: Duration, grace: Grace) {
       if _rest.has(id) {
         identical(tracks.get(id), (old tracks).get(id))
       } else {
-        is_judged(tracks.get(id), (old tracks).get(id), time, grace, none)
+        is_judged(tracks.get(id), (old tracks).get(id), stamp, grace, none)
       }
     }
 
-    track.settle(time, grace)
+    track.settle(stamp, grace)
   }
 }
 
@@ -504,7 +523,7 @@ fn judge_all(edit tracks: Tracks, time: Duration, grace: Grace, scene: Scene) ->
   claim never panics
   claim terminates
   claim every id: ContactId {
-    is_judged(tracks.get(id), (old tracks).get(id), time, grace, scene)
+    is_judged(tracks.get(id), (old tracks).get(id), :tablet(time), grace, scene)
   }
 
   claim every event in result { cancels_palm(old tracks, event, time, grace, scene) }
@@ -519,11 +538,11 @@ fn judge_all(edit tracks: Tracks, time: Duration, grace: Grace, scene: Scene) ->
       if _rest.has(id) {
         identical(tracks.get(id), (old tracks).get(id))
       } else {
-        is_judged(tracks.get(id), (old tracks).get(id), time, grace, scene)
+        is_judged(tracks.get(id), (old tracks).get(id), :tablet(time), grace, scene)
       }
     }
 
-    track.settle(time, grace)
+    track.settle(:tablet(time), grace)
     if track.verdict is :provisional(_) and scene.is_palm(track.trace) {
       if track.reject() is some(stroke) { events.push(:canceled(stroke)) }
     }

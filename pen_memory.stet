@@ -1,6 +1,7 @@
 // Remembers where the pen is, for as long as that says where the writing hand is.
 
 import ./input { Pen, Point }
+import ./stamp as stamps { Stamp, is_over }
 
 // The hand stays put while the pen is raised between strokes, which is out of range on a tablet
 // that can't sense hover.
@@ -23,7 +24,7 @@ pub fn PenMemory.see(edit self, time: Duration, pen: Pen) {
   claim @presence() == presence_after((old self).presence(), time, pen)
   claim if @is_down() { pen is :down(_) }
 
-  @forget_if_stale(time)
+  @forget_if_stale(:tablet(time))
   match pen {
     :hover(at) | :down(at) => {
       // A position that isn't a number says nothing about where the hand is, but the report still
@@ -44,11 +45,11 @@ pub fn PenMemory.see(edit self, time: Duration, pen: Pen) {
 
 // Takes the time of any report. A stale position is dropped, or a clock that was set back would
 // come round to it again.
-pub fn PenMemory.forget_if_stale(edit self, time: Duration) {
-  claim @presence() == presence_at((old self).presence(), time)
+pub fn PenMemory.forget_if_stale(edit self, stamp: Stamp) {
+  claim @presence() == presence_at((old self).presence(), stamp)
   claim @presence() == :unseen or identical(self, old self)
 
-  if @last is some(last) and not last.is_fresh(time) { @last = none }
+  if @last is some(last) and last.is_stale(stamp) { @last = none }
 }
 
 // Where the pen is or just was as of the last report, or none if it hasn't been seen lately.
@@ -60,9 +61,8 @@ pub fn PenMemory.tip(self) -> Tip? {
   @last?.tip
 }
 
-// The pen's reports and the contacts' may be a little out of order, so an age can be negative.
-fn Sighting.is_fresh(self, time: Duration) -> Bool {
-  (time - @time).abs() < if @is_in_range { memory_in_range } else { memory_after_leaving }
+fn Sighting.is_stale(self, stamp: Stamp) -> Bool {
+  stamp.ends(if @is_in_range { memory_in_range } else { memory_after_leaving }, @time)
 }
 
 // What the pen's reports say about whether it's about: when it was last seen in range, or when it
@@ -70,12 +70,12 @@ fn Sighting.is_fresh(self, time: Duration) -> Bool {
 pub spec type Presence = unseen | in_range(Duration) | left(Duration)
 
 // Once any report has found no pen about, only the pen can say that it's back.
-pub spec fn presence_at(before: Presence, time: Duration) -> Presence {
-  if is_pen_about(before, time) { before } else { :unseen }
+pub spec fn presence_at(before: Presence, stamp: Stamp) -> Presence {
+  if is_pen_about(before, stamp) { before } else { :unseen }
 }
 
 pub spec fn presence_after(before: Presence, time: Duration, pen: Pen) -> Presence {
-  now = presence_at(before, time)
+  now = presence_at(before, :tablet(time))
   match pen {
     :hover(at) | :down(at) => if at.x.is_finite() and at.y.is_finite() {
       :in_range(time)
@@ -86,11 +86,11 @@ pub spec fn presence_after(before: Presence, time: Duration, pen: Pen) -> Presen
   }
 }
 
-pub spec fn is_pen_about(presence: Presence, time: Duration) -> Bool {
+pub spec fn is_pen_about(presence: Presence, stamp: Stamp) -> Bool {
   match presence {
     :unseen => false
-    :in_range(seen) => (time - seen).abs() < 2s
-    :left(left) => (time - left).abs() < 500ms
+    :in_range(seen) => not is_over(2s, seen, stamp)
+    :left(left) => not is_over(500ms, left, stamp)
   }
 }
 

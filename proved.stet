@@ -314,7 +314,11 @@ spec fn presence_in(reports: [Report]) -> Presence {
   last = reports.last() else return :unseen
   before = presence_in(reports[..reports.size - 1])
   time = time_of(last) else return before
-  if last is :pen(_, pen) { presence_after(before, time, pen) } else { presence_at(before, time) }
+  match last {
+    :pen(_, pen) => presence_after(before, time, pen)
+    :tick(_) => presence_at(before, :timer(time))
+    else => presence_at(before, :tablet(time))
+  }
 }
 
 // A Sorter that has been through any session, and has nothing on its glass or held.
@@ -346,7 +350,7 @@ pub fn draw_with_finger(
   id: ContactId,
   touches: [(Duration, Contact)],
 ) -> List<Event> {
-  proved require touches.size > 0 and not is_pen_about(presence_in(earlier), touches[0].0)
+  proved require touches.size > 0 and not is_pen_about(presence_in(earlier), :tablet(touches[0].0))
   proved require every (_, contact) in touches { contact.id == id and is_finger(contact) }
 
   claim result.size == touches.size + 1
@@ -378,7 +382,7 @@ pub fn make_gesture(
   gesture: [Report],
 ) -> List<List<Event>> {
   proved require gesture.first() is some(:touch(time, _))
-    and not is_pen_about(presence_in(earlier), time)
+    and not is_pen_about(presence_in(earlier), :tablet(time))
 
   proved require every report in gesture { is_of_fingers(report) }
 
@@ -423,7 +427,7 @@ spec fn is_passed_on(report: Report, events: [Event]) -> Bool {
 
 fn touch_among_fingers(edit sorter: Sorter, time: Duration, contact: Contact) -> List<Event> {
   proved require is_finger(contact) and sorter.has_only_fingers()
-  proved require not is_pen_about(sorter.presence(), time)
+  proved require not is_pen_about(sorter.presence(), :tablet(time))
 
   claim sorter.presence() == :unseen and sorter.has_only_fingers()
   claim is_passed_on(:touch(time, contact), result)

@@ -69,23 +69,23 @@ internal spec fn Sorter.landing_of_held(self, stroke: StrokeId) -> Duration? {
   @held.get(stroke)?.trace.landed
 }
 
-// Whether a stroke is held, and a report at this time has to release it.
-internal spec fn Sorter.is_due(self, stroke: StrokeId, time: Duration) -> Bool {
+// Whether a stroke is held, and a report with this stamp has to release it.
+internal spec fn Sorter.is_due(self, stroke: StrokeId, stamp: Stamp) -> Bool {
   held = @held.get(stroke) else return false
-  time >= held.due or (time - held.trace.landed).abs() >= @grace
+  stamp.time() >= held.due or is_over(@grace, held.trace.landed, stamp)
 }
 
-internal spec fn Sorter.is_due_release(self, event: Event, time: Duration) -> Bool {
-  event is :released(stroke) and @is_due(stroke, time)
+internal spec fn Sorter.is_due_release(self, event: Event, stamp: Stamp) -> Bool {
+  event is :released(stroke) and @is_due(stroke, stamp)
 }
 
 // How a report may end a stroke. A held one is released if it's due, and only canceled if it isn't.
 internal spec fn Sorter.is_due_ending(self, before: Sorter, event: Event, time: Duration) -> Bool {
-  before.is_due_release(event, time)
+  before.is_due_release(event, :tablet(time))
     or @is_due_cancellation(before, event, time)
     or event is :canceled(stroke)
       and before.held.has(stroke)
-      and not before.is_due(stroke, time)
+      and not before.is_due(stroke, :tablet(time))
       and not @held.has(stroke)
 }
 
@@ -94,9 +94,9 @@ internal spec fn Sorter.holds_until_due(
   self,
   before: Sorter,
   stroke: StrokeId,
-  time: Duration?,
+  stamp: Stamp?,
 ) -> Bool {
-  if time is some(now) and before.is_due(stroke, now) {
+  if stamp is some(now) and before.is_due(stroke, now) {
     not @held.has(stroke)
   } else {
     identical(@held.get(stroke), before.held.get(stroke))
@@ -106,9 +106,11 @@ internal spec fn Sorter.holds_until_due(
 // Whatever is held was held before, and wasn't due.
 internal spec fn Sorter.has_reviewed_held(self, before: Sorter, time: Duration) -> Bool {
   every stroke: StrokeId {
-    not @held.has(stroke) or @holds_until_due(before, stroke, time)
+    not @held.has(stroke) or @holds_until_due(before, stroke, :tablet(time))
   }
 }
+
+internal spec fn stamp_of_lift(time: Duration?) -> Stamp? { :tablet(try time) }
 
 // When the stroke of a contact that lifts at this time will be due, or none if it isn't to be held.
 internal spec fn Sorter.due_after_lift(self, id: ContactId, time: Duration?) -> Duration? {
@@ -140,15 +142,17 @@ internal spec fn Sorter.has_lifted(
     }
   }
 
-  (every stroke: StrokeId { own == stroke or @holds_until_due(before, stroke, time) })
+  (every stroke: StrokeId {
+    own == stroke or @holds_until_due(before, stroke, stamp_of_lift(time))
+  })
     and every at, event in events {
       (own is not none and at == events.size - 1)
-        or (time is some(now) and before.is_due_release(event, now))
+        or (time is some(now) and before.is_due_release(event, :tablet(now)))
     }
 }
 
-// What a report may do to a contact that it doesn't land. Only a provisional verdict changes, and
-// it becomes a finger exactly when the grace period is over.
+// What a touch or the pen may do to a contact that it doesn't land. Only a provisional verdict
+// changes, and it becomes a finger exactly when the grace period is over.
 internal spec fn Sorter.is_reviewed(self, before: Sorter, id: ContactId, time: Duration) -> Bool {
   if @landed(id) != before.landed(id) { return false }
   if before.verdict(id) is some(:provisional(stroke)) and before.landed(id) is some(landed) {
@@ -164,16 +168,14 @@ internal spec fn Sorter.is_reviewed(self, before: Sorter, id: ContactId, time: D
 
 // What a lift or a tick does to a contact that it doesn't lift. With a time it may end the grace
 // period, but it rejects nothing.
-internal spec fn Sorter.has_aged(self, before: Sorter, id: ContactId, time: Duration?) -> Bool {
-  now = time else return identical(@tracks.get(id), before.tracks.get(id))
-  @is_reviewed(before, id, now)
-    and (@verdict(id) == :palm) == (before.verdict(id) == :palm)
-    and identical(@trace(id), before.trace(id))
+internal spec fn Sorter.has_aged(self, before: Sorter, id: ContactId, stamp: Stamp?) -> Bool {
+  now = stamp else return identical(@tracks.get(id), before.tracks.get(id))
+  is_judged(@tracks.get(id), before.tracks.get(id), now, before.grace, none)
 }
 
 // What a lift or a tick does apart from the strokes. With a time it has a stale pen forgotten.
-internal spec fn Sorter.has_only_waited(self, before: Sorter, time: Duration?) -> Bool {
-  now = time else return identical(self, Sorter { ..before, tracks: @tracks, held: @held })
+internal spec fn Sorter.has_only_waited(self, before: Sorter, stamp: Stamp?) -> Bool {
+  now = stamp else return identical(self, Sorter { ..before, tracks: @tracks, held: @held })
   identical(self, Sorter { ..before, tracks: @tracks, held: @held, pen_memory: @pen_memory })
     and @presence() == presence_at(before.presence(), now)
     and (@presence() == :unseen or identical(@pen_memory, before.pen_memory))
@@ -183,7 +185,7 @@ internal spec fn Sorter.has_only_waited(self, before: Sorter, time: Duration?) -
 spec fn is_judged(
   after: Track?,
   before: Track?,
-  time: Duration,
+  stamp: Stamp,
   grace: Duration,
   scene: Scene?,
 ) -> Bool {
@@ -191,7 +193,7 @@ spec fn is_judged(
   track = after else return false
   if not identical(track.trace, earlier.trace) { return false }
   :provisional(stroke) = earlier.verdict else return track.verdict == earlier.verdict
-  if (time - track.trace.landed).abs() >= grace { return track.verdict == :finger(stroke) }
+  if is_over(grace, track.trace.landed, stamp) { return track.verdict == :finger(stroke) }
   track.verdict
     == if scene is some(seen) and seen.is_palm(earlier.trace) { :palm } else { earlier.verdict }
 }
@@ -206,7 +208,7 @@ spec fn Sorter.heeds(self, before: Sorter, id: ContactId, scene: Scene) -> Bool 
 // So is a held one that isn't due.
 spec fn Sorter.heeds_for_held(self, before: Sorter, time: Duration, scene: Scene) -> Bool {
   every stroke: StrokeId {
-    if before.held.get(stroke) is some(held) and not before.is_due(stroke, time) {
+    if before.held.get(stroke) is some(held) and not before.is_due(stroke, :tablet(time)) {
       @held.has(stroke) != scene.is_palm(held.trace)
     }
   }
@@ -245,7 +247,7 @@ internal spec fn Sorter.is_in_the_clear(self, trace: Trace) -> Bool {
 internal spec fn Sorter.spares_clear_taps(self, before: Sorter, time: Duration) -> Bool {
   every stroke: StrokeId {
     if before.held.get(stroke) is some(held) and @is_in_the_clear(held.trace) {
-      @held.has(stroke) or before.is_due(stroke, time)
+      @held.has(stroke) or before.is_due(stroke, :tablet(time))
     }
   }
 }

@@ -1,6 +1,7 @@
 // The life of one contact. A verdict changes only here, and only while it's provisional.
 
 import ./evidence { Trace }
+import ./stamp as stamps { Stamp }
 import ./toolbar as toolbars { Toolbar }
 
 // Names the marks of one forwarded contact. Unlike a ContactId, a Sorter never uses one twice, so
@@ -33,8 +34,8 @@ pub fn Track.rejected(trace: Trace) -> Track { Track { trace, verdict: :palm } }
 
 // Ends the grace period if its time is up. That's recorded, so that a report that comes late can't
 // reopen it.
-pub fn Track.settle(edit self, time: Duration, grace: Duration) {
-  if @verdict is :provisional(stroke) and @trace.is_past_grace(time, grace) {
+pub fn Track.settle(edit self, stamp: Stamp, grace: Duration) {
+  if @verdict is :provisional(stroke) and @trace.is_past_grace(stamp, grace) {
     @verdict = :finger(stroke)
   }
 }

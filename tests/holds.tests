@@ -78,6 +78,10 @@ test "any timed report releases a stroke that's due, or whose grace period a jum
   finger = contact(2, 10.0, 10.0)
   lost = Point { x: F64.infinity(), y: 0.0 }
   match each(0..5) {
+    0 if time < 0s => {
+      expect sorter.tick(time) == []  // The time alone is never a jump.
+      expect sorter.tick(260ms) == [:released(first)]
+    }
     0 => expect sorter.tick(time) == [:released(first)]
     1 => expect sorter.lift(7, time) == [:released(first)]
     2 => expect sorter.pen(time, :away) == [:pen(:away), :released(first)]

@@ -19,6 +19,14 @@ type Patch {
 
 type Lifted { stroke: StrokeId, patch: Patch, time: Duration }
 
+// Any report but the pen's has only its time here.
+type Timed { time: Duration, pen: Pen? = none, is_time_alone: Bool = false }
+
+// Whether it's stamped a whole period after a start, or is a jump of the clock to as long before.
+fn Timed.is_outside(self, start: Duration, period: Duration) -> Bool {
+  @time >= start + period or (@time <= start - period and not @is_time_alone)
+}
+
 type Model {
   hold: Duration,
   belief: Int,  // Steps toward the right hand.
@@ -26,8 +34,8 @@ type Model {
   patches: Map<ContactId, Patch> = Map(),
   held: List<Lifted> = [],
   strokes: Int = 0,
-  corners: (Point, Point)? = none,       // The toolbar's, as they were given.
-  reports: List<(Duration, Pen?)> = [],  // Any report but the pen's has only its time here.
+  corners: (Point, Point)? = none,  // The toolbar's, as they were given.
+  reports: List<Timed> = [],
 }
 
 fn distance(a: Point, b: Point) -> F64 {
@@ -77,15 +85,15 @@ fn position(pen: Pen?) -> Point? {
 
 // The pen's last position and whether it's down, if that has counted at every report since.
 fn Model.tip(self) -> (Point, Bool)? {
-  index = try @reports.find_last_where(((_, pen)) => position(pen) is not none)
-  (seen, placed) = @reports[index]
-  at = position(placed) else panic("it has a position")
+  index = try @reports.find_last_where(report => position(report.pen) is not none)
+  seen = @reports[index]
+  at = position(seen.pen) else panic("it has a position")
   var left: Duration? = none, is_down = true
-  for (time, pen) in @reports[index..] {
+  for report in @reports[index..] {
     limit = if left is none { 2s } else { 500ms }
-    if (time - (left else seen)).abs() >= limit { return none }
-    if pen is some(:hover(_) | :away) { is_down = false }
-    if pen is some(:away) and left is none { left = time }
+    if report.is_outside(left else seen.time, limit) { return none }
+    if report.pen is some(:hover(_) | :away) { is_down = false }
+    if report.pen is some(:away) and left is none { left = report.time }
   }
 
   (at, is_down)
@@ -121,19 +129,21 @@ fn Model.is_palm(self, patch: Patch, others: [Patch]) -> Bool {
   can_be_rejected and (patch.size() >= 30.0 or points >= 100)
 }
 
-fn Model.is_due(self, lifted: Lifted, time: Duration) -> Bool {
-  time - lifted.time >= @hold or (time - lifted.patch.landed).abs() >= 500ms
+fn Model.is_due(self, lifted: Lifted, report: Timed) -> Bool {
+  report.time - lifted.time >= @hold or report.is_outside(lifted.patch.landed, 500ms)
 }
 
 // What every timed report does first.
-fn Model.pass(edit self, time: Duration, pen: Pen? = none) -> List<Event> {
-  @reports.push((time, pen))
+fn Model.pass(edit self, report: Timed) -> List<Event> {
+  @reports.push(report)
   for _, edit patch in @patches {
-    if patch.kind == :provisional and (time - patch.landed).abs() >= 500ms { patch.kind = :finger }
+    if patch.kind == :provisional and report.is_outside(patch.landed, 500ms) {
+      patch.kind = :finger
+    }
   }
 
-  due = @held.filter(lifted => @is_due(lifted, time))
-  @held = @held.filter(lifted => not @is_due(lifted, time))
+  due = @held.filter(lifted => @is_due(lifted, report))
+  @held = @held.filter(lifted => not @is_due(lifted, report))
   due.map(lifted => Event.released(lifted.stroke))
 }
 
@@ -154,7 +164,7 @@ fn Model.judge(edit self) -> List<Event> {
 }
 
 fn Model.touch(edit self, time: Duration, contact: Contact) -> List<Event> {
-  var events = @pass(time)
+  var events = @pass(Timed { time })
   @patches.get_or_insert(contact.id, Patch { landed: time, reports: [] }).reports.push(contact)
   events.append(@judge())
   edit patch = @patches[contact.id]
@@ -167,7 +177,7 @@ fn Model.touch(edit self, time: Duration, contact: Contact) -> List<Event> {
 }
 
 fn Model.lift(edit self, id: ContactId, time: Duration?) -> List<Event> {
-  events = if time is some(now) { @pass(now) } else { List<Event>() }
+  events = if time is some(now) { @pass(Timed { time: now }) } else { List<Event>() }
   patch = @patches.swap_remove(id) else return events
   if patch.kind == :palm { return events }
   stroke = patch.stroke else panic("it was forwarded")
@@ -200,7 +210,7 @@ fn Model.learn(edit self, tip: Point) {
 }
 
 fn Model.pen(edit self, time: Duration, pen: Pen) -> List<Event> {
-  released = @pass(time, pen)
+  released = @pass(Timed { time, pen })
   if pen is :down(tip) { @learn(tip) } else { @has_stroke_taught = false }
   [Event.pen(pen)] + released + @judge()
 }
@@ -283,7 +293,11 @@ test "the events, verdicts, due time and hand agree with the model after each re
         // As text, since a NaN equals nothing.
         expect "{sorter.pen(time, pen)}" == "{model.pen(time, pen)}"
       }
-      4 => expect sorter.tick(time) == model.pass(time)
+      4 => {
+        // A timer's report may be long overdue.
+        due = if rng.chance(0.3) { time - 10ms * rng.below(250) } else { time }
+        expect sorter.tick(due) == model.pass(Timed { time: due, is_time_alone: true })
+      }
       else => {
         contact = next_report(edit rng, model, id, spread)
         expect sorter.touch(time, contact) == model.touch(time, contact)

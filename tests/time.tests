@@ -20,7 +20,7 @@ fn pass_time(edit sorter: Sorter, way: Way, time: Duration) -> List<Event> {
   }
 }
 
-test "a tick or a timed lift ends a grace period, even by a jump of the clock" {
+test "a tick or a timed lift ends a grace period, and only the lift by a jump of the clock" {
   way = each(Way.all)
   palm = contact(1, 10.0, 10.0, 40.0)
   var early = with_far_palm()
@@ -29,9 +29,11 @@ test "a tick or a timed lift ends a grace period, even by a jump of the clock" {
   sign = each(1, -1)
   expect pass_time(edit early, way, sign * 499ms) == []
   expect pass_time(edit late, way, sign * 500ms) == []
-  expect early.verdict(1) == :provisional(first) and late.verdict(1) == :finger(first)
+  is_over = sign == 1 or way != :tick
+  expect early.verdict(1) == :provisional(first)
+  expect late.verdict(1) == if is_over { :finger(first) } else { :provisional(first) }
   expect early.touch(490ms, palm) == [:canceled(first)]
-  expect late.touch(490ms, palm) == [:moved(first, palm)]
+  expect late.touch(490ms, palm) == [if is_over { :moved(first, palm) } else { :canceled(first) }]
 }
 
 test "a tick or a timed lift has a stale pen forgotten" {
