@@ -181,9 +181,22 @@ test "and by the toolbar as it is at the lift" {
   expect removed.lift(1, 60ms) == [:lifted(first)]
 }
 
-test "a finger on the toolbar isn't held even if a palm gives it some points" {
-  var sorter = with_toolbar()
-  _ = sorter.touch(0ms, contact(2, 210.0, 120.0, 40.0))
+// A 40 mm palm has landed at 0 ms, and then the finger at 100 ms.
+fn with_palm_at(x: F64, y: F64, take sorter: Sorter = with_toolbar()) -> Sorter {
+  expect sorter.touch(0ms, contact(2, x, y, 40.0)) == []
   expect sorter.touch(100ms, finger) == [:began(first, finger)]
+  sorter
+}
+
+test "a knuckle on the toolbar is held if a palm gives it points" {
+  var sorter = with_palm_at(210.0, 120.0)
+  expect sorter.lift(1, 160ms) == [:lifted(first)] and sorter.next_due() == 360ms
+  var no_pen = copy sorter
+  expect sorter.pen(200ms, down) == [:pen(down), :canceled(first)]
+  expect no_pen.tick(360ms) == [:released(first)]
+}
+
+test "a finger on the toolbar is released at once if the palm is too far off for that" {
+  var sorter = with_palm_at(210.0, 160.0)
   expect sorter.lift(1, 160ms) == [:released(first)]
 }
