@@ -263,6 +263,19 @@ pub spec fn is_clear_of(trace: Trace, other: Trace) -> Bool {
   other.largest_size <= 22.0 or length(trace.at, other.at) - other.largest_size / 2.0 >= 55.0
 }
 
+// The other contact is a palm that gives this one points. Those are whole numbers, so only the code
+// can say just where they end.
+pub spec fn gets_points_from(trace: Trace, other: Trace) -> Bool {
+  claim if is_clear_of(trace, other) { not result }
+  claim if other.id != trace.id
+      and other.largest_size >= 30.0
+      and length(trace.at, other.at) - other.largest_size / 2.0 <= 54.9 {
+    result
+  }
+
+  trace.is_other_than(other) and trace.points_beside(other) > 0
+}
+
 // The other contact is a plain palm, and this one is within 25 mm of its edge.
 spec fn is_at_edge_of(trace: Trace, other: Trace) -> Bool {
   (other.id != trace.id or trace.has_lifted)

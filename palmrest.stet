@@ -8,7 +8,7 @@ part glass, terms
 
 must only panic explicitly
 
-import ./evidence { Scene, Trace, is_clear_of, is_clear_of_pen, rests_beside }
+import ./evidence { Scene, Trace, gets_points_from, is_clear_of, is_clear_of_pen, rests_beside }
 import ./handedness { Handedness }
 import ./held as holding { Held }
 import ./input

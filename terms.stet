@@ -112,13 +112,20 @@ internal spec fn Sorter.has_reviewed_held(self, before: Sorter, time: Duration) 
 
 internal spec fn stamp_of_lift(time: Duration?) -> Stamp? { :tablet(try time) }
 
+spec fn Sorter.has_palm_beside(self, trace: Trace) -> Bool {
+  any id: ContactId { @trace(id) is some(other) and gets_points_from(trace, other) }
+}
+
 // When the stroke of a contact that lifts at this time will be due, or none if it isn't to be held.
 internal spec fn Sorter.due_after_lift(self, id: ContactId, time: Duration?) -> Duration? {
   now = try time
   trace = try @trace(id)
   is_in_grace = @verdict(id) is some(:provisional(_)) and (now - trace.landed).abs() < @grace
   if not is_in_grace or @hold == 0s or not (trace.farthest < 10.0) { return none }
-  if trace.largest_size <= 22.0 and @has_toolbar_at(trace.at) { return none }
+  if trace.largest_size <= 22.0 and @has_toolbar_at(trace.at) and not @has_palm_beside(trace) {
+    return none
+  }
+
   min(now + @hold, trace.landed + @grace)
 }
 

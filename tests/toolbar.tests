@@ -1,6 +1,7 @@
 // The pen hand's fingers on a toolbar.
 
 import palmrest { Contact, InvalidToolbar, Pen, Point, Sorter }
+import random
 import ./helpers { contact, first, second }
 
 const top_left = Point { x: 190.0, y: 50.0 }
@@ -182,7 +183,8 @@ test "and by the toolbar as it is at the lift" {
 }
 
 // A 40 mm palm has landed at 0 ms, and then the finger at 100 ms.
-fn with_palm_at(x: F64, y: F64, take sorter: Sorter = with_toolbar()) -> Sorter {
+fn with_palm_at(x: F64, y: F64) -> Sorter {
+  var sorter = with_toolbar()
   expect sorter.touch(0ms, contact(2, x, y, 40.0)) == []
   expect sorter.touch(100ms, finger) == [:began(first, finger)]
   sorter
@@ -199,4 +201,25 @@ test "a knuckle on the toolbar is held if a palm gives it points" {
 test "a finger on the toolbar is released at once if the palm is too far off for that" {
   var sorter = with_palm_at(210.0, 160.0)
   expect sorter.lift(1, 160ms) == [:released(first)]
+}
+
+test "within 55 mm of a palm's edge, a touch on the toolbar fares as with no toolbar" (seed: u32) {
+  var rng = random.new(seed)
+  hold = [0s, 50ms, 200ms, 1h][rng.below(4)]
+  var plain = Sorter(hand: :right, hold: hold), sorter = Sorter(hand: :right, hold: hold)
+  sorter.set_toolbar(top_left, bottom_right)
+
+  // The finger may slide far enough for a flick, and lift after its grace period.
+  gap = 20.0 + rng.float() * 34.9
+  palm = contact(2, finger.at.x, finger.at.y + gap + 20.0, 40.0)
+  slid = contact(1, finger.at.x, finger.at.y + F64(rng.below(11)), 10.0)
+  for (time, patch) in [(0ms, palm), (100ms, finger), (110ms, slid)] {
+    expect sorter.touch(time, patch) == plain.touch(time, patch)
+  }
+
+  lifted = 10ms * rng.between(11, 65)
+  expect sorter.lift(1, lifted) == plain.lift(1, lifted)
+  expect sorter.next_due() == plain.next_due()
+  written = lifted + 10ms * rng.below(25)
+  expect sorter.pen(written, down) == plain.pen(written, down)
 }
