@@ -35,7 +35,7 @@ None.
 - A pen report whose position isn't finite is forwarded and counts as a timed report, and the pen is remembered where it was, for no longer than before. If the report is a `:hover`, the pen no longer counts as down.
 - A pen stroke teaches the hand only if a contact that looks like a palm by its size and growth rests within 110 mm of the tip, no more than 40 mm beyond it, and at least 10 mm to one side. Of several that are within that reach, only the nearest counts, and a tie may go to either.
 - The hold period is 200 ms, unless the caller states another. A negative one is refused.
-- A timed lift holds a stroke, and gives "lifted" in place of its release, if its grace period isn't then over, the hold period isn't 0, the contact has never been 10 mm or more from where it landed, however it grew, and it isn't a finger on the toolbar. Any other lift releases at once.
+- A timed lift holds a stroke, and gives "lifted" in place of its release, if its grace period isn't then over, the hold period isn't 0, the contact has never been 10 mm or more from where it landed, however it grew, and it isn't a finger on the toolbar that no palm gives points to. Any other lift releases at once.
 - A held stroke is due at its lift plus the hold period, or at its landing plus the grace period, whichever is earlier. The first later timed report that's stamped at or after that, or that ends its grace period by a jump of the clock, releases it and can't cancel it.
 - Until then, each report of the pen or a valid contact weighs it, as it was last reported, against the pen and the contacts on the glass, and cancels it if it's a palm.
 - A held contact has no verdict, gives no points and doesn't teach the hand. Its id is free, and a new contact with that id counts against it as any other would.
@@ -45,4 +45,5 @@ None.
 - Setting, replacing or removing the toolbar gives no events, and counts from the next report. A corner that isn't finite is refused, and nothing changes.
 - A finger on the toolbar is a finger-sized contact, held or not, whose last reported position is inside the toolbar as that is now. It isn't rejected or canceled unless a palm gives it points. Then it's weighed like any other contact, with the pen's points too.
 - A contact that's already rejected stays so, by rule 3, even if it slides onto the toolbar or a toolbar is put under it.
-- A finger on the toolbar is released as it lifts, even if a palm gives it points. A stroke that's already held when a toolbar is put under it is due when it was.
+- A lift goes by the toolbar and the palms as they are then. A stroke that's already held is due when it was, even if a toolbar is put under it or the palm lifts.
+- A finger that's held on the toolbar is still a finger on the toolbar. So by rule 13, the pen can't cancel it once no palm gives it points.

@@ -55,7 +55,7 @@ demo/main.stet is a longer example, a notepad that keeps and erases marks.
 - **The grace period is 500 ms** from a contact's landing, unless you pass another. A stroke can be taken back only within it.
 
 ## Holding a brief touch
-A knuckle often brushes the glass and lifts just before the palm or the pen lands. So a lift with a time holds the stroke, if its grace period isn't over and its contact has never been 10 mm or more from where it landed. You get `:lifted` at once, which tells a double tap from two fingers, and `:released` or `:canceled` later. Wait for the release before you press a button. A flick isn't held, nor is a finger on the toolbar, and nothing is if `hold` is 0.
+A knuckle often brushes the glass and lifts just before the palm or the pen lands. So a lift with a time holds the stroke, if its grace period isn't over and its contact has never been 10 mm or more from where it landed. You get `:lifted` at once, which tells a double tap from two fingers, and `:released` or `:canceled` later. Wait for the release before you press a button. A flick isn't held, nor is a finger on the toolbar that no palm gives points to, and nothing is if `hold` is 0.
 
 A held stroke is due a hold period after its lift, or at the end of its grace period if that's earlier. The first report that's stamped then or later releases it. Until then it's weighed against the pen and the contacts on the glass, but counts for nothing itself, and its contact's id is free.
 
@@ -83,7 +83,7 @@ fn main() {
 In one call's events, the pen's report comes first, and the reported contact's own `:began`, `:moved`, `:lifted` or `:released` comes last. Held strokes that are released together come in the order that their lifts were reported.
 
 ## The toolbar
-A writer finishes a word and taps Undo with a finger of the pen hand, just where a resting hand would be. Say where your toolbar is, and that finger works. The toolbar is an upright rectangle, given by any two opposite corners, and its edges count as inside.
+A writer finishes a word and taps Undo with a finger of the pen hand, just where a resting hand would be. Say where your toolbar is, and that finger works. The toolbar is an upright rectangle, given by any two opposite corners, and its edges count as inside, so it may be a line or a point.
 
 ```stet
 import local/palmrest { Contact, Point, Sorter }
@@ -101,7 +101,7 @@ fn main() {
 ```
 
 - **A finger-sized contact inside it is forwarded whatever the pen does,** unless a palm gives it points. Its stroke, held or not, isn't taken back while that's so where it was last reported. Any other contact is weighed as usual, with the pen's points too.
-- **A finger-sized contact that lifts there is released at once,** so a button doesn't lag. A stroke that was already held is still due when it was.
+- **A finger-sized contact that lifts there is released at once,** so a button doesn't lag. But if a palm gives it points as it lifts, it's held just as it would be with no toolbar. A lift goes by the toolbar as it is then, and a stroke that was already held is still due when it was.
 - **Set, move or remove it at any time.** That gives no events, and counts from the next report.
 
 ## How it decides
@@ -127,7 +127,7 @@ The hand is learned from the side of the pen that the palm rests on. The belief 
 - **A finger that has only begun to move is weighed as a still one.** Until it has gone 10 mm it can't be told from a knuckle that slips, so the pen or a palm can get a swipe taken back.
 - **A hand keeps its mark if it gives itself away too late:** after the grace period, or after its stroke has been released.
 - **A tap's release comes up to a hold period late, and a real tap can be taken back** if the pen or a palm comes near in that time. A shorter `hold` makes both less, and catches fewer knuckles.
-- **A knuckle that touches the toolbar with no palm near it presses a button.** It can't be told from a finger, and it isn't held, so a palm that lands after it has lifted comes too late.
+- **A knuckle that touches the toolbar with no palm near it presses a button.** It can't be told from a finger, and it isn't held, so a palm that lands after it has lifted comes too late. With a palm near, a real tap there is held too, and the pen can take it back.
 - **A finger that's been rejected stays so on the toolbar,** whether it slides there or the toolbar is put under it. It has to lift and land again.
 - **A kept contact of over 22 mm that has looked like a palm** by size and growth still counts against its neighbors until it lifts, and can teach the hand. So a thumb that spreads from 10 to 24 mm as it swipes gets a still finger beside it rejected.
 - **Pass reports on in nearly the order that they were made.** A touch, a lift or a pen report that's stamped a whole grace period before a landing is taken for a jump of the clock, and ends that grace period. So with a grace period of 50 ms and a pen that lags by 50 ms, a hand that lands small keeps its mark.

@@ -118,7 +118,8 @@ fn Trace.points_beside(self, other: Trace) -> Int {
   100 - ramp(gap, 25.0, 55.0)
 }
 
-fn Trace.edge_points(self, traces: [Trace]) -> Int {
+pub fn Trace.edge_points(self, traces: [Trace]) -> Int {
+  claim (result != 0) == any other in traces { gets_points_from(self, other) }
   claim if every other in traces { is_clear_of(self, other) } { result == 0 }
   claim if any other in traces { is_at_edge_of(self, other) } { result == 100 }
 

@@ -214,8 +214,9 @@ pub fn Sorter.touch(edit self, time: Duration, contact: Contact) -> List<Event>
 }
 
 // Takes the report that a contact has left the glass. With no time, its stroke is released at once.
-// With one, a brief touch's stroke is held, unless it's a finger's on the toolbar, and the call
-// first releases the held strokes that are due, even if the id isn't on the glass.
+// With one, a brief touch's stroke is held, unless it's a finger's on the toolbar with no palm
+// near, and the call first releases the held strokes that are due, even if the id isn't on the
+// glass.
 pub fn Sorter.lift(edit self, id: ContactId, time: Duration? = none) -> List<Event> {
   claim never panics
   claim terminates
@@ -237,7 +238,10 @@ pub fn Sorter.lift(edit self, id: ContactId, time: Duration? = none) -> List<Eve
   var events = if time is some(now) { @pass_time(:tablet(now)) } else { List<Event>() }
   track = @tracks.swap_remove(id) else return events
   stroke = track.verdict.stroke() else return events
-  if time is some(now) and @hold > 0s and track.is_worth_holding(@toolbar) {
+  if time is some(now)
+      and @hold > 0s
+      and track.is_worth_holding()
+      and not @is_button_press(track.trace) {
     @held[stroke] = Held(track.trace, now, @hold, @grace)
     events.push(:lifted(stroke))
   } else {
@@ -245,6 +249,14 @@ pub fn Sorter.lift(edit self, id: ContactId, time: Duration? = none) -> List<Eve
   }
 
   events
+}
+
+// A finger on the toolbar isn't held, since the button would lag. But beside a palm it may well be
+// a knuckle.
+fn Sorter.is_button_press(self, trace: Trace) -> Bool {
+  claim result == (trace.is_finger_on(@toolbar) and not @has_palm_beside(trace))
+
+  trace.is_finger_on(@toolbar) and trace.edge_points(@scene().traces) == 0
 }
 
 // Takes a report of the time alone, as from a timer that's set for `next_due`. It releases the held

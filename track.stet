@@ -2,7 +2,6 @@
 
 import ./evidence { Trace }
 import ./stamp as stamps { Stamp }
-import ./toolbar as toolbars { Toolbar }
 
 // Names the marks of one forwarded contact. Unlike a ContactId, a Sorter never uses one twice, so
 // taking back a stroke's marks can't erase those of an earlier one.
@@ -47,8 +46,7 @@ pub fn Track.reject(edit self) -> StrokeId? {
   stroke
 }
 
-// Whether its stroke is worth holding as it lifts, in case it was a hand's. A finger's on the
-// toolbar isn't, since the button would lag.
-pub fn Track.is_worth_holding(self, toolbar: Toolbar?) -> Bool {
-  @verdict is :provisional(_) and @trace.has_stayed_put() and not @trace.is_finger_on(toolbar)
+// Whether its stroke is worth holding as it lifts, in case it was a hand's.
+pub fn Track.is_worth_holding(self) -> Bool {
+  @verdict is :provisional(_) and @trace.has_stayed_put()
 }

@@ -114,10 +114,14 @@ fn Model.is_toolbar_finger(self, patch: Patch) -> Bool {
   patch.size() <= 22.0 and is_between(patch.at().x, a.x, b.x) and is_between(patch.at().y, a.y, b.y)
 }
 
-fn Model.is_palm(self, patch: Patch, others: [Patch]) -> Bool {
+fn Patch.palm_points(self, others: [Patch]) -> Int {
   palms = others.filter(other => other.is_palm_by_shape())
-  gap = palms.map(palm => distance(patch.at(), palm.at()) - palm.size() / 2.0).min()
-  beside_palm = gap.map(nearest => 100 - percent(nearest, 25.0, 55.0)) else 0
+  gap = palms.map(palm => distance(@at(), palm.at()) - palm.size() / 2.0).min()
+  gap.map(nearest => 100 - percent(nearest, 25.0, 55.0)) else 0
+}
+
+fn Model.is_palm(self, patch: Patch, others: [Patch]) -> Bool {
+  beside_palm = patch.palm_points(others)
   if @is_toolbar_finger(patch) and beside_palm == 0 { return false }
   companions = others.count(other => {
     (other.landed - patch.landed).abs() <= 150ms and distance(other.start(), patch.start()) <= 35.0
@@ -181,7 +185,10 @@ fn Model.lift(edit self, id: ContactId, time: Duration?) -> List<Event> {
   patch = @patches.swap_remove(id) else return events
   if patch.kind == :palm { return events }
   stroke = patch.stroke else panic("it was forwarded")
-  if @is_toolbar_finger(patch) { return events + [:released(stroke)] }
+  if @is_toolbar_finger(patch) and patch.palm_points(@patches.values()) == 0 {
+    return events + [:released(stroke)]
+  }
+
   is_flick = patch.reports.any(report => distance(patch.start(), report.at) >= 10.0)
   if time is some(now) and patch.kind == :provisional and @hold != 0s and not is_flick {
     @held.push(Lifted { stroke, patch, time: now })

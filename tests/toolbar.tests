@@ -199,8 +199,27 @@ test "a knuckle on the toolbar is held if a palm gives it points" {
 }
 
 test "a finger on the toolbar is released at once if the palm is too far off for that" {
-  var sorter = with_palm_at(210.0, 160.0)
-  expect sorter.lift(1, 160ms) == [:released(first)]
+  // The last two palms' edges are 55 and 54.9 mm away.
+  (x, y, is_held) = each((210.0, 160.0, false), (200.0, 145.0, false), (200.0, 144.9, true))
+  var sorter = with_palm_at(x, y)
+  expect sorter.lift(1, 160ms) == if is_held { [:lifted(first)] } else { [:released(first)] }
+}
+
+test "or if the palm has lifted, the lift has no time, or the neighbor doesn't look like a palm" {
+  var gone = with_palm_at(210.0, 120.0), no_time = with_palm_at(210.0, 120.0)
+  expect gone.lift(2, 150ms) + gone.lift(1, 160ms) == [:released(first)]
+  expect no_time.lift(1) == [:released(first)]
+
+  var beside_thumb = with_toolbar()
+  _ = beside_thumb.touch(0ms, contact(2, 210.0, 120.0, 29.0)) + beside_thumb.touch(100ms, finger)
+  expect beside_thumb.lift(1, 160ms) == [:released(second)]
+}
+
+test "once the palm has lifted, the pen alone doesn't cancel a stroke that's held on the toolbar" {
+  var sorter = with_palm_at(210.0, 120.0)
+  expect sorter.lift(1, 160ms) + sorter.lift(2, 170ms) == [:lifted(first)]
+  expect sorter.pen(200ms, down) == [:pen(down)]
+  expect sorter.tick(360ms) == [:released(first)]
 }
 
 test "within 55 mm of a palm's edge, a touch on the toolbar fares as with no toolbar" (seed: u32) {
