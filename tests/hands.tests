@@ -150,3 +150,27 @@ test "a palm that has no size, or a steady one under 30 mm, teaches nothing" {
   write(edit sorter, [on_side(:left, each(0.0, 29.9))], strokes: 10)
   expect sorter.hand() is none
 }
+
+// The hand after each of eight strokes, with a 45 mm palm at (x, y), and a steady contact of this
+// size to the right of the pen.
+fn hands_with(hand: Hand?, x: F64, y: F64, size: F64) -> List<Hand?> {
+  at = Point { x: 150.0, y: 90.0 }
+  var sorter = Sorter(hand: hand), hands = List<Hand?>()
+  _ = sorter.touch(0ms, contact(1, x, y, 45.0)) + sorter.touch(0ms, contact(2, 200.0, 140.0, size))
+  for stroke in 1..=8 {
+    _ = sorter.pen(stroke * 200ms - 100ms, :down(at)) + sorter.pen(stroke * 200ms, :hover(at))
+    hands.push(sorter.hand())
+  }
+
+  hands
+}
+
+test "a palm that steadies the tablet teaches nothing while the writing hand rests too" {
+  expect hands_with(:right, 70.0, 120.0, each(28.0, 22.001)).all(hand => hand == :right)
+  expect hands_with(none, 70.0, 120.0, 45.0).all(hand => hand is none)
+}
+
+test "a palm still teaches if the other contact is finger-sized, or on the same side" {
+  expect hands_with(:right, 70.0, 120.0, 22.0)[7] == :left
+  expect hands_with(none, 220.0, 150.0, 28.0)[2] == :right
+}
