@@ -539,12 +539,16 @@ pub fn write_one_stroke(edit sorter: Sorter, reports: [Report]) {
 
 // No report moves the belief toward a side, unless the pen is down and something that has been over
 // 22 mm rests on that side of it. So a finger teaches nothing, and a palm on the right never counts
-// for the left hand.
+// for the left hand. Nor does the belief move while both hands rest beside the pen.
 pub fn learn_from(edit sorter: Sorter, report: Report) {
   claim every side: Hand {
     if sorter.belief_in(side) > (old sorter).belief_in(side) {
       report is :pen(_, :down(tip)) and (old sorter).may_have_palm_on(side, tip)
     }
+  }
+
+  claim if report is :pen(_, :down(tip)) and (old sorter).has_both_hands_beside(tip) {
+    every side: Hand { sorter.belief_in(side) == (old sorter).belief_in(side) }
   }
 
   _ = play(edit sorter, report)

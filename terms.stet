@@ -381,11 +381,19 @@ internal spec fn Sorter.has_clear_palm_on(self, side: Hand, tip: Point) -> Bool 
     }
 }
 
+internal spec fn Sorter.has_both_hands_beside(self, tip: Point) -> Bool {
+  @may_have_palm_on(:left, tip) and @may_have_palm_on(:right, tip)
+}
+
 // The belief only moves toward a side where a palm may be, and it does move toward a clear one,
-// once in each stroke.
+// once in each stroke. With a hand on each side it stays, and the stroke can still count later.
 internal spec fn Sorter.has_learned(self, before: Sorter, pen: Pen, side: Hand) -> Bool {
   :down(tip) = pen
     else return @belief_in(side) == before.belief_in(side) and not @handedness.has_counted_stroke
+
+  if before.has_both_hands_beside(tip) and not identical(@handedness, before.handedness) {
+    return false
+  }
 
   (if @belief_in(side) > before.belief_in(side) { before.may_have_palm_on(side, tip) })
     and if before.has_clear_palm_on(side, tip) and not before.handedness.has_counted_stroke {
