@@ -20,6 +20,7 @@ None.
 14. Wherever the toolbar is, the same hand is learned.
 15. A still, finger-sized contact never has more points for having landed lightly than it would have had for landing at its full size.
 16. A report of the time alone never ends the grace period of a contact that landed after that time.
+17. With both of my hands resting beside the pen, one on each side, the belief about which one writes doesn't move.
 
 ## Other rules
 - The grace period is 500 ms from landing, unless the caller states another.
@@ -34,6 +35,7 @@ None.
 - The pen's position counts for 500 ms after it leaves range, and for 2 s after its last report if it's never said to have left. It counts for as long before those times too, since reports can be out of order. The first timed report outside those times has the pen forgotten until it's next seen in range, though the time alone does so only by being after them.
 - A pen report whose position isn't finite is forwarded and counts as a timed report, and the pen is remembered where it was, for no longer than before. If the report is a `:hover`, the pen no longer counts as down.
 - A pen stroke teaches the hand only if a contact that looks like a palm by its size and growth rests within 110 mm of the tip, no more than 40 mm beyond it, and at least 10 mm to one side. Of several that are within that reach, only the nearest counts, and a tie may go to either.
+- A pen report teaches nothing while each side of the tip has a contact on the glass that has been over 22 mm, within that reach and at least 10 mm to the side. A held contact doesn't count.
 - The hold period is 200 ms, unless the caller states another. A negative one is refused.
 - A timed lift holds a stroke, and gives "lifted" in place of its release, if its grace period isn't then over, the hold period isn't 0, the contact has never been 10 mm or more from where it landed, however it grew, and it isn't a finger on the toolbar that no palm gives points to. Any other lift releases at once.
 - A held stroke is due at its lift plus the hold period, or at its landing plus the grace period, whichever is earlier. The first later timed report that's stamped at or after that, or that ends its grace period by a jump of the clock, releases it and can't cancel it.

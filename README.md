@@ -119,7 +119,7 @@ Each report of the pen or of a touch has every contact that's still in its grace
 
 **A contact is finger-sized** until the report in which it passes 22 mm, and so is one with no size. It gets no points for growth, and from that report all of its growth counts. It can be rejected only while it has some points for being near the pen or off the edge of a palm, and it's then weighed by the whole table. On the toolbar, some of those have to be a palm's. Its size and the others that landed with it are never enough without one of those two, so a pen or a palm that's too far away to give it points changes nothing. It never counts as a palm against its neighbors, and doesn't teach the hand.
 
-The hand is learned from the side of the pen that the palm rests on. The belief has five steps each way, each worth 10 of the last row's points, and a pen stroke moves it by one. `hand()` answers from the third step, so learning takes three strokes from scratch, and at most eight when the tablet changes hands.
+The hand is learned from the side of the pen that the palm rests on. The belief has five steps each way, each worth 10 of the last row's points, and a pen stroke moves it by one. `hand()` answers from the third step, so learning takes three strokes from scratch, and at most eight when the tablet changes hands. A pen report teaches nothing while each side of the tip has a contact beside it that has been over 22 mm, whether or not that looks like a palm. A later report of the same pen stroke still may.
 
 ## Limits
 - **A hand whose patches all stay at 22 mm or less keeps its marks,** unless the pen comes near in time. Its reports can't be told from those of a gesture.
@@ -132,6 +132,7 @@ The hand is learned from the side of the pen that the palm rests on. The belief 
 - **A kept contact of over 22 mm that has looked like a palm** by size and growth still counts against its neighbors until it lifts, and can teach the hand. So a thumb that spreads from 10 to 24 mm as it swipes gets a still finger beside it rejected.
 - **Pass reports on in nearly the order that they were made.** A touch, a lift or a pen report that's stamped a whole grace period before a landing is taken for a jump of the clock, and ends that grace period. So with a grace period of 50 ms and a pen that lags by 50 ms, a hand that lands small keeps its mark.
 - **The hand isn't learned if the palm never looks like one,** as on a tablet that gives no sizes, or reports a resting hand at a steady size under 30 mm. Pass `hand` there.
+- **Nor is it learned while both hands rest beside the pen,** one on each side. Pass `hand` for a writer who always steadies the tablet like that.
 - **A pen that's silent for 2 s is forgotten, even if it was down,** and so is one that left 500 ms ago. A hand that lands then is judged without it.
 
 ## What's proved
@@ -180,6 +181,7 @@ These hold for any reports, in any order and with any times, periods and toolbar
 **Learning the hand**
 - One pen stroke never turns `hand()` from one hand to the other. A pen stroke lasts until `:hover` or `:away` is reported, however long the pen is silent.
 - The belief moves toward a hand only when the pen is down, and a contact that has been over 22 mm is *beside* the tip on that side: within 110 mm, at least 10 mm to the side and no more than 40 mm beyond it. So fingers alone teach nothing, and a palm on the right never counts for the left hand.
+- The belief doesn't move while each side of the tip has such a contact beside it, and that doesn't use up the pen stroke's step.
 - A pen stroke that lands with a palm of 30 mm or more beside it moves the belief a step toward that side, up to the fifth step. That's so if everything else on the glass is finger-sized, or is beside the tip on the same side.
 - With such a palm alone, `hand()` gives its side after three taps of the pen from scratch. It takes eight at most after any earlier writing, once that writing's last stroke has ended.
 
@@ -197,7 +199,7 @@ The proofs of a verdict stop at the two plain cases, a finger-sized contact in t
 - Which held strokes that aren't in the clear get canceled, and the order of the held strokes that one call ends.
 - That leaving out a size doesn't count against a contact.
 - Which position of the pen is remembered, and that it counts as down while it writes. Being in the clear goes by the remembered position.
-- Which palm teaches the hand when there's one on each side, and whether one of under 30 mm does.
+- Which palm teaches the hand when another is nearly in line with the tip, and whether one of under 30 mm does.
 
 A negative `grace` or `hold` is checked at run time, and panics.
 

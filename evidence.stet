@@ -239,9 +239,30 @@ pub fn Scene.palm_side(self, tip: Point) -> Hand? {
     }
   }
 
+  claim if result is not none {
+    any side: Hand {
+      every trace in @traces {
+        trace.largest_size <= 22.0 or not rests_beside(trace.at, tip, side)
+      }
+    }
+  }
+
+  // The hand that steadies the tablet may look more like a palm than the one that writes.
+  if @may_have_hand_on(:left, tip) and @may_have_hand_on(:right, tip) { return none }
+
   palms = @traces.filter(trace => trace.is_palm_shaped() and is_in_full_reach(trace.at, tip))
   nearest = try palms.min_by(palm => tip.distance_to(palm.at))
-  across = nearest.at.x - tip.x
+  side_of_tip(nearest.at, tip)
+}
+
+fn Scene.may_have_hand_on(self, side: Hand, tip: Point) -> Bool {
+  @traces.any(trace => not trace.is_finger_sized() and side_of_tip(trace.at, tip) == side)
+}
+
+// The side of the tip that a point is on, or none if it isn't beside the tip.
+fn side_of_tip(at: Point, tip: Point) -> Hand? {
+  if not is_in_full_reach(at, tip) { return none }
+  across = at.x - tip.x
   if across >= 10.0 { :right } else if across <= -10.0 { :left } else { none }
 }
 

@@ -59,10 +59,17 @@ test "a fingertip, a distant palm or one straight below the tip teaches nothing"
   expect sorter.hand() is none
 }
 
-test "with both hands resting, the nearer one is writing" {
+test "with both hands resting, even the nearer one teaches nothing" {
   var sorter = Sorter()
   write(edit sorter, [contact(2, 110.0, 150.0, 60.0), on_side(:right, 40.0)], strokes: 3)
-  expect sorter.hand() == :right
+  expect sorter.hand() is none
+}
+
+test "a palm beside the tip teaches unless one straight below it is nearer" {
+  (y, hand) = each((160.0, none), (170.0, some(Hand.right)))
+  var sorter = Sorter()
+  write(edit sorter, [contact(2, 200.0, y, 60.0), on_side(:right, 40.0)], strokes: 3)
+  expect sorter.hand() == hand
 }
 
 test "a palm that lands partway through a stroke counts" {
@@ -173,4 +180,36 @@ test "a palm that steadies the tablet teaches nothing while the writing hand res
 test "a palm still teaches if the other contact is finger-sized, or on the same side" {
   expect hands_with(:right, 70.0, 120.0, 22.0)[7] == :left
   expect hands_with(none, 220.0, 150.0, 28.0)[2] == :right
+}
+
+// What a palm on the left teaches, with a 28 mm contact this far to the right of the tip, and
+// toward the writer.
+fn taught_despite(across: F64, down: F64) -> Hand? {
+  var sorter = Sorter()
+  resting = [on_side(:left, 40.0), contact(2, tip.x + across, tip.y + down, 28.0)]
+  write(edit sorter, resting, strokes: 3)
+  sorter.hand()
+}
+
+test taught_despite {
+  10.0, 50.0  => none
+  9.9, 50.0   => :left
+  110.0, 0.0  => none
+  110.1, 0.0  => :left
+  50.0, -40.0 => none
+  50.0, -40.1 => :left
+}
+
+test "a stroke teaches once the other hand lifts, whether partway through it or just before" {
+  is_held = each(false, true)
+  var sorter = Sorter()
+  _ = sorter.touch(0s, on_side(:right, 40.0))
+  for time in [0s, 1s, 2s] {
+    _ = sorter.touch(time, on_side(:left, 23.0, id: 2))
+    if not is_held { _ = sorter.pen(time, :down(tip)) }
+    expect (sorter.lift(2, time) is [:lifted(_)]) == is_held
+    _ = sorter.pen(time, :down(tip)) + sorter.pen(time, :away)
+  }
+
+  expect sorter.hand() == :right
 }

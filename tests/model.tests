@@ -205,10 +205,13 @@ fn Model.next_due(self) -> Duration? {
 }
 
 fn Model.learn(edit self, tip: Point) {
-  palms = @patches.values().filter(patch => {
-    patch.is_palm_by_shape() and distance(patch.at(), tip) <= 110.0 and tip.y - patch.at().y <= 40.0
+  large = @patches.values().filter(patch => {
+    patch.size() > 22.0 and distance(patch.at(), tip) <= 110.0 and tip.y - patch.at().y <= 40.0
   })
 
+  offsets = large.map(patch => patch.at().x - tip.x)
+  if offsets.any(offset => offset <= -10.0) and offsets.any(offset => offset >= 10.0) { return }
+  palms = large.filter(patch => patch.is_palm_by_shape())
   nearest = palms.min_by(palm => distance(palm.at(), tip)) else return
   across = nearest.at().x - tip.x
   if across.abs() < 10.0 or @has_stroke_taught { return }
