@@ -51,6 +51,7 @@ demo/main.stet is a longer example, a notepad that keeps and erases marks.
 
 - **Lengths are in millimeters,** with x to the writer's right and y toward the writer. A contact's size is its longest diameter, or 0 if the tablet doesn't say.
 - **Times are Durations** from any fixed start, on one clock for the pen, the contacts and the timer. You only need a timer if you give lifts a time.
+- **Keep each contact's reports and its lift in order, and the pen's too.** Only the order between them may be a little off. A report that follows its contact's lift begins a new stroke, which stays open until that id lifts again.
 - **Keep marks by stroke,** and not by contact. A tablet reuses its contact ids, but a Sorter never uses a `StrokeId` twice. Every Sorter numbers its strokes from 0, so keep each one's marks apart.
 - **The grace period is 500 ms** from a contact's landing, unless you pass another. A stroke can be taken back only within it.
 
@@ -117,9 +118,9 @@ Each report of the pen or of a touch has every contact that's still in its grace
 | Being near the pen. This fades out from 110 to 160 mm away, and from 40 to 80 mm beyond its tip | 70 if it hovers or has just left, 100 if it's down |
 | There, being from 0 to 20 mm to the writing hand's side, or to the other | up to 50 more, or 50 fewer |
 
-**A contact is finger-sized** until the report in which it passes 22 mm, and so is one with no size. It gets no points for growth, and from that report all of its growth counts. It can be rejected only while it has some points for being near the pen or off the edge of a palm, and it's then weighed by the whole table. On the toolbar, some of those have to be a palm's. Its size and the others that landed with it are never enough without one of those two, so a pen or a palm that's too far away to give it points changes nothing. It never counts as a palm against its neighbors, and doesn't teach the hand.
+**A contact is finger-sized** until the report in which it passes 22 mm, and so is one with no size. It gets no points for growth, though all of its growth counts once it passes 22 mm. It can be rejected only while it has some points for being near the pen or off the edge of a palm, and it's then weighed by the whole table. On the toolbar, some of those have to be a palm's. Its size and the others that landed with it are never enough without one of those two, so a pen or a palm that's too far away to give it points changes nothing. It never counts as a palm against its neighbors, and doesn't teach the hand.
 
-The hand is learned from the side of the pen that the palm rests on. The belief has five steps each way, each worth 10 of the last row's points, and a pen stroke moves it by one. `hand()` answers from the third step, so learning takes three strokes from scratch, and at most eight when the tablet changes hands. A pen report teaches nothing while each side of the tip has a contact beside it that has been over 22 mm, whether or not that looks like a palm. A later report of the same pen stroke still may.
+The hand is learned from the side of the pen that the palm rests on. The belief has five steps each way, each worth 10 of the last row's points, and a pen stroke moves it by one. `hand()` answers from the third step, so learning takes three strokes from scratch, and at most eight when the tablet changes hands. A pen report teaches nothing while each side of the tip has a contact beside it that has been over 22 mm, whether or not that looks like a palm. A later report of the same pen stroke still may. *Beside* the tip is within 110 mm, at least 10 mm to the side and no more than 40 mm beyond it.
 
 ## Limits
 - **A hand whose patches all stay at 22 mm or less keeps its marks,** unless the pen comes near in time. Its reports can't be told from those of a gesture.
@@ -128,9 +129,13 @@ The hand is learned from the side of the pen that the palm rests on. The belief 
 - **A hand keeps its mark if it gives itself away too late:** after the grace period, or after its stroke has been released.
 - **A tap's release comes up to a hold period late, and a real tap can be taken back** if the pen or a palm comes near in that time. A shorter `hold` makes both less, and catches fewer knuckles.
 - **A knuckle that touches the toolbar with no palm near it presses a button.** It can't be told from a finger, and it isn't held, so a palm that lands after it has lifted comes too late. With a palm near, a real tap there is held too, and the pen can take it back.
-- **A finger that's been rejected stays so on the toolbar,** whether it slides there or the toolbar is put under it. It has to lift and land again.
+- **A hand that never looks like a palm can press buttons while the pen writes.** And a knuckle that rests on the toolbar through its grace period is kept, so it can then slide off and draw.
+- **A finger that's been rejected stays so on the toolbar,** whether it slides there or the toolbar is put under it. It has to lift and land again. So with the pen near, a tap can be lost if it strays over the toolbar's edge, or if a palm gives it even one point.
+- **Only a lift ends a rejection, and any lift does.** A palm whose lift is lost keeps out its id, and fingers near it, for good. One that stays on the glass through `lift_all`, or gets a new id, is judged afresh and may draw.
+- **Once the hand is known, a small patch just to the free side of the tip can draw,** even if it's the writing hand's.
 - **A kept contact of over 22 mm that has looked like a palm** by size and growth still counts against its neighbors until it lifts, and can teach the hand. So a thumb that spreads from 10 to 24 mm as it swipes gets a still finger beside it rejected.
-- **Pass reports on in nearly the order that they were made.** A touch, a lift or a pen report that's stamped a whole grace period before a landing is taken for a jump of the clock, and ends that grace period. So with a grace period of 50 ms and a pen that lags by 50 ms, a hand that lands small keeps its mark.
+- **The pen and the contacts may lag each other only a little.** A touch, a lift or a pen report that's stamped a whole grace period before a landing is taken for a jump of the clock, and ends that grace period. So with a grace period of 50 ms and a pen that lags by 50 ms, a hand that lands small keeps its mark.
+- **A tick can end a grace period just before a lagging report gives a hand away.** Only a held stroke calls for a tick, so in that way the hold period can change how a contact on the glass fares.
 - **The hand isn't learned if the palm never looks like one,** as on a tablet that gives no sizes, or reports a resting hand at a steady size under 30 mm. Pass `hand` there.
 - **Nor is it learned while both hands rest beside the pen,** one on each side. Pass `hand` for a writer who always steadies the tablet like that.
 - **A pen that's silent for 2 s is forgotten, even if it was down,** and so is one that left 500 ms ago. A hand that lands then is judged without it.
@@ -154,7 +159,7 @@ These hold for any reports, in any order and with any times, periods and toolbar
 - A lift holds just the strokes that [Holding a brief touch](#holding-a-brief-touch) says, with the due time given there. `next_due()` is the earliest of those times.
 - A held stroke ends no later than the first report that's stamped at or after its due time. That report can't cancel it. Only `lift_all` or a jump of the clock releases it sooner.
 - If no lift is given a time, nothing is held, and only lifts release strokes.
-- The hold period makes no difference to the verdicts and strokes of the contacts on the glass, to how the pen is remembered, or to which hand is learned.
+- Given the same calls, the hold period makes no difference to the verdicts and strokes of the contacts on the glass, to how the pen is remembered, or to which hand is learned.
 
 **Palms**
 - A report of 30 mm or more gets its contact rejected, unless its grace period is over. A jump of the clock can end that early.
@@ -171,7 +176,7 @@ These hold for any reports, in any order and with any times, periods and toolbar
 - One is weighed just as if it hadn't moved at all, whatever is around it.
 - A finger-sized one is weighed just as if it had landed at its full size.
 - One is weighed as a palm within 25 mm of the edge of another contact that has been 30 mm or more.
-- So is one that's off the toolbar and beside the tip of a pen that's down, unless the belief leans toward the other hand. *Beside* is as for learning the hand, below.
+- So is one that's off the toolbar and beside the tip of a pen that's down, unless the belief leans toward the other hand.
 
 **The toolbar**
 - There's no toolbar at first or once it's removed. One that's set covers just the points between its corners, edges included. Setting or removing it changes nothing else.
@@ -180,7 +185,7 @@ These hold for any reports, in any order and with any times, periods and toolbar
 
 **Learning the hand**
 - One pen stroke never turns `hand()` from one hand to the other. A pen stroke lasts until `:hover` or `:away` is reported, however long the pen is silent.
-- The belief moves toward a hand only when the pen is down, and a contact that has been over 22 mm is *beside* the tip on that side: within 110 mm, at least 10 mm to the side and no more than 40 mm beyond it. So fingers alone teach nothing, and a palm on the right never counts for the left hand.
+- The belief moves toward a hand only when the pen is down, and a contact that has been over 22 mm is beside the tip on that side. So fingers alone teach nothing, and a palm on the right never counts for the left hand.
 - The belief doesn't move while each side of the tip has such a contact beside it, and that doesn't use up the pen stroke's step.
 - A pen stroke that lands with a palm of 30 mm or more beside it moves the belief a step toward that side, up to the fifth step. That's so if everything else on the glass is finger-sized, or is beside the tip on the same side.
 - With such a palm alone, `hand()` gives its side after three taps of the pen from scratch. It takes eight at most after any earlier writing, once that writing's last stroke has ended.
@@ -191,10 +196,11 @@ These hold for any reports, in any order and with any times, periods and toolbar
 - Every call that takes a report ends, and `pen`, `lift`, `tick` and `lift_all` never panic. `touch` can panic only once a Sorter has begun 2^56 strokes, which would take 2,000 years at a million a second. That's the one call of `panic` that `stet add` mentions.
 
 ## What's only tested
-The proofs of a verdict stop at the two plain cases, a finger-sized contact in the clear and a 30 mm contact. These are only tested:
+The proofs of a verdict stop at the two plain cases, a finger-sized contact in the clear and a 30 mm contact. Those about still contacts cover one weighing, and not the events that follow from it. These are only tested:
 - The points in the table, and how they add up. Each sign is tested at both ends of its range, and random sessions are compared with a plain model of the table (tests/model.tests). So a change to a weight has to be made in the table, the tests and the model too.
+- Which palms give a finger on the toolbar points, and so have it held. It's proved only that one of 30 mm or more does within 54.9 mm of its edge, and that nothing does from 55 mm, or while it's finger-sized.
 - What becomes of a finger-sized contact that isn't in the clear, such as one on the toolbar near something over 22 mm, and that a finger-sized one never counts as a palm against a larger one.
-- Measuring how far a contact has been from where it landed, which tells a flick from a brief touch.
+- Measuring how far a contact has been from where it landed, which tells a flick from a brief touch or a still contact.
 - That a held stroke is weighed where its contact was last reported. The proofs go by the position that's kept for it.
 - Which held strokes that aren't in the clear get canceled, and the order of the held strokes that one call ends.
 - That leaving out a size doesn't count against a contact.
