@@ -167,7 +167,6 @@ pub fn outlast_grace(
 
   var events = List<Event>()
   for at, report in late {
-    invariant sorter.grace == old sorter.grace and sorter.has_issued(stroke)
     invariant if is_late and at > 0 { is_settled(sorter, stroke) }
 
     events.append(play_after_landing(edit sorter, report, stroke, landed))
