@@ -119,7 +119,8 @@ fn Trace.points_beside(self, other: Trace) -> Int {
 }
 
 pub fn Trace.edge_points(self, traces: [Trace]) -> Int {
-  claim (result != 0) == any other in traces { gets_points_from(self, other) }
+  claim 0 <= result <= 100
+  claim (result > 0) == any other in traces { gets_points_from(self, other) }
   claim if every other in traces { is_clear_of(self, other) } { result == 0 }
   claim if any other in traces { is_at_edge_of(self, other) } { result == 100 }
 
@@ -181,12 +182,6 @@ pub fn Scene.is_palm(self, trace: Trace) -> Bool {
     not result
   }
 
-  // A knuckle is given away by a plain palm, or by a pen that's writing, even if it has slipped.
-  claim if trace.farthest < 10.0 and any other in @traces { is_at_edge_of(trace, other) } { result }
-  claim if trace.farthest < 10.0 and is_under_pen_hand(trace, @tip, @lean) {
-    result or is_inside(trace.at, @toolbar)
-  }
-
   var nearby = trace.edge_points(@traces)
 
   // The hand that holds the pen taps the toolbar too, so the pen alone says nothing there.
@@ -217,6 +212,16 @@ pub proof fn slip_gains_nothing(scene: Scene, slipped: Trace) {
   require slipped.farthest < 10.0
 
   claim scene.is_palm(slipped) == scene.is_palm(Trace { ..slipped, farthest: 0.0 })
+}
+
+// So it's given away by a plain palm, or by a pen that's writing.
+pub proof fn knuckle_is_caught(scene: Scene, knuckle: Trace) {
+  require knuckle.farthest < 10.0
+
+  claim if any other in scene.traces { is_at_edge_of(knuckle, other) } { scene.is_palm(knuckle) }
+  claim if is_under_pen_hand(knuckle, scene.tip, scene.lean) {
+    scene.is_palm(knuckle) or is_inside(knuckle.at, scene.toolbar)
+  }
 }
 
 // The side of the tip that the nearest palm is on, if that's clear. It goes by shape alone, since a

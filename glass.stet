@@ -180,3 +180,12 @@ internal proof fn touches_agree(one: Glass, other: Glass, time: Duration, contac
     landings_agree(one.without_stale_pen(time), other.without_stale_pen(time), time, contact)
   }
 }
+
+internal proof fn pens_agree(one: Glass, other: Glass, time: Duration, pen: Pen) {
+  require learn_alike(one, other)
+
+  claim learn_alike(one.after_pen(time, pen), other.after_pen(time, pen))
+
+  // The hand is learned from the traces alone.
+  prove identical(traces_of(one.tracks), traces_of(other.tracks))
+}

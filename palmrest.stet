@@ -474,6 +474,11 @@ fn Sorter.review(edit self, time: Duration, scene: Scene) -> List<Event> {
   claim @is_told_by(old self, result)
   claim identical(self, Sorter { ..old self, tracks: @tracks, held: @held })
 
+  // Without this step, `stet add` runs out of search for the claim about large contacts.
+  prove every trace: Trace {
+    if trace.largest_size >= 30.0 { scene.is_palm(trace) }
+  }
+
   var events = @review_held(time, scene)
   canceled = @review_glass(time, scene)
   proof phases_join(events, canceled)

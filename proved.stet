@@ -4,7 +4,8 @@
 import ./evidence { rests_beside }
 import ./palmrest {
   Contact, ContactId, Event, Pen, Point, Sorter, StrokeId, Glass, Grace, Hand, Hold, is_well_formed,
-  keeps_fingers, learn_alike, lifts_agree, nothing_is_due, phase_after, phases_join, touches_agree,
+  keeps_fingers, learn_alike, lifts_agree, nothing_is_due, pens_agree, phase_after, phases_join,
+  touches_agree,
 }
 import ./pen_memory { Presence, is_pen_about, presence_after, presence_at }
 import ./toolbar { lies_between }
@@ -201,7 +202,17 @@ fn play_after_landing(
     is_settled(sorter, stroke) and not result.has(:canceled(stroke))
   }
 
-  play(edit sorter, report)
+  events = play(edit sorter, report)
+
+  // A stroke that's provisional was so before, and is still in its grace period.
+  prove every id: ContactId {
+    if sorter.verdict(id) == :provisional(stroke) {
+      (old sorter).verdict(id) == :provisional(stroke)
+        and not is_past_grace(report, landed, old sorter.grace)
+    }
+  }
+
+  events
 }
 
 // Lifts a contact, and if its stroke is held, returns that and the events of the later reports.
@@ -519,6 +530,18 @@ fn play_on_toolbar(edit sorter: Sorter, report: Report) -> List<Event> {
 
   events = play(edit sorter, report)
   prove sorter.has_toolbar_of(old sorter)
+
+  // Everything on the glass is still a finger on the toolbar, so it's in the clear.
+  prove every id: ContactId {
+    if sorter.trace(id) is some(trace) {
+      trace.largest_size <= 22.0 and sorter.has_toolbar_at(trace.at)
+    }
+  }
+
+  prove every id: ContactId {
+    if sorter.trace(id) is not none { sorter.is_clear_finger(id) }
+  }
+
   proof nothing_is_due(sorter)
   events
 }
@@ -707,6 +730,7 @@ fn pen_both(edit one: Sorter, edit other: Sorter, time: Duration, pen: Pen) {
   claim learn_alike(one.glass(), other.glass())
 
   _ = (one.glass().after_pen(time, pen), other.glass().after_pen(time, pen))
+  proof pens_agree(one.glass(), other.glass(), time, pen)
   _ = (one.pen(time, pen), other.pen(time, pen))
 }
 
