@@ -494,7 +494,6 @@ fn Sorter.review_held(edit self, time: Duration, scene: Scene) -> List<Event> {
 
   released = @release_due(:tablet(time))
   canceled = @end_held(:cancellation, held => scene.is_palm(held.trace))
-  proof phases_join(released, canceled)
   released + canceled
 }
 

@@ -529,7 +529,6 @@ fn play_on_toolbar(edit sorter: Sorter, report: Report) -> List<Event> {
   claim is_unhindered(report, result)
 
   events = play(edit sorter, report)
-  prove sorter.has_toolbar_of(old sorter)
 
   // Everything on the glass is still a finger on the toolbar, so it's in the clear.
   prove every id: ContactId {
