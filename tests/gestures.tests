@@ -1,9 +1,8 @@
 // Finger-sized contacts, which have never been over 22 mm, and the gestures that they make.
 
 import palmrest { Contact, ContactId, Event, Pen, Point, Sorter, StrokeId }
-import ./helpers { contact, first, second }
+import ./helpers { contact, first, pen_down, second, third }
 
-const third = StrokeId(2)
 const three_released: List<Event> = [:released(first), :released(second), :released(third)]
 const three_canceled: List<Event> = [:canceled(first), :canceled(second), :canceled(third)]
 
@@ -172,7 +171,7 @@ test "a gesture may have ten fingers" {
 
 test "the free hand's finger may spread to 22 mm while the pen writes, and no further" {
   var sorter = Sorter(hand: :right)
-  _ = sorter.pen(0ms, :down(Point { x: 150.0, y: 90.0 }))
+  _ = sorter.pen(0ms, pen_down)
   light = contact(1, 60.0, 100.0, 3.0)
   expect sorter.touch(400ms, light) == [:began(first, light)]
   for (time, size) in [(450ms, 15.0), (460ms, 22.0)] {

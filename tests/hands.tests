@@ -1,24 +1,22 @@
 // Learning which hand writes, and what that changes.
 
 import palmrest { Contact, Hand, Point, Sorter }
-import ./helpers { contact }
-
-const tip = Point { x: 200.0, y: 100.0 }
+import ./helpers { contact, pen_down, pen_hover, tip }
 
 fn other(hand: Hand) -> Hand {
   if hand == :left { :right } else { :left }
 }
 
 fn on_side(side: Hand, size: F64, id: Int = 1) -> Contact {
-  contact(id, if side == :left { 155.0 } else { 245.0 }, 150.0, size)
+  contact(id, if side == :left { 105.0 } else { 195.0 }, 140.0, size)
 }
 
 // Writes some strokes with these contacts resting, and lifts them.
 fn write(edit sorter: Sorter, resting: [Contact], strokes: Int) {
   for patch in resting { _ = sorter.touch(0s, patch) }
   for _ in 0..strokes {
-    for _ in 0..20 { _ = sorter.pen(0s, :down(tip)) }
-    _ = sorter.pen(0s, :hover(tip))
+    for _ in 0..20 { _ = sorter.pen(0s, pen_down) }
+    _ = sorter.pen(0s, pen_hover)
   }
 
   _ = sorter.lift_all()
@@ -53,7 +51,7 @@ test "a hand that's given at the start can be unlearned" {
 }
 
 test "a fingertip, a distant palm or one straight below the tip teaches nothing" {
-  patch = each(on_side(:left, 9.0), contact(1, 30.0, 150.0, 40.0), contact(1, 205.0, 150.0, 40.0))
+  patch = each(on_side(:left, 9.0), contact(1, -20.0, 140.0, 40.0), contact(1, 155.0, 140.0, 40.0))
   var sorter = Sorter()
   write(edit sorter, [patch], strokes: 10)
   expect sorter.hand() is none
@@ -61,21 +59,21 @@ test "a fingertip, a distant palm or one straight below the tip teaches nothing"
 
 test "with both hands resting, even the nearer one teaches nothing" {
   var sorter = Sorter()
-  write(edit sorter, [contact(2, 110.0, 150.0, 60.0), on_side(:right, 40.0)], strokes: 3)
+  write(edit sorter, [contact(2, 60.0, 140.0, 60.0), on_side(:right, 40.0)], strokes: 3)
   expect sorter.hand() is none
 }
 
 test "a palm beside the tip teaches unless one straight below it is nearer" {
-  (y, hand) = each((160.0, none), (170.0, some(Hand.right)))
+  (y, hand) = each((150.0, none), (160.0, some(Hand.right)))
   var sorter = Sorter()
-  write(edit sorter, [contact(2, 200.0, y, 60.0), on_side(:right, 40.0)], strokes: 3)
+  write(edit sorter, [contact(2, tip.x, y, 60.0), on_side(:right, 40.0)], strokes: 3)
   expect sorter.hand() == hand
 }
 
 test "a palm that lands partway through a stroke counts" {
   var sorter = Sorter()
   for _ in 0..3 {
-    _ = sorter.pen(0s, :down(tip))
+    _ = sorter.pen(0s, pen_down)
     write(edit sorter, [on_side(:left, 40.0)], strokes: 1)
   }
 
@@ -93,7 +91,7 @@ test "once the hand is learned, the other hand's finger works beside a pen that'
   hand = each(Hand.all)
   var sorter = Sorter()
   write(edit sorter, [on_side(hand, 40.0)], strokes: 3)
-  _ = sorter.pen(0s, :down(tip))
+  _ = sorter.pen(0s, pen_down)
   expect sorter.touch(10ms, on_side(other(hand), 9.0)) is [:began(_, _)]
 }
 
@@ -101,7 +99,7 @@ test "a broad one needs the belief's fifth step, however lightly it lands" {
   strokes = each(4, 5)
   var sorter = Sorter()
   write(edit sorter, [on_side(:right, 40.0)], strokes)
-  _ = sorter.pen(0s, :down(tip))
+  _ = sorter.pen(0s, pen_down)
   for size in [each(3.0, 21.3), 21.3] { _ = sorter.touch(10ms, on_side(:left, size)) }
   expect (sorter.verdict(1) == :palm) == (strokes == 4)
 }
@@ -136,7 +134,7 @@ test "a hovering pen teaches nothing" {
   var sorter = Sorter()
   _ = sorter.touch(0s, on_side(:right, 40.0))
   for _ in 0..10 {
-    _ = sorter.pen(0s, :hover(tip))
+    _ = sorter.pen(0s, pen_hover)
     _ = sorter.pen(0s, :away)
   }
 
@@ -161,11 +159,10 @@ test "a palm that has no size, or a steady one under 30 mm, teaches nothing" {
 // The hand after each of eight strokes, with a 45 mm palm at (x, y), and a steady contact of this
 // size to the right of the pen.
 fn hands_with(hand: Hand?, x: F64, y: F64, size: F64) -> List<Hand?> {
-  at = Point { x: 150.0, y: 90.0 }
   var sorter = Sorter(hand: hand), hands = List<Hand?>()
   _ = sorter.touch(0ms, contact(1, x, y, 45.0)) + sorter.touch(0ms, contact(2, 200.0, 140.0, size))
   for stroke in 1..=8 {
-    _ = sorter.pen(stroke * 200ms - 100ms, :down(at)) + sorter.pen(stroke * 200ms, :hover(at))
+    _ = sorter.pen(stroke * 200ms - 100ms, pen_down) + sorter.pen(stroke * 200ms, pen_hover)
     hands.push(sorter.hand())
   }
 
@@ -206,9 +203,9 @@ test "a stroke teaches once the other hand lifts, whether partway through it or 
   _ = sorter.touch(0s, on_side(:right, 40.0))
   for time in [0s, 1s, 2s] {
     _ = sorter.touch(time, on_side(:left, 23.0, id: 2))
-    if not is_held { _ = sorter.pen(time, :down(tip)) }
+    if not is_held { _ = sorter.pen(time, pen_down) }
     expect (sorter.lift(2, time) is [:lifted(_)]) == is_held
-    _ = sorter.pen(time, :down(tip)) + sorter.pen(time, :away)
+    _ = sorter.pen(time, pen_down) + sorter.pen(time, :away)
   }
 
   expect sorter.hand() == :right

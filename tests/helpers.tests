@@ -1,7 +1,13 @@
-import palmrest { Contact, ContactId, Point, Sorter, StrokeId }
+import palmrest { Contact, ContactId, Pen, Point, Sorter, StrokeId }
 
 pub const first = StrokeId(0)
 pub const second = StrokeId(1)
+pub const third = StrokeId(2)
+
+// Where the pen is, unless a test needs it somewhere else.
+pub const tip = Point { x: 150.0, y: 90.0 }
+pub const pen_down: Pen = :down(tip)
+pub const pen_hover: Pen = :hover(tip)
 
 // A contact that's the size of a fingertip, unless another is given.
 pub fn contact(id: ContactId, x: F64, y: F64, size: F64 = 9.0) -> Contact {

@@ -1,24 +1,25 @@
 // How a held stroke is weighed, and what it no longer counts for.
 
 import palmrest { Event, Pen, Point, Sorter, StrokeId }
-import ./helpers { contact, first, knuckle, second, with_held_knuckle, with_knuckle }
+import ./helpers {
+  contact, first, knuckle, pen_down, pen_hover, second, third, with_held_knuckle, with_knuckle,
+}
 
-const to_its_left: Pen = :down(Point { x: 150.0, y: 90.0 })
 const to_its_right: Pen = :down(Point { x: 230.0, y: 90.0 })
 
 test "the pen cancels a held stroke, but not once it's due" {
   var early = with_held_knuckle(), late = with_held_knuckle()
-  expect early.pen(each(130ms, 259ms), to_its_left) == [:pen(to_its_left), :canceled(first)]
+  expect early.pen(each(130ms, 259ms), pen_down) == [:pen(pen_down), :canceled(first)]
   expect early.next_due() is none and early.tick(260ms) == []
-  expect late.pen(each(260ms, -500ms), to_its_left) == [:pen(to_its_left), :released(first)]
+  expect late.pen(each(260ms, -500ms), pen_down) == [:pen(pen_down), :released(first)]
 }
 
 test "nor once its grace period is over" {
   var early = with_knuckle()
   expect early.lift(1, 400ms) == [:lifted(first)]
   var late = copy early
-  expect early.pen(499ms, to_its_left) == [:pen(to_its_left), :canceled(first)]
-  expect late.pen(500ms, to_its_left) == [:pen(to_its_left), :released(first)]
+  expect early.pen(499ms, pen_down) == [:pen(pen_down), :canceled(first)]
+  expect late.pen(500ms, pen_down) == [:pen(pen_down), :released(first)]
 }
 
 test "a held stroke on the free side of the pen is kept, once the hand is known" {
@@ -47,10 +48,9 @@ test "so does one that lands as a palm, but not once the stroke is due" {
 
 test "a new contact with the same id counts as one that landed with the held one" {
   var sorter = with_held_knuckle()
-  hover: Pen = :hover(Point { x: 150.0, y: 90.0 })
   _ = sorter.touch(70ms, contact(1, 165.0, 115.0))
   _ = sorter.touch(70ms, contact(2, 215.0, 115.0))
-  expect sorter.pen(80ms, hover) == [:pen(hover), :canceled(first)]
+  expect sorter.pen(80ms, pen_hover) == [:pen(pen_hover), :canceled(first)]
 }
 
 test "held contacts give no points to each other, or to one on the glass" {
@@ -65,13 +65,12 @@ test "held contacts give no points to each other, or to one on the glass" {
   expect lifted.pen(120ms, hover) == [:pen(hover)]
   expect lifted.tick(250ms) == [:released(first), :released(second)]
   expect resting.pen(120ms, hover)
-    == [:pen(hover), :canceled(first), :canceled(second), :canceled(StrokeId(2))]
+    == [:pen(hover), :canceled(first), :canceled(second), :canceled(third)]
 }
 
 test "a double tap beside a hovering pen is kept" {
   var sorter = with_held_knuckle()
-  hover: Pen = :hover(Point { x: 150.0, y: 90.0 })
-  expect sorter.pen(70ms, hover) == [:pen(hover)]
+  expect sorter.pen(70ms, pen_hover) == [:pen(pen_hover)]
   expect sorter.touch(120ms, knuckle) == [:began(second, knuckle)]
   expect sorter.lift(1, 180ms) == [:lifted(second)]
   expect sorter.tick(380ms) == [:released(first), :released(second)]
@@ -92,8 +91,7 @@ test "held strokes are released, and then canceled, before any on the glass is c
   for id in 0..4 { _ = sorter.touch(0ms, contact(id, 190.0, 115.0)) }
   _ = sorter.lift(2, 90ms) + sorter.lift(1, 80ms) + sorter.lift(3, 10ms)
   canceled = [2, 1, 0].map(stroke => Event.canceled(StrokeId(stroke)))
-  expect sorter.pen(210ms, to_its_left)
-    == [Event.pen(to_its_left), :released(StrokeId(3))] + canceled
+  expect sorter.pen(210ms, pen_down) == [Event.pen(pen_down), :released(StrokeId(3))] + canceled
 }
 
 test "a contact that looks like a palm and has only slipped is canceled, so it's never held" {
@@ -123,7 +121,7 @@ test "nor does it teach the hand" {
   var sorter = Sorter()
   for time in [0s, 1s, 2s] {
     press_thumb(edit sorter, time, lifts)
-    _ = sorter.pen(time + 100ms, to_its_left) + sorter.pen(time + 200ms, :away)
+    _ = sorter.pen(time + 100ms, pen_down) + sorter.pen(time + 200ms, :away)
   }
 
   expect sorter.hand() == if lifts { none } else { :right }
@@ -146,5 +144,5 @@ test "the pen cancels a held knuckle that slipped" {
   var sorter = with_knuckle()
   _ = sorter.touch(40ms, contact(1, 193.0, 115.0, 8.0))
   expect sorter.lift(1, 60ms) == [:lifted(first)]
-  expect sorter.pen(130ms, to_its_left) == [:pen(to_its_left), :canceled(first)]
+  expect sorter.pen(130ms, pen_down) == [:pen(pen_down), :canceled(first)]
 }

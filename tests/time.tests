@@ -1,7 +1,7 @@
 // What a report of the time alone does, and a timed lift of any id.
 
 import palmrest { Contact, Event, Pen, Point, Sorter }
-import ./helpers { contact, first, second }
+import ./helpers { contact, first, pen_down, second }
 
 type Way = tick | lift_of_no_contact | lift_of_palm
 
@@ -48,7 +48,6 @@ test "a tick or a timed lift has a stale pen forgotten" {
   expect late.touch(1s, finger) == [:began(first, finger)]
 }
 
-const down: Pen = :down(Point { x: 150.0, y: 90.0 })
 const heel: Contact = contact(2, 200.0, 140.0, 10.0)
 
 // A tap was due at 260 ms, but the application stalled, and a hand has landed since.
@@ -69,14 +68,14 @@ test "a late timer doesn't release a later stroke" {
   var sorter = after_stall()
   expect sorter.lift(2, 800ms) == [:lifted(second)]
   expect sorter.tick(260ms) == []
-  expect sorter.pen(850ms, down) == [:pen(down), :canceled(second)]
+  expect sorter.pen(850ms, pen_down) == [:pen(pen_down), :canceled(second)]
 }
 
 test "a late timer doesn't have the pen forgotten, though a lift with its time does" {
   way = each(Way.tick, :lift_of_no_contact)
   patch = Contact { ..heel, id: 1 }
   var sorter = Sorter(hand: :right)
-  _ = sorter.pen(700ms, down) + sorter.pen(760ms, :away)
+  _ = sorter.pen(700ms, pen_down) + sorter.pen(760ms, :away)
   expect pass_time(edit sorter, way, 260ms) == []
   expect sorter.touch(780ms, patch) == if way == :tick { [] } else { [:began(first, patch)] }
 }

@@ -2,15 +2,13 @@
 
 import palmrest { Contact, InvalidToolbar, Pen, Point, Sorter }
 import random
-import ./helpers { contact, first, second }
+import ./helpers { contact, first, pen_down, pen_hover, second, tip }
 
 const top_left = Point { x: 190.0, y: 50.0 }
 const top_right = Point { x: 230.0, y: 50.0 }
 const bottom_left = Point { x: 190.0, y: 80.0 }
 const bottom_right = Point { x: 230.0, y: 80.0 }
 
-const tip = Point { x: 150.0, y: 90.0 }
-const down: Pen = :down(tip)
 const finger: Contact = contact(1, 200.0, 70.0, 10.0)
 
 fn with_toolbar(corner: Point = top_left, opposite: Point = bottom_right) -> Sorter {
@@ -23,7 +21,7 @@ fn with_toolbar(corner: Point = top_left, opposite: Point = bottom_right) -> Sor
 fn with_finger_and_pen() -> Sorter {
   var sorter = with_toolbar()
   expect sorter.touch(0ms, finger) == [:began(first, finger)]
-  expect sorter.pen(100ms, down) == [:pen(down)]
+  expect sorter.pen(100ms, pen_down) == [:pen(pen_down)]
   sorter
 }
 
@@ -53,7 +51,7 @@ test "a toolbar's edges are inside it, whichever corners are given" {
   )
 
   var sorter = with_toolbar(corner, opposite)
-  _ = sorter.pen(0ms, down)
+  _ = sorter.pen(0ms, pen_down)
   landing = contact(1, x, y, 10.0)
   expect sorter.touch(50ms, landing) == if is_inside { [:began(first, landing)] } else { [] }
 }
@@ -63,7 +61,7 @@ test "a toolbar may be a point, or as large as a number can be" {
   (corner, opposite) =
     each((finger.at, finger.at), (Point { x: far, y: -far }, Point { x: -far, y: far }))
   var sorter = with_toolbar(corner, opposite)
-  _ = sorter.pen(0ms, down)
+  _ = sorter.pen(0ms, pen_down)
   expect sorter.touch(50ms, finger) == [:began(first, finger)]
 }
 
@@ -71,13 +69,13 @@ test "a finger that slides off the toolbar is weighed against the pen" {
   var sorter = with_toolbar()
   landing = contact(1, 200.0, 78.0, 10.0)
   expect sorter.touch(0ms, landing) == [:began(first, landing)]
-  expect sorter.pen(100ms, down) == [:pen(down)]
+  expect sorter.pen(100ms, pen_down) == [:pen(pen_down)]
   expect sorter.touch(150ms, contact(1, 200.0, 81.0, 10.0)) == [:canceled(first)]
 }
 
 test "so is a contact on the toolbar that passes 22 mm" {
   var sorter = with_toolbar()
-  _ = sorter.pen(0ms, down)
+  _ = sorter.pen(0ms, pen_down)
   landing = Contact { ..finger, size: each(22.0, 0.0) }
   expect sorter.touch(50ms, landing) == [:began(first, landing)]
   expect sorter.touch(100ms, Contact { ..finger, size: 23.0 }) == [:canceled(first)]
@@ -89,20 +87,21 @@ test "a knuckle on the toolbar gets the pen's points if a palm gives it even one
     each((210.0, 120.0, false), (210.0, 160.0, true), (200.0, 144.9, false), (200.0, 145.0, true))
 
   var sorter = with_toolbar()
-  _ = sorter.touch(0ms, contact(2, x, y, 40.0)) + sorter.pen(50ms, down)
+  _ = sorter.touch(0ms, contact(2, x, y, 40.0)) + sorter.pen(50ms, pen_down)
   expect sorter.touch(100ms, finger) == if is_clear { [:began(first, finger)] } else { [] }
 }
 
 test "a large neighbor that doesn't look like a palm doesn't let the pen count" {
   var sorter = with_toolbar()
   _ = sorter.touch(0ms, contact(2, 210.0, 90.0, 29.0))
-  expect sorter.pen(50ms, down) == [:pen(down), :canceled(first)]
+  expect sorter.pen(50ms, pen_down) == [:pen(pen_down), :canceled(first)]
   expect sorter.touch(100ms, finger) == [:began(second, finger)]
 }
 
 test "fingers that land together and spread on the toolbar are kept, whatever the pen does" {
   var sorter = with_toolbar()
-  _ = sorter.pen(0ms, down) + sorter.pen(10ms, each(down, :hover(tip), :away, :down(finger.at)))
+  _ = sorter.pen(0ms, pen_down)
+    + sorter.pen(10ms, each(pen_down, pen_hover, :away, :down(finger.at)))
   for size in [8.0, 22.0] {
     for id in 0..3 {
       _ = sorter.touch(50ms, contact(id, 195.0 + 15.0 * F64(id), 70.0, size))
@@ -116,7 +115,7 @@ test "removing or moving the toolbar counts from the next report" {
   var sorter = with_finger_and_pen()
   if each(true, false) { sorter.remove_toolbar() } else { sorter.set_toolbar(top_left, tip) }
   expect sorter.verdict(1) == :provisional(first)
-  expect sorter.pen(110ms, down) == [:pen(down), :canceled(first)]
+  expect sorter.pen(110ms, pen_down) == [:pen(pen_down), :canceled(first)]
 }
 
 test "a corner that isn't finite is refused, and the toolbar stays" {
@@ -126,27 +125,27 @@ test "a corner that isn't finite is refused, and the toolbar stays" {
   good = Point { x: 10.0, y: 10.0 }
   (corner, opposite) = each((bad, good), (good, bad))
   expect sorter.set_toolbar(corner, opposite) fails InvalidToolbar {}
-  expect sorter.pen(110ms, down) == [:pen(down)]
+  expect sorter.pen(110ms, pen_down) == [:pen(pen_down)]
 }
 
 test "a toolbar that's put under a held stroke keeps it until it's due" {
   var sorter = with_held_tap()
-  expect sorter.pen(130ms, down) == [:pen(down)]
+  expect sorter.pen(130ms, pen_down) == [:pen(pen_down)]
   expect sorter.next_due() == 260ms and sorter.tick(260ms) == [:released(first)]
 }
 
 test "but not once a palm lands beside it, even with its id, or the toolbar is removed" {
   var beside_palm = with_held_tap(), removed = with_held_tap()
-  _ = beside_palm.pen(100ms, down)
+  _ = beside_palm.pen(100ms, pen_down)
   expect beside_palm.touch(130ms, contact(each(1, 2), 210.0, 120.0, 40.0)) == [:canceled(first)]
   removed.remove_toolbar()
-  expect removed.pen(130ms, down) == [:pen(down), :canceled(first)]
+  expect removed.pen(130ms, pen_down) == [:pen(pen_down), :canceled(first)]
 }
 
 test "a rejected contact stays rejected on the toolbar, until it lifts" {
   var sorter = with_toolbar()
   outside = contact(1, 200.0, 85.0, 10.0)
-  _ = sorter.pen(0ms, down)
+  _ = sorter.pen(0ms, pen_down)
   expect sorter.touch(50ms, outside) == []
   expect sorter.touch(60ms, finger) == []
   sorter.set_toolbar(top_left, outside.at)
@@ -156,8 +155,8 @@ test "a rejected contact stays rejected on the toolbar, until it lifts" {
 
 test "a tap just after a word is released as it lifts, and gives nothing with no toolbar" {
   var sorter = with_toolbar(), plain = Sorter(hand: :right)
-  _ = sorter.pen(0ms, down) + sorter.pen(300ms, :away)
-  _ = plain.pen(0ms, down) + plain.pen(300ms, :away)
+  _ = sorter.pen(0ms, pen_down) + sorter.pen(300ms, :away)
+  _ = plain.pen(0ms, pen_down) + plain.pen(300ms, :away)
   expect sorter.touch(600ms, finger) == [:began(first, finger)]
   expect sorter.lift(1, 700ms) == [:released(first)] and sorter.next_due() is none
   expect plain.touch(600ms, finger) == [] and plain.lift(1, 700ms) == []
@@ -194,7 +193,7 @@ test "a knuckle on the toolbar is held if a palm gives it points" {
   var sorter = with_palm_at(210.0, 120.0)
   expect sorter.lift(1, 160ms) == [:lifted(first)] and sorter.next_due() == 360ms
   var no_pen = copy sorter
-  expect sorter.pen(200ms, down) == [:pen(down), :canceled(first)]
+  expect sorter.pen(200ms, pen_down) == [:pen(pen_down), :canceled(first)]
   expect no_pen.tick(360ms) == [:released(first)]
 }
 
@@ -218,7 +217,7 @@ test "or if the palm has lifted, the lift has no time, or the neighbor doesn't l
 test "once the palm has lifted, the pen alone doesn't cancel a stroke that's held on the toolbar" {
   var sorter = with_palm_at(210.0, 120.0)
   expect sorter.lift(1, 160ms) + sorter.lift(2, 170ms) == [:lifted(first)]
-  expect sorter.pen(200ms, down) == [:pen(down)]
+  expect sorter.pen(200ms, pen_down) == [:pen(pen_down)]
   expect sorter.tick(360ms) == [:released(first)]
 }
 
@@ -240,5 +239,5 @@ test "within 55 mm of a palm's edge, a touch on the toolbar fares as with no too
   expect sorter.lift(1, lifted) == plain.lift(1, lifted)
   expect sorter.next_due() == plain.next_due()
   written = lifted + 10ms * rng.below(25)
-  expect sorter.pen(written, down) == plain.pen(written, down)
+  expect sorter.pen(written, pen_down) == plain.pen(written, pen_down)
 }
