@@ -1,7 +1,7 @@
 // Learning which hand writes, and what that changes.
 
 import palmrest { Contact, Hand, Point, Sorter }
-import ./helpers { contact, pen_down, pen_hover, tip }
+import ./helpers { contact, first, pen_down, pen_hover, tip }
 
 fn other(hand: Hand) -> Hand {
   if hand == :left { :right } else { :left }
@@ -93,6 +93,16 @@ test "once the hand is learned, the other hand's finger works beside a pen that'
   write(edit sorter, [on_side(hand, 40.0)], strokes: 3)
   _ = sorter.pen(0s, pen_down)
   expect sorter.touch(10ms, on_side(other(hand), 9.0)) is [:began(_, _)]
+}
+
+test "a small patch just to the free side of the tip can draw, if the hand is known" {
+  var known = Sorter(hand: :right), unknown = Sorter()
+  _ = known.pen(0ms, pen_down) + unknown.pen(0ms, pen_down)
+  var in_line = copy known
+  patch = contact(1, 149.0, 130.0, 10.0)
+  expect known.touch(50ms, patch) == [:began(first, patch)]
+  expect in_line.touch(50ms, contact(1, 150.0, 130.0, 10.0)) == []
+  expect unknown.touch(50ms, patch) == []
 }
 
 test "a broad one needs the belief's fifth step, however lightly it lands" {

@@ -65,12 +65,32 @@ test "a toolbar may be a point, or as large as a number can be" {
   expect sorter.touch(50ms, finger) == [:began(first, finger)]
 }
 
+test "a toolbar may be a line" {
+  var hit = with_toolbar(Point { x: 190.0, y: 70.0 }, Point { x: 230.0, y: 70.0 })
+  _ = hit.pen(0ms, pen_down)
+  var missed = copy hit
+  expect hit.touch(50ms, finger) == [:began(first, finger)]
+  expect hit.lift(1, 100ms) == [:released(first)]
+  expect missed.touch(50ms, contact(1, 200.0, 71.0, 10.0)) == []
+  expect missed.lift(1, 100ms) == []
+}
+
 test "a finger that slides off the toolbar is weighed against the pen" {
   var sorter = with_toolbar()
   landing = contact(1, 200.0, 78.0, 10.0)
   expect sorter.touch(0ms, landing) == [:began(first, landing)]
   expect sorter.pen(100ms, pen_down) == [:pen(pen_down)]
   expect sorter.touch(150ms, contact(1, 200.0, 81.0, 10.0)) == [:canceled(first)]
+}
+
+test "a contact that rests on the toolbar through its grace period can slide off and draw" {
+  (landing, slid) = (contact(1, 200.0, 78.0, 10.0), contact(1, 200.0, 81.0, 10.0))
+  var early = with_toolbar()
+  _ = early.pen(0ms, pen_down)
+  expect early.touch(100ms, landing) == [:began(first, landing)]
+  var late = copy early
+  expect early.touch(599ms, slid) == [:canceled(first)]
+  expect late.touch(600ms, slid) == [:moved(first, slid)]
 }
 
 test "so is a contact on the toolbar that passes 22 mm" {
@@ -126,6 +146,15 @@ test "a corner that isn't finite is refused, and the toolbar stays" {
   (corner, opposite) = each((bad, good), (good, bad))
   expect sorter.set_toolbar(corner, opposite) fails InvalidToolbar {}
   expect sorter.pen(110ms, pen_down) == [:pen(pen_down)]
+}
+
+test "a toolbar's refusal says what it needs" {
+  var sorter = Sorter(hand: :right), message = ""
+  sorter.set_toolbar(top_left, Point { x: F64.infinity(), y: 80.0 }) catch refusal {
+    message = "{refusal}"
+  }
+
+  expect message == "a toolbar needs finite corners"
 }
 
 test "a toolbar that's put under a held stroke keeps it until it's due" {
