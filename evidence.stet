@@ -5,10 +5,15 @@
 // finger-sized with no palm nearby, and is on the toolbar or has no pen nearby either. Lengths are
 // in millimeters.
 
+part laws/still_contacts
+
 import ./handedness { Hand, Lean }
 import ./input { Contact, ContactId, Point }
 import ./pen_memory { Tip }
 import ./stamp as stamps { Stamp }
+import ./terms/distances {
+  is_at_edge_of, is_clear_of, is_clear_of_pen, is_under_pen_hand, length, rests_beside,
+}
 import ./toolbar as toolbars { Toolbar, is_inside }
 
 const palm_points = 100
@@ -37,7 +42,7 @@ pub type Trace {
   first_size: F64?,  // The first that the tablet gave, which may be after the landing.
   pub readonly largest_size: F64,
   pub readonly farthest: F64,  // The farthest that it has been from its start.
-  has_lifted: Bool = false,
+  pub readonly has_lifted: Bool = false,
 }
   claim @largest_size >= 0.0
 
@@ -196,34 +201,6 @@ pub fn Scene.is_palm(self, trace: Trace) -> Bool {
   trace.largest_size >= palm_size or points >= palm_points
 }
 
-// In any scene, a still, finger-sized contact fares as if it had landed at its full size.
-pub proof fn light_landing_costs_nothing(scene: Scene, light: Trace, full: Trace) {
-  require full.largest_size <= 22.0 and identical(full.first_size, some(full.largest_size))
-  require identical(full, Trace { ..light, first_size: full.first_size })
-  require light.farthest < 10.0
-
-  claim light.shape_points() == full.shape_points()
-  claim light.movement_points() == full.movement_points()
-  claim scene.is_palm(light) == scene.is_palm(full)
-}
-
-// In any scene, a contact that has slipped by less than 10 mm fares as if it hadn't moved.
-pub proof fn slip_gains_nothing(scene: Scene, slipped: Trace) {
-  require slipped.farthest < 10.0
-
-  claim scene.is_palm(slipped) == scene.is_palm(Trace { ..slipped, farthest: 0.0 })
-}
-
-// So it's given away by a plain palm, or by a pen that's writing.
-pub proof fn knuckle_is_caught(scene: Scene, knuckle: Trace) {
-  require knuckle.farthest < 10.0
-
-  claim if any other in scene.traces { is_at_edge_of(knuckle, other) } { scene.is_palm(knuckle) }
-  claim if is_under_pen_hand(knuckle, scene.tip, scene.lean) {
-    scene.is_palm(knuckle) or is_inside(knuckle.at, scene.toolbar)
-  }
-}
-
 // The side of the tip that the nearest palm is on, if that's clear. It goes by shape alone, since a
 // contact that was rejected for its side would only confirm what's already believed.
 pub fn Scene.palm_side(self, tip: Point) -> Hand? {
@@ -271,25 +248,6 @@ fn side_of_tip(at: Point, tip: Point) -> Hand? {
   if across >= 10.0 { :right } else if across <= -10.0 { :left } else { none }
 }
 
-// The terms below have README.md's and NOTES.md's lengths written out, so that a slip in the code's
-// constants can't pass.
-
-spec fn length(from: Point, to: Point) -> F64 {
-  (across, down) = (to.x - from.x, to.y - from.y)
-  (across * across + down * down).sqrt()
-}
-
-// There's no pen about, or it's too far away to count against the contact.
-pub spec fn is_clear_of_pen(trace: Trace, tip: Tip?) -> Bool {
-  pen = tip else return true
-  length(pen.at, trace.at) >= 160.0 or trace.at.y - pen.at.y <= -80.0
-}
-
-// The other contact is too small, or too far away, to count against this one as a palm.
-pub spec fn is_clear_of(trace: Trace, other: Trace) -> Bool {
-  other.largest_size <= 22.0 or length(trace.at, other.at) - other.largest_size / 2.0 >= 55.0
-}
-
 // The other contact is a palm that gives this one points. Those are whole numbers, so only the code
 // can say just where they end.
 pub spec fn gets_points_from(trace: Trace, other: Trace) -> Bool {
@@ -301,28 +259,4 @@ pub spec fn gets_points_from(trace: Trace, other: Trace) -> Bool {
   }
 
   trace.is_other_than(other) and trace.points_beside(other) > 0
-}
-
-// The other contact is a plain palm, and this one is within 25 mm of its edge.
-spec fn is_at_edge_of(trace: Trace, other: Trace) -> Bool {
-  (other.id != trace.id or trace.has_lifted)
-    and other.largest_size >= 30.0
-    and length(trace.at, other.at) - other.largest_size / 2.0 <= 25.0
-}
-
-// The pen is down, and the contact is beside its tip, on a side that the belief doesn't lean from.
-spec fn is_under_pen_hand(trace: Trace, tip: Tip?, lean: Lean) -> Bool {
-  pen = tip else return false
-  pen.is_down
-    and ((lean >= 0 and rests_beside(trace.at, pen.at, :right))
-      or (lean <= 0 and rests_beside(trace.at, pen.at, :left)))
-}
-
-// Where a palm has to be to teach the hand.
-pub spec fn rests_beside(at: Point, tip: Point, side: Hand) -> Bool {
-  (across, down) = (at.x - tip.x, at.y - tip.y)
-  length(tip, at) <= 110.0 and down >= -40.0 and match side {
-    :left => across <= -10.0
-    :right => across >= 10.0
-  }
 }

@@ -8,12 +8,13 @@ part glass, terms
 
 must only panic explicitly
 
-import ./evidence { Scene, Trace, gets_points_from, is_clear_of, is_clear_of_pen, rests_beside }
+import ./evidence { Scene, Trace, gets_points_from }
 import ./handedness { Handedness }
 import ./held as holding { Held }
 import ./input
 import ./pen_memory { PenMemory, Presence, presence_after, presence_at }
 import ./stamp as stamps { Stamp, is_over }
+import ./terms/distances { is_clear_of, is_clear_of_pen, rests_beside }
 import ./toolbar as toolbars { Toolbar, is_inside, lies_between }
 import ./track as tracking { Track }
 

@@ -1,13 +1,13 @@
 // Laws about whole sessions, each stated as a function that makes the calls. This file is only here
 // for its proofs, and the package's users can't import it.
 
-import ./evidence { rests_beside }
 import ./palmrest {
   Contact, ContactId, Event, Pen, Point, Sorter, StrokeId, Glass, Grace, Hand, Hold, is_well_formed,
   keeps_fingers, learn_alike, lifts_agree, nothing_is_due, pens_agree, phase_after, phases_join,
   touches_agree,
 }
 import ./pen_memory { Presence, is_pen_about, presence_after, presence_at }
+import ./terms/distances { rests_beside }
 import ./toolbar { lies_between }
 
 // Any call that changes a Sorter.
