@@ -7,13 +7,11 @@
 
 part laws/still_contacts
 
-import ./handedness { Hand, Lean }
+import ./handedness { Lean }
 import ./input { Contact, ContactId, Point }
 import ./pen_memory { Tip }
 import ./stamp as stamps { Stamp }
-import ./terms/distances {
-  is_at_edge_of, is_clear_of, is_clear_of_pen, is_under_pen_hand, length, rests_beside,
-}
+import ./terms/distances { is_at_edge_of, is_clear_of, is_clear_of_pen, is_under_pen_hand, length }
 import ./toolbar as toolbars { Toolbar, is_inside }
 
 const palm_points = 100
@@ -90,7 +88,7 @@ fn Trace.growth(self) -> F64 {
   @largest_size - first
 }
 
-fn Trace.is_finger_sized(self) -> Bool { @largest_size <= finger_size }
+pub fn Trace.is_finger_sized(self) -> Bool { @largest_size <= finger_size }
 
 pub fn Trace.is_finger_on(self, toolbar: Toolbar?) -> Bool {
   toolbar is some(area) and area.contains(@at) and @is_finger_sized()
@@ -114,7 +112,9 @@ fn Trace.shape_points(self) -> Int { @size_points() + @growth_points() }
 
 // Whether it looks like a palm by itself. Only such a contact counts against those near it, so that
 // one wrong guess can't spread from finger to finger.
-fn Trace.is_palm_shaped(self) -> Bool { not @is_finger_sized() and @shape_points() >= palm_points }
+pub fn Trace.is_palm_shaped(self) -> Bool {
+  not @is_finger_sized() and @shape_points() >= palm_points
+}
 
 // Knuckles and the little finger rest close to the edge of the palm.
 fn Trace.points_beside(self, other: Trace) -> Int {
@@ -152,7 +152,7 @@ fn Trace.cluster_points(self, traces: [Trace]) -> Int {
 const reach = 110.0
 const reach_beyond_tip = 40.0
 
-fn is_in_full_reach(at: Point, tip: Point) -> Bool {
+pub fn is_in_full_reach(at: Point, tip: Point) -> Bool {
   tip.distance_to(at) <= reach and at.y - tip.y >= -reach_beyond_tip
 }
 
@@ -199,53 +199,6 @@ pub fn Scene.is_palm(self, trace: Trace) -> Bool {
 
   points = nearby + trace.shape_points() + trace.movement_points() + trace.cluster_points(@traces)
   trace.largest_size >= palm_size or points >= palm_points
-}
-
-// The side of the tip that the nearest palm is on, if that's clear. It goes by shape alone, since a
-// contact that was rejected for its side would only confirm what's already believed.
-pub fn Scene.palm_side(self, tip: Point) -> Hand? {
-  claim if result is some(side) {
-    any trace in @traces {
-      trace.largest_size > 22.0 and rests_beside(trace.at, tip, side)
-    }
-  }
-
-  claim every side: Hand {
-    if (any trace in @traces {
-      trace.largest_size >= 30.0 and rests_beside(trace.at, tip, side)
-    })
-        and every trace in @traces {
-          trace.largest_size <= 22.0 or rests_beside(trace.at, tip, side)
-        } {
-      result == side
-    }
-  }
-
-  claim if result is not none {
-    any side: Hand {
-      every trace in @traces {
-        trace.largest_size <= 22.0 or not rests_beside(trace.at, tip, side)
-      }
-    }
-  }
-
-  // The hand that steadies the tablet may look more like a palm than the one that writes.
-  if @may_have_hand_on(:left, tip) and @may_have_hand_on(:right, tip) { return none }
-
-  palms = @traces.filter(trace => trace.is_palm_shaped() and is_in_full_reach(trace.at, tip))
-  nearest = try palms.min_by(palm => tip.distance_to(palm.at))
-  side_of_tip(nearest.at, tip)
-}
-
-fn Scene.may_have_hand_on(self, side: Hand, tip: Point) -> Bool {
-  @traces.any(trace => not trace.is_finger_sized() and side_of_tip(trace.at, tip) == side)
-}
-
-// The side of the tip that a point is on, or none if it isn't beside the tip.
-fn side_of_tip(at: Point, tip: Point) -> Hand? {
-  if not is_in_full_reach(at, tip) { return none }
-  across = at.x - tip.x
-  if across >= 10.0 { :right } else if across <= -10.0 { :left } else { none }
 }
 
 // The other contact is a palm that gives this one points. Those are whole numbers, so only the code

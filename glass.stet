@@ -34,7 +34,7 @@ internal fn Glass.after_pen(take self, time: Duration, pen: Pen) -> Glass {
 
 fn Glass.taught(take self, pen: Pen) -> Glass {
   match pen {
-    :down(tip) => if @scene().palm_side(tip) is some(side) { @handedness.see_palm(side) }
+    :down(tip) => if palm_side(@scene().traces, tip) is some(side) { @handedness.see_palm(side) }
     :hover(_) | :away => @handedness.end_stroke()
   }
 

@@ -14,6 +14,7 @@ import ./held as holding { Held }
 import ./input
 import ./pen_memory { PenMemory, Presence, presence_after, presence_at }
 import ./stamp as stamps { Stamp, is_over }
+import ./teaching { palm_side }
 import ./terms/distances { is_clear_of, is_clear_of_pen, rests_beside }
 import ./toolbar as toolbars { Toolbar, is_inside, lies_between }
 import ./track as tracking { Track }
@@ -383,7 +384,7 @@ fn Sorter.learn(edit self, pen: Pen) {
   claim identical(@glass(), (old self).glass().taught(pen))
 
   match pen {
-    :down(tip) => if @scene().palm_side(tip) is some(side) { @handedness.see_palm(side) }
+    :down(tip) => if palm_side(@scene().traces, tip) is some(side) { @handedness.see_palm(side) }
     :hover(_) | :away => @handedness.end_stroke()
   }
 }
