@@ -1,24 +1,19 @@
-// Weighs the signs that a contact is part of a resting hand. It only advises: track.stet decides
-// whether a contact can still be rejected.
-//
-// Each sign is worth some points, and a contact that reaches palm_points is a palm, unless it's
-// finger-sized with no palm nearby, and is on the toolbar or has no pen nearby either. Lengths are
-// in millimeters.
+// Weighs the signs that a contact is part of a resting hand, by the table in README.md. It only
+// advises: track.stet decides whether a contact can still be rejected. Lengths are in millimeters.
 
 part laws/still_contacts
 
 import ./handedness { Lean }
-import ./input { Contact, ContactId, Point }
+import ./input { Point }
 import ./pen_memory { Tip }
-import ./stamp as stamps { Stamp }
 import ./terms/distances { is_at_edge_of, is_clear_of, is_clear_of_pen, is_under_pen_hand, length }
 import ./toolbar as toolbars { Toolbar, is_inside }
+import ./trace as tracing { Trace }
 
 const palm_points = 100
 
 const fingertip_size = 15.0
-const finger_size = 22.0  // A finger or thumb may spread this far as it presses.
-const palm_size = 30.0    // No finger or thumb is this large.
+const palm_size = 30.0  // No finger or thumb is this large.
 
 type Percent = Int where 0 <= it <= 100
 
@@ -31,120 +26,61 @@ fn ramp(value: F64, low: F64, high: F64) -> Percent {
 
 expect [0.0, 10.0, 15.0, 20.0, F64.infinity()].map(x => ramp(x, 10.0, 20.0)) == [0, 0, 50, 100, 100]
 
-// What's been measured of a contact since it landed.
-pub type Trace {
-  pub readonly id: ContactId,
-  pub readonly landed: Duration,
-  start: Point,
-  pub readonly at: Point,
-  first_size: F64?,  // The first that the tablet gave, which may be after the landing.
-  pub readonly largest_size: F64,
-  pub readonly farthest: F64,  // The farthest that it has been from its start.
-  pub readonly has_lifted: Bool = false,
-}
-  claim @largest_size >= 0.0
-
-  // Any size but 0 is a measurement, however small.
-  claim (@first_size is none) == (@largest_size == 0.0)
-
-pub fn Trace.new(time: Duration, contact: Contact) -> Trace {
-  require contact.is_valid()
-
-  Trace {
-    id: contact.id,
-    landed: time,
-    start: contact.at,
-    at: contact.at,
-    first_size: contact.known_size(),
-    largest_size: contact.size,
-    farthest: 0.0,
-  }
-}
-
-pub fn Trace.follow(edit self, contact: Contact) {
-  require contact.is_valid()
-
-  @at = contact.at
-  if @first_size is none { @first_size = contact.known_size() }
-  if contact.size > @largest_size { @largest_size = contact.size }
-  distance = @start.distance_to(contact.at)
-  if distance > @farthest { @farthest = distance }
-}
-
-pub fn Trace.lifted(self) -> Trace { Trace { ..self, has_lifted: true } }
-
-// Whether a contact on the glass is some other than this one, whose id is free once it has lifted.
-fn Trace.is_other_than(self, other: Trace) -> Bool { other.id != @id or @has_lifted }
-
-pub fn Trace.is_past_grace(self, stamp: Stamp, grace: Duration) -> Bool {
-  stamp.ends(grace, @landed)
-}
-
-// Whether it has stayed near where it landed, as a tap or a knuckle does and a flick doesn't.
-pub fn Trace.has_stayed_put(self) -> Bool { @farthest < 10.0 }
-
-fn Trace.growth(self) -> F64 {
-  first = @first_size else return 0.0
-  @largest_size - first
-}
-
-pub fn Trace.is_finger_sized(self) -> Bool { @largest_size <= finger_size }
-
-pub fn Trace.is_finger_on(self, toolbar: Toolbar?) -> Bool {
-  toolbar is some(area) and area.contains(@at) and @is_finger_sized()
-}
-
-fn Trace.size_points(self) -> Int { ramp(@largest_size, fingertip_size, palm_size) }
+fn size_points(trace: Trace) -> Int { ramp(trace.largest_size, fingertip_size, palm_size) }
 
 // A hand spreads as it settles. So does a finger that lands lightly, so growth only counts once a
 // contact is larger than that.
-fn Trace.growth_points(self) -> Int {
-  if @is_finger_sized() { 0 } else { 60 * ramp(@growth(), 4.0, 12.0) / 100 }
+fn growth_points(trace: Trace) -> Int {
+  if trace.is_finger_sized() { 0 } else { 60 * ramp(trace.growth(), 4.0, 12.0) / 100 }
 }
 
 // A finger goes somewhere, and a resting hand only slips. The middle of a patch shifts as the patch
 // spreads, so that much of its movement doesn't count.
-fn Trace.movement_points(self) -> Int {
-  if @has_stayed_put() { 0 } else { -60 * ramp(@farthest - @growth(), 2.0, 10.0) / 100 }
+fn movement_points(trace: Trace) -> Int {
+  if trace.has_stayed_put() {
+    0
+  } else {
+    -60 * ramp(trace.farthest - trace.growth(), 2.0, 10.0) / 100
+  }
 }
 
-fn Trace.shape_points(self) -> Int { @size_points() + @growth_points() }
+fn shape_points(trace: Trace) -> Int { size_points(trace) + growth_points(trace) }
 
 // Whether it looks like a palm by itself. Only such a contact counts against those near it, so that
 // one wrong guess can't spread from finger to finger.
-pub fn Trace.is_palm_shaped(self) -> Bool {
-  not @is_finger_sized() and @shape_points() >= palm_points
+pub fn is_palm_shaped(trace: Trace) -> Bool {
+  not trace.is_finger_sized() and shape_points(trace) >= palm_points
 }
 
 // Knuckles and the little finger rest close to the edge of the palm.
-fn Trace.points_beside(self, other: Trace) -> Int {
-  if not other.is_palm_shaped() { return 0 }
-  gap = @at.distance_to(other.at) - other.largest_size / 2.0
+fn points_from_palm(trace: Trace, other: Trace) -> Int {
+  if not is_palm_shaped(other) { return 0 }
+  gap = trace.at.distance_to(other.at) - other.largest_size / 2.0
   100 - ramp(gap, 25.0, 55.0)
 }
 
-pub fn Trace.edge_points(self, traces: [Trace]) -> Int {
+pub fn edge_points(trace: Trace, traces: [Trace]) -> Int {
   claim 0 <= result <= 100
-  claim (result > 0) == any other in traces { gets_points_from(self, other) }
-  claim if every other in traces { is_clear_of(self, other) } { result == 0 }
-  claim if any other in traces { is_at_edge_of(self, other) } { result == 100 }
+  claim (result > 0) == any other in traces { gets_points_from(trace, other) }
+  claim if every other in traces { is_clear_of(trace, other) } { result == 0 }
+  claim if any other in traces { is_at_edge_of(trace, other) } { result == 100 }
 
   var most = 0
   for other in traces {
-    if @is_other_than(other) { most = max(most, @points_beside(other)) }
+    if trace.is_other_than(other) { most = max(most, points_from_palm(trace, other)) }
   }
 
   most
 }
 
-fn Trace.landed_with(self, other: Trace) -> Bool {
-  (@landed - other.landed).abs() <= 150ms and @start.distance_to(other.start) <= 35.0
+fn landed_together(trace: Trace, other: Trace) -> Bool {
+  (trace.landed - other.landed).abs() <= 150ms and trace.start.distance_to(other.start) <= 35.0
 }
 
 // The side of a hand often lands as several patches at once. So do the fingers of a gesture, which
 // is why no crowd is enough by itself.
-fn Trace.cluster_points(self, traces: [Trace]) -> Int {
-  20 * min(traces.count(other => @is_other_than(other) and @landed_with(other)), 2)
+fn cluster_points(trace: Trace, traces: [Trace]) -> Int {
+  20 * min(traces.count(other => trace.is_other_than(other) and landed_together(trace, other)), 2)
 }
 
 // The hand that holds the pen rests beside the tip or nearer the writer, and only a little beyond
@@ -165,12 +101,12 @@ fn within_reach(at: Point, tip: Point) -> Percent {
 // With the hand unknown, a contact within reach is suspect beside a hovering pen, and a palm beside
 // one that's writing. As the hand is learned, hovering becomes enough on its side, and the other
 // side is freed for the other hand's fingers.
-fn Trace.pen_points(self, tip: Tip, lean: Lean) -> Int {
-  claim if is_under_pen_hand(self, tip, lean) { result >= 100 }
+fn pen_points(trace: Trace, tip: Tip, lean: Lean) -> Int {
+  claim if is_under_pen_hand(trace, tip, lean) { result >= 100 }
 
-  rightward = 2 * ramp(@at.x - tip.at.x, -20.0, 20.0) - 100
+  rightward = 2 * ramp(trace.at.x - tip.at.x, -20.0, 20.0) - 100
   points = (if tip.is_down { 100 } else { 70 }) + 10 * lean * rightward / 100
-  points * within_reach(@at, tip.at) / 100
+  points * within_reach(trace.at, tip.at) / 100
 }
 
 // All that a contact is judged against. The traces are those on the glass, which may include its
@@ -187,17 +123,17 @@ pub fn Scene.is_palm(self, trace: Trace) -> Bool {
     not result
   }
 
-  var nearby = trace.edge_points(@traces)
+  var nearby = edge_points(trace, @traces)
 
   // The hand that holds the pen taps the toolbar too, so the pen alone says nothing there.
   if nearby == 0 and trace.is_finger_on(@toolbar) { return false }
-  if @tip is some(tip) { nearby += trace.pen_points(tip, @lean) }
+  if @tip is some(tip) { nearby += pen_points(trace, tip, @lean) }
 
   // The fingers of a gesture can look just like the side of a hand, so whatever the weights, it
   // takes a pen or a palm nearby to reject one.
   if trace.is_finger_sized() and nearby == 0 { return false }
 
-  points = nearby + trace.shape_points() + trace.movement_points() + trace.cluster_points(@traces)
+  points = nearby + shape_points(trace) + movement_points(trace) + cluster_points(trace, @traces)
   trace.largest_size >= palm_size or points >= palm_points
 }
 
@@ -211,5 +147,5 @@ pub spec fn gets_points_from(trace: Trace, other: Trace) -> Bool {
     result
   }
 
-  trace.is_other_than(other) and trace.points_beside(other) > 0
+  trace.is_other_than(other) and points_from_palm(trace, other) > 0
 }

@@ -1,6 +1,8 @@
 // The points of each sign in README.md's table: outside both ends of its range, at them, just
 // inside them and halfway. Lengths are in millimeters.
 
+import ./input { Contact, ContactId }
+
 const origin = Point { x: 0.0, y: 0.0 }
 
 fn patch(id: ContactId, x: F64, y: F64, size: F64 = 9.0) -> Contact {
@@ -14,7 +16,7 @@ fn spread(from_size: F64, to_size: F64, slide: F64 = 0.0) -> Trace {
   trace
 }
 
-fn for_size(size: F64) -> Int { spread(size, size).size_points() }
+fn for_size(size: F64) -> Int { size_points(spread(size, size)) }
 
 test for_size {
   0.0  => 0
@@ -26,7 +28,7 @@ test for_size {
   80.0 => 100
 }
 
-fn for_growth(growth: F64) -> Int { spread(23.0, 23.0 + growth).growth_points() }
+fn for_growth(growth: F64) -> Int { growth_points(spread(23.0, 23.0 + growth)) }
 
 test for_growth {
   -5.0 => 0
@@ -39,11 +41,11 @@ test for_growth {
 }
 
 test "growth gives no points up to 22 mm, and past that all of it counts" {
-  expect spread(3.0, 22.0).growth_points() == 0 and spread(3.0, 22.001).growth_points() == 60
+  expect growth_points(spread(3.0, 22.0)) == 0 and growth_points(spread(3.0, 22.001)) == 60
 }
 
 fn for_movement(slide: F64, growth: F64) -> Int {
-  spread(8.0, 8.0 + growth, slide).movement_points()
+  movement_points(spread(8.0, 8.0 + growth, slide))
 }
 
 test for_movement {
@@ -64,7 +66,7 @@ test for_movement {
 
 // A fingertip that lands long after a 40 mm palm, this far off its edge.
 fn for_gap(gap: F64) -> Int {
-  Trace(1h, patch(2, 20.0 + gap, 0.0)).edge_points([spread(40.0, 40.0)])
+  edge_points(Trace(1h, patch(2, 20.0 + gap, 0.0)), [spread(40.0, 40.0)])
 }
 
 test for_gap {
@@ -78,25 +80,25 @@ test for_gap {
 }
 
 test "a contact is palm-shaped from 100 points for its size and growth" {
-  expect spread(30.0, 30.0).is_palm_shaped() and not spread(29.9, 29.9).is_palm_shaped()
-  expect spread(14.6, 24.0).is_palm_shaped() and not spread(14.7, 24.0).is_palm_shaped()
+  expect is_palm_shaped(spread(30.0, 30.0)) and not is_palm_shaped(spread(29.9, 29.9))
+  expect is_palm_shaped(spread(14.6, 24.0)) and not is_palm_shaped(spread(14.7, 24.0))
 }
 
 test "a finger-sized contact is never palm-shaped" {
-  expect spread(8.0, 22.001).is_palm_shaped() and not spread(8.0, 22.0).is_palm_shaped()
+  expect is_palm_shaped(spread(8.0, 22.001)) and not is_palm_shaped(spread(8.0, 22.0))
 }
 
 test "of two palms, the nearer counts" {
   palms = [Trace(0s, patch(1, 60.0, 0.0, 40.0)), Trace(0s, patch(2, -67.5, 0.0, 40.0))]
   finger = Trace(1h, patch(3, 0.0, 0.0))
-  expect finger.edge_points(palms) == 50 and finger.edge_points(palms.reversed()) == 50
+  expect edge_points(finger, palms) == 50 and edge_points(finger, palms.reversed()) == 50
 }
 
 // A fingertip, and some others that land this far from it and this long after it.
 fn for_companions(count: Size, distance: F64, delay: Duration) -> Int {
   finger = Trace(0s, patch(-1, 0.0, 0.0))
   others = List.filled_by(count, id => Trace(delay, patch(id, distance, 0.0)))
-  finger.cluster_points(others + [finger])
+  cluster_points(finger, others + [finger])
 }
 
 test for_companions {
@@ -113,7 +115,7 @@ test for_companions {
 
 // A fingertip this far to the right of the tip, and this far toward the writer.
 fn for_pen(across: F64, down: F64, is_down: Bool, lean: Lean) -> Int {
-  Trace(0s, patch(1, across, down)).pen_points(Tip { at: origin, is_down }, lean)
+  pen_points(Trace(0s, patch(1, across, down)), Tip { at: origin, is_down }, lean)
 }
 
 fn for_distance(distance: F64, is_down: Bool) -> Int { for_pen(0.0, distance, is_down, lean: 0) }

@@ -1,7 +1,7 @@
 // A brief touch that has left the glass, and whose stroke can still be taken back.
 
-import ./evidence { Trace }
 import ./stamp as stamps { Stamp }
+import ./trace as tracing { Trace }
 
 pub type Held { pub readonly trace: Trace, pub readonly due: Duration }
 

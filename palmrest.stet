@@ -8,7 +8,7 @@ part glass, terms
 
 must only panic explicitly
 
-import ./evidence { Scene, Trace, gets_points_from }
+import ./evidence { Scene, edge_points, gets_points_from }
 import ./handedness { Handedness }
 import ./held as holding { Held }
 import ./input
@@ -17,6 +17,7 @@ import ./stamp as stamps { Stamp, is_over }
 import ./teaching { palm_side }
 import ./terms/distances { is_clear_of, is_clear_of_pen, rests_beside }
 import ./toolbar as toolbars { Toolbar, is_inside, lies_between }
+import ./trace as tracing { Trace }
 import ./track as tracking { Track }
 
 pub type Point = input.Point
@@ -258,7 +259,7 @@ pub fn Sorter.lift(edit self, id: ContactId, time: Duration? = none) -> List<Eve
 fn Sorter.is_button_press(self, trace: Trace) -> Bool {
   claim result == (trace.is_finger_on(@toolbar) and not @has_palm_beside(trace))
 
-  trace.is_finger_on(@toolbar) and trace.edge_points(@scene().traces) == 0
+  trace.is_finger_on(@toolbar) and edge_points(trace, @scene().traces) == 0
 }
 
 // Takes a report of the time alone, as from a timer that's set for `next_due`. It releases the held

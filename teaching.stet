@@ -1,9 +1,10 @@
 // Finds the side of the pen that the writing hand rests on, which is what teaches a Handedness.
 
-import ./evidence { Trace, is_in_full_reach }
+import ./evidence { is_in_full_reach, is_palm_shaped }
 import ./handedness { Hand }
 import ./input { Point }
 import ./terms/distances { rests_beside }
+import ./trace as tracing { Trace }
 
 // A palm that's fewer millimeters than this to the side of the tip could be either hand's.
 const least_side_offset = 10.0
@@ -41,7 +42,7 @@ pub fn palm_side(traces: [Trace], tip: Point) -> Hand? {
   // The hand that steadies the tablet may look more like a palm than the one that writes.
   if may_have_hand_on(:left, traces, tip) and may_have_hand_on(:right, traces, tip) { return none }
 
-  palms = traces.filter(trace => trace.is_palm_shaped() and is_in_full_reach(trace.at, tip))
+  palms = traces.filter(trace => is_palm_shaped(trace) and is_in_full_reach(trace.at, tip))
   nearest = try palms.min_by(palm => tip.distance_to(palm.at))
   side_of_tip(nearest.at, tip)
 }

@@ -1,7 +1,7 @@
 // The life of one contact. A verdict changes only here, and only while it's provisional.
 
-import ./evidence { Trace }
 import ./stamp as stamps { Stamp }
+import ./trace as tracing { Trace }
 
 // Names the marks of one forwarded contact. Unlike a ContactId, a Sorter never uses one twice, so
 // taking back a stroke's marks can't erase those of an earlier one.

@@ -4,12 +4,10 @@ part of evidence
 
 // In any scene, a still, finger-sized contact fares as if it had landed at its full size.
 pub proof fn light_landing_costs_nothing(scene: Scene, light: Trace, full: Trace) {
-  require full.largest_size <= 22.0 and identical(full.first_size, some(full.largest_size))
-  require identical(full, Trace { ..light, first_size: full.first_size })
-  require light.farthest < 10.0
+  require full.largest_size <= 22.0 and full.is_full_landing_of(light) and light.farthest < 10.0
 
-  claim light.shape_points() == full.shape_points()
-  claim light.movement_points() == full.movement_points()
+  claim shape_points(light) == shape_points(full)
+  claim movement_points(light) == movement_points(full)
   claim scene.is_palm(light) == scene.is_palm(full)
 }
 
@@ -17,7 +15,7 @@ pub proof fn light_landing_costs_nothing(scene: Scene, light: Trace, full: Trace
 pub proof fn slip_gains_nothing(scene: Scene, slipped: Trace) {
   require slipped.farthest < 10.0
 
-  claim scene.is_palm(slipped) == scene.is_palm(Trace { ..slipped, farthest: 0.0 })
+  claim scene.is_palm(slipped) == scene.is_palm(slipped.as_if_unmoved())
 }
 
 // A still contact is given away by a plain palm, or by a pen that's writing.
