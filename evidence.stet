@@ -116,6 +116,8 @@ pub data Scene { traces: List<Trace>, tip: Tip?, lean: Lean, toolbar: Toolbar? }
 pub fn Scene.is_palm(self, trace: Trace) -> Bool {
   claim never panics
   claim terminates
+
+  // The two plain cases: a contact of 30 mm is a palm, and a finger in the clear isn't.
   claim if trace.largest_size >= 30.0 { result }
   claim if trace.largest_size <= 22.0
       and (is_clear_of_pen(trace, @tip) or is_inside(trace.at, @toolbar))
@@ -123,16 +125,20 @@ pub fn Scene.is_palm(self, trace: Trace) -> Bool {
     not result
   }
 
-  var nearby = edge_points(trace, @traces)
+  from_palms = edge_points(trace, @traces)
 
   // The hand that holds the pen taps the toolbar too, so the pen alone says nothing there.
-  if nearby == 0 and trace.is_finger_on(@toolbar) { return false }
-  if @tip is some(tip) { nearby += pen_points(trace, tip, @lean) }
+  pen_counts = from_palms > 0 or not trace.is_finger_on(@toolbar)
+  from_pen = if pen_counts and @tip is some(tip) { pen_points(trace, tip, @lean) } else { 0 }
 
   // The fingers of a gesture can look just like the side of a hand, so whatever the weights, it
   // takes a pen or a palm nearby to reject one.
-  if trace.is_finger_sized() and nearby == 0 { return false }
+  can_be_rejected = not trace.is_finger_sized() or from_palms + from_pen > 0
+  can_be_rejected and @adds_up_to_palm(trace, from_palms + from_pen)
+}
 
+// Whether the rest of the signs make a palm of a contact that has these points from what's nearby.
+fn Scene.adds_up_to_palm(self, trace: Trace, nearby: Int) -> Bool {
   points = nearby + shape_points(trace) + movement_points(trace) + cluster_points(trace, @traces)
   trace.largest_size >= palm_size or points >= palm_points
 }
