@@ -11,27 +11,42 @@ import ./toolbar as toolbars { Toolbar, is_inside }
 import ./trace as tracing { Trace }
 
 const palm_points = 100
-
-const fingertip_size = 15.0
 const palm_size = 30.0  // No finger or thumb is this large.
+
+// Two contacts have landed together if they're this close in time and place.
+const cluster_time = 150ms
+const cluster_distance = 35.0
+
+// The hand that holds the pen rests to the side of the tip or nearer the writer, and only a little
+// beyond it, even if it's hooked.
+const reach = 110.0
+const reach_beyond_tip = 40.0
+
+const size_ramp = Ramp { low: 15.0, high: palm_size }
+const growth_ramp = Ramp { low: 4.0, high: 12.0 }
+const movement_ramp = Ramp { low: 2.0, high: 10.0 }
+const palm_gap_ramp = Ramp { low: 25.0, high: 55.0 }
+const tip_distance_ramp = Ramp { low: reach, high: 160.0 }
+const toward_writer_ramp = Ramp { low: -80.0, high: -reach_beyond_tip }
+const rightward_ramp = Ramp { low: -20.0, high: 20.0 }
 
 type Percent = Int where 0 <= it <= 100
 
 // Rises evenly from 0 at `low` to 100 at `high`, and is flat outside them.
-fn ramp(value: F64, low: F64, high: F64) -> Percent {
-  if value <= low { return 0 }
-  if value >= high { return 100 }
-  ((value - low) / (high - low) * 100.0).to_int_clamped(0, 100)
+type Ramp { low: F64, high: F64 }
+
+fn Ramp.at(self, value: F64) -> Percent {
+  if value <= @low { return 0 }
+  if value >= @high { return 100 }
+  ((value - @low) / (@high - @low) * 100.0).to_int_clamped(0, 100)
 }
 
-expect [0.0, 10.0, 15.0, 20.0, F64.infinity()].map(x => ramp(x, 10.0, 20.0)) == [0, 0, 50, 100, 100]
-
-fn size_points(trace: Trace) -> Int { ramp(trace.largest_size, fingertip_size, palm_size) }
+fn size_points(trace: Trace) -> Int { size_ramp.at(trace.largest_size) }
 
 // A hand spreads as it settles. So does a finger that lands lightly, so growth only counts once a
 // contact is larger than that.
 fn growth_points(trace: Trace) -> Int {
-  if trace.is_finger_sized() { 0 } else { 60 * ramp(trace.growth(), 4.0, 12.0) / 100 }
+  if trace.is_finger_sized() { 0 } else { 60 * growth_ramp.at(trace.growth()) / 100 }
 }
 
 // A finger goes somewhere, and a resting hand only slips. The middle of a patch shifts as the patch
@@ -40,7 +55,7 @@ fn movement_points(trace: Trace) -> Int {
   if trace.has_stayed_put() {
     0
   } else {
-    -60 * ramp(trace.farthest - trace.growth(), 2.0, 10.0) / 100
+    -60 * movement_ramp.at(trace.farthest - trace.growth()) / 100
   }
 }
 
@@ -56,7 +71,7 @@ pub fn is_palm_shaped(trace: Trace) -> Bool {
 fn points_from_palm(trace: Trace, other: Trace) -> Int {
   if not is_palm_shaped(other) { return 0 }
   gap = trace.at.distance_to(other.at) - other.largest_size / 2.0
-  100 - ramp(gap, 25.0, 55.0)
+  100 - palm_gap_ramp.at(gap)
 }
 
 pub fn edge_points(trace: Trace, traces: [Trace]) -> Int {
@@ -74,7 +89,8 @@ pub fn edge_points(trace: Trace, traces: [Trace]) -> Int {
 }
 
 fn landed_together(trace: Trace, other: Trace) -> Bool {
-  (trace.landed - other.landed).abs() <= 150ms and trace.start.distance_to(other.start) <= 35.0
+  (trace.landed - other.landed).abs() <= cluster_time
+    and trace.start.distance_to(other.start) <= cluster_distance
 }
 
 // The side of a hand often lands as several patches at once. So do the fingers of a gesture, which
@@ -83,19 +99,14 @@ fn cluster_points(trace: Trace, traces: [Trace]) -> Int {
   20 * min(traces.count(other => trace.is_other_than(other) and landed_together(trace, other)), 2)
 }
 
-// The hand that holds the pen rests beside the tip or nearer the writer, and only a little beyond
-// it, even if it's hooked.
-const reach = 110.0
-const reach_beyond_tip = 40.0
-
 pub fn is_in_full_reach(at: Point, tip: Point) -> Bool {
   tip.distance_to(at) <= reach and at.y - tip.y >= -reach_beyond_tip
 }
 
-// How far a point is within that hand's reach, which fades outside those limits.
+// How far a point is within the pen hand's reach, which fades outside its full reach.
 fn within_reach(at: Point, tip: Point) -> Percent {
-  nearness = 100 - ramp(tip.distance_to(at), reach, 160.0)
-  nearness * ramp(at.y - tip.y, -80.0, -reach_beyond_tip) / 100
+  nearness = 100 - tip_distance_ramp.at(tip.distance_to(at))
+  nearness * toward_writer_ramp.at(at.y - tip.y) / 100
 }
 
 // With the hand unknown, a contact within reach is suspect beside a hovering pen, and a palm beside
@@ -104,7 +115,7 @@ fn within_reach(at: Point, tip: Point) -> Percent {
 fn pen_points(trace: Trace, tip: Tip, lean: Lean) -> Int {
   claim if is_under_pen_hand(trace, tip, lean) { result >= 100 }
 
-  rightward = 2 * ramp(trace.at.x - tip.at.x, -20.0, 20.0) - 100
+  rightward = 2 * rightward_ramp.at(trace.at.x - tip.at.x) - 100
   points = (if tip.is_down { 100 } else { 70 }) + 10 * lean * rightward / 100
   points * within_reach(trace.at, tip.at) / 100
 }

@@ -16,6 +16,11 @@ fn spread(from_size: F64, to_size: F64, slide: F64 = 0.0) -> Trace {
   trace
 }
 
+test "a ramp rises evenly, and is flat outside its ends" {
+  ramp = Ramp { low: 10.0, high: 20.0 }
+  expect [0.0, 10.0, 15.0, 20.0, F64.infinity()].map(x => ramp.at(x)) == [0, 0, 50, 100, 100]
+}
+
 fn for_size(size: F64) -> Int { size_points(spread(size, size)) }
 
 test for_size {
