@@ -4,7 +4,7 @@
 
 pub module
 
-part glass, terms
+part steps, glass, terms
 
 must only panic explicitly
 
@@ -108,46 +108,6 @@ pub fn Sorter.new(
     handedness: Handedness(hand),
     toolbar: none,
   }
-}
-
-// What a contact is taken to be as of the last report, or none if it isn't on the glass.
-pub fn Sorter.verdict(self, id: ContactId) -> Verdict? { @tracks.get(id)?.verdict }
-
-// The hand that's writing, or none while that's unclear.
-pub fn Sorter.hand(self) -> Hand? { @handedness.hand() }
-
-// The earliest time at which a held stroke is due, or none if nothing is held.
-pub fn Sorter.next_due(self) -> Duration? {
-  claim (result is none) == @holds_nothing()
-  claim every _, held in @held { result is some(due) and due <= held.due }
-  claim if result is some(due) {
-    any _, held in @held { held.due == due }
-  }
-
-  @held.map((_, held) => held.due).min()
-}
-
-// Says where the toolbar is, by any two opposite corners, in place of any earlier one. From the
-// next report, the pen alone gets no finger there rejected.
-pub fn Sorter.set_toolbar(edit self, corner: Point, opposite: Point) fails InvalidToolbar {
-  claim never panics
-  claim succeeds == [corner.x, corner.y, opposite.x, opposite.y].all(number => number.is_finite())
-  claim if fails { identical(self, old self) }
-  claim if succeeds {
-    every at: Point { @has_toolbar_at(at) == lies_between(at, corner, opposite) }
-  }
-
-  claim identical(self, Sorter { ..old self, toolbar: @toolbar })
-
-  if not (corner.is_finite() and opposite.is_finite()) { fail InvalidToolbar {} }
-  @toolbar = Toolbar(corner, opposite)
-}
-
-// Says that there's no toolbar, from the next report.
-pub fn Sorter.remove_toolbar(edit self) {
-  claim identical(self, Sorter { ..old self, toolbar: none })
-
-  @toolbar = none
 }
 
 // Takes a report of the pen. The first event is always that report. End each pen stroke with :hover
@@ -254,14 +214,6 @@ pub fn Sorter.lift(edit self, id: ContactId, time: Duration? = none) -> List<Eve
   events
 }
 
-// A finger on the toolbar isn't held, since the button would lag. But beside a palm it may well be
-// a knuckle.
-fn Sorter.is_button_press(self, trace: Trace) -> Bool {
-  claim result == (trace.is_finger_on(@toolbar) and not @has_palm_beside(trace))
-
-  trace.is_finger_on(@toolbar) and edge_points(trace, @scene().traces) == 0
-}
-
 // Takes a report of the time alone, as from a timer that's set for `next_due`. It releases the held
 // strokes that are due, and never cancels one. A time that's long past isn't a jump of the clock.
 pub fn Sorter.tick(edit self, time: Duration) -> List<Event> {
@@ -275,19 +227,6 @@ pub fn Sorter.tick(edit self, time: Duration) -> List<Event> {
   claim identical(@glass(), (old self).glass().after_time(:timer(time)))
 
   @pass_time(:timer(time))
-}
-
-fn Sorter.pass_time(edit self, stamp: Stamp) -> List<Event> {
-  claim every event in result { (old self).is_due_release(event, stamp) }
-  claim every stroke: StrokeId { @holds_until_due(old self, stroke, stamp) }
-  claim every id: ContactId { @has_aged(old self, id, stamp) }
-  claim @is_told_by(old self, result)
-  claim @has_only_waited(old self, stamp)
-  claim identical(@glass(), (old self).glass().after_time(stamp))
-
-  @pen_memory.forget_if_stale(stamp)
-  settle_all(edit @tracks, stamp, @grace)
-  @release_due(stamp)
 }
 
 // Releases every held stroke, and lifts every contact. Call it when reports stop coming, as when
@@ -316,273 +255,42 @@ pub fn Sorter.lift_all(edit self) -> List<Event> {
   events
 }
 
-fn Sorter.release_due(edit self, stamp: Stamp) -> List<Event> {
-  claim every event in result { (old self).is_due_release(event, stamp) }
-  claim every stroke: StrokeId { @holds_until_due(old self, stroke, stamp) }
-  claim @is_told_by(old self, result)
-  claim identical(self, Sorter { ..old self, held: @held })
-
-  grace = @grace
-  @end_held(:release, held => held.is_due(stamp, grace))
-}
-
-type Ending = release | cancellation
-
-table event_for(ending: Ending, stroke: StrokeId) -> Event {
-  :release      | _ => :released(stroke)
-  :cancellation | _ => :canceled(stroke)
-}
-
-// Ends the chosen held strokes, in the order of their lifts.
-fn Sorter.end_held(edit self, ending: Ending, is_chosen: pure fn(Held) -> Bool) -> List<Event> {
-  claim every event in result {
-    event is :released(stroke) | :canceled(stroke)
-      and event == event_for(ending, stroke)
-      and (old @held).has(stroke)
-      and not @held.has(stroke)
-  }
-
-  claim every stroke: StrokeId {
-    if (old @held).get(stroke) is some(held) and is_chosen(held) {
-      not @held.has(stroke)
-    } else {
-      identical(@held.get(stroke), (old @held).get(stroke))
-    }
-  }
-
-  claim @is_told_by(old self, result)
-  claim identical(self, Sorter { ..old self, held: @held })
-
-  var events = List<Event>()
-  for stroke, held in @held {
-    invariant every event in events {
-      event is :released(ended) | :canceled(ended)
-        and event == event_for(ending, ended)
-        and @held.has(ended)
-        and is_chosen(@held[ended])
-    }
-
-    invariant every other: StrokeId {
-      has_ended = @held.has(other) and not _rest.has(other) and is_chosen(@held[other])
-      phase_after(@phase(other), events, other) == if has_ended { :ended } else { @phase(other) }
-    }
-
-    if is_chosen(held) { events.push(event_for(ending, stroke)) }
-  }
-
-  if not events.is_empty() { @held.retain((_, held) => not is_chosen(held)) }
-  events
-}
-
-fn Sorter.learn(edit self, pen: Pen) {
-  claim every side: Hand { @has_learned(old self, pen, side) }
-  claim @is_within_a_stroke_of(old self)
-  claim if old @handedness.has_counted_stroke {
-    @handedness.lean == old @handedness.lean and @handedness.has_counted_stroke == (pen is :down(_))
-  }
-
-  claim identical(self, Sorter { ..old self, handedness: @handedness })
-  claim identical(@glass(), (old self).glass().taught(pen))
-
-  match pen {
-    :down(tip) => if palm_side(@scene().traces, tip) is some(side) { @handedness.see_palm(side) }
-    :hover(_) | :away => @handedness.end_stroke()
-  }
-}
-
-fn Sorter.land(edit self, time: Duration, contact: Contact) -> List<Event> {
-  require contact.is_valid() and not @tracks.has(contact.id)
-  claim @has_taken(old self, time, contact, result)
-  claim @has_measured(old self, contact) and identical(@pen_memory, old @pen_memory)
-  claim @gets_plain_cases_right(old self, contact) and @spares_clear_taps(old self, time)
-  claim @is_told_by(old self, result)
-  claim identical(@glass(), (old self).glass().after_landing(time, contact))
-
-  trace = Trace(time, contact)
-  var scene = @scene()
-  scene.traces.push(trace)
-  var events = @review(time, scene)
-  if scene.is_palm(trace) {
-    @tracks[contact.id] = Track.rejected(trace)
-  } else {
-    stroke = StrokeId(@stroke_count)
-    @stroke_count = Size.of(@stroke_count + 1) else out_of_stroke_ids()
-    @tracks[contact.id] = Track.forwarded(trace, stroke)
-    events.push(:began(stroke, contact))
-  }
-
-  prove every other in scene.traces { identical(@trace(other.id), some(other)) }
-  proof plain_cases_in(self, scene)
-  prove @spares_clear_fingers(old self)
-  events
-}
-
-// Using an id again would let one stroke's cancellation erase another's marks.
-fn out_of_stroke_ids() -> never { panic("a Sorter has begun 2^56 strokes") }
-
-fn Sorter.follow(edit self, time: Duration, contact: Contact) -> List<Event> {
-  require contact.is_valid() and @tracks.has(contact.id)
-  claim @has_taken(old self, time, contact, result)
-  claim @has_measured(old self, contact) and identical(@pen_memory, old @pen_memory)
-  claim @gets_plain_cases_right(old self, contact) and @spares_clear_taps(old self, time)
-  claim @is_told_by(old self, result)
-  claim identical(@glass(), (old self).glass().after_move(time, contact))
-
-  // The review comes before the move, so that a report that gives a palm away draws nothing.
-  @measure(contact)
-  scene = @scene()
-  var events = @review(time, scene)
-  proof plain_cases_in(self, scene)
-  prove @spares_clear_fingers(old self)
-  proof drawn_is_open(self, contact.id)
-  if @tracks[contact.id].verdict.stroke() is some(stroke) { events.push(:moved(stroke, contact)) }
-  events
-}
-
-fn Sorter.measure(edit self, contact: Contact) {
-  require contact.is_valid() and @tracks.has(contact.id)
-  claim @has_measured(old self, contact)
-  claim if contact.size >= 30.0 {
-    @trace(contact.id) is some(trace) and trace.largest_size >= 30.0
-  }
-
-  claim every id: ContactId {
-    @verdict(id) == (old self).verdict(id) and @landed(id) == (old self).landed(id)
-  }
-
-  claim every stroke: StrokeId { @phase(stroke) == (old self).phase(stroke) }
-  claim identical(self, Sorter { ..old self, tracks: @tracks })
-  claim identical(@glass(), (old self).glass().measured(contact))
-
-  @tracks[contact.id].trace.follow(contact)
-}
-
-// Releases the held strokes that are due. Then judges each held or provisional contact again, and
-// cancels the strokes of those that are palms.
-fn Sorter.review(edit self, time: Duration, scene: Scene) -> List<Event> {
-  claim every event in result { @is_due_ending(old self, event, time) }
-  claim @has_reviewed_held(old self, time) and @heeds_for_held(old self, time, scene)
-  claim every id: ContactId { identical(@trace(id), (old self).trace(id)) }
-  claim every id: ContactId {
-    @is_reviewed(old self, id, time) and @heeds(old self, id, scene)
-  }
-
-  claim identical(@glass(), (old self).glass().judged(time, scene))
-  claim every id: ContactId {
-    if @trace(id) is some(trace) and trace.largest_size >= 30.0 {
-      @verdict(id) is some(:palm | :finger(_))
-    }
-  }
-
-  claim @is_told_by(old self, result)
-  claim identical(self, Sorter { ..old self, tracks: @tracks, held: @held })
-
-  // Without this step, `stet add` runs out of search for the claim about large contacts.
-  prove every trace: Trace {
-    if trace.largest_size >= 30.0 { scene.is_palm(trace) }
-  }
-
-  var events = @review_held(time, scene)
-  canceled = @review_glass(time, scene)
-  proof phases_join(events, canceled)
-  events.append(canceled)
-  events
-}
-
-fn Sorter.review_held(edit self, time: Duration, scene: Scene) -> List<Event> {
-  claim every event in result { @is_due_ending(old self, event, time) }
-  claim @has_reviewed_held(old self, time) and @heeds_for_held(old self, time, scene)
-  claim @is_told_by(old self, result)
-  claim identical(self, Sorter { ..old self, held: @held })
-
-  released = @release_due(:tablet(time))
-  canceled = @end_held(:cancellation, held => scene.is_palm(held.trace))
-  released + canceled
-}
-
-fn Sorter.review_glass(edit self, time: Duration, scene: Scene) -> List<Event> {
-  claim every event in result { @is_due_cancellation(old self, event, time) }
-  claim every id: ContactId { identical(@trace(id), (old self).trace(id)) }
-  claim every id: ContactId {
-    @is_reviewed(old self, id, time) and @heeds(old self, id, scene)
-  }
-
-  claim identical(@glass(), (old self).glass().judged(time, scene))
-  claim @is_told_by(old self, result)
-  claim identical(self, Sorter { ..old self, tracks: @tracks })
-
-  judge_all(edit @tracks, time, @grace, scene)
-}
-
-// Ends the grace periods that are over. This and judge_all take just the tracks, so that nothing
-// that's held can affect them.
-fn settle_all(edit tracks: Tracks, stamp: Stamp, grace: Grace) {
-  claim every id: ContactId {
-    is_judged(tracks.get(id), (old tracks).get(id), stamp, grace, none)
-  }
-
-  claim every stroke: StrokeId { drawers_in(tracks, stroke) == drawers_in(old tracks, stroke) }
-  claim have_same_traces(tracks, old tracks)
-
-  for _, edit track in tracks {
-    invariant every id: ContactId {
-      if _rest.has(id) {
-        identical(tracks.get(id), (old tracks).get(id))
-      } else {
-        is_judged(tracks.get(id), (old tracks).get(id), stamp, grace, none)
-      }
-    }
-
-    track.settle(stamp, grace)
-  }
-}
-
-// Ends those too, and rejects each contact that's still provisional and is a palm.
-fn judge_all(edit tracks: Tracks, time: Duration, grace: Grace, scene: Scene) -> List<Event> {
+// Says where the toolbar is, by any two opposite corners, in place of any earlier one. From the
+// next report, the pen alone gets no finger there rejected.
+pub fn Sorter.set_toolbar(edit self, corner: Point, opposite: Point) fails InvalidToolbar {
   claim never panics
-  claim terminates
-  claim every id: ContactId {
-    is_judged(tracks.get(id), (old tracks).get(id), :tablet(time), grace, scene)
+  claim succeeds == [corner.x, corner.y, opposite.x, opposite.y].all(number => number.is_finite())
+  claim if fails { identical(self, old self) }
+  claim if succeeds {
+    every at: Point { @has_toolbar_at(at) == lies_between(at, corner, opposite) }
   }
 
-  claim every event in result { cancels_palm(old tracks, event, time, grace, scene) }
-  claim every stroke: StrokeId { cancels_if_dropped(tracks, old tracks, result, stroke) }
-  claim have_same_traces(tracks, old tracks)
+  claim identical(self, Sorter { ..old self, toolbar: @toolbar })
 
-  var events = List<Event>()
-  for _, edit track in tracks {
-    invariant every event in events { cancels_palm(old tracks, event, time, grace, scene) }
-    invariant every stroke: StrokeId { cancels_if_dropped(tracks, old tracks, events, stroke) }
-    invariant every id: ContactId {
-      if _rest.has(id) {
-        identical(tracks.get(id), (old tracks).get(id))
-      } else {
-        is_judged(tracks.get(id), (old tracks).get(id), :tablet(time), grace, scene)
-      }
-    }
-
-    track.settle(:tablet(time), grace)
-    if track.verdict is :provisional(_) and scene.is_palm(track.trace) {
-      if track.reject() is some(stroke) { events.push(:canceled(stroke)) }
-    }
-  }
-
-  events
+  if not (corner.is_finite() and opposite.is_finite()) { fail InvalidToolbar {} }
+  @toolbar = Toolbar(corner, opposite)
 }
 
-fn Sorter.scene(self) -> Scene {
-  claim identical(result, @glass().scene())
-  claim every trace in result.traces { identical(@trace(trace.id), some(trace)) }
-  claim every _, track in @tracks {
-    any trace in result.traces { identical(trace, track.trace) }
-  }
+// Says that there's no toolbar, from the next report.
+pub fn Sorter.remove_toolbar(edit self) {
+  claim identical(self, Sorter { ..old self, toolbar: none })
 
-  Scene {
-    traces: traces_of(@tracks),
-    tip: @pen_memory.tip(),
-    lean: @handedness.lean,
-    toolbar: @toolbar,
-  }
+  @toolbar = none
 }
 
-fn traces_of(tracks: Tracks) -> List<Trace> { tracks.map((_, track) => track.trace) }
+// The earliest time at which a held stroke is due, or none if nothing is held.
+pub fn Sorter.next_due(self) -> Duration? {
+  claim (result is none) == @holds_nothing()
+  claim every _, held in @held { result is some(due) and due <= held.due }
+  claim if result is some(due) {
+    any _, held in @held { held.due == due }
+  }
+
+  @held.map((_, held) => held.due).min()
+}
+
+// What a contact is taken to be as of the last report, or none if it isn't on the glass.
+pub fn Sorter.verdict(self, id: ContactId) -> Verdict? { @tracks.get(id)?.verdict }
+
+// The hand that's writing, or none while that's unclear.
+pub fn Sorter.hand(self) -> Hand? { @handedness.hand() }
