@@ -92,7 +92,7 @@ fn Glass.measured(take self, contact: Contact) -> Glass {
 
 internal fn Glass.after_time(take self, stamp: Stamp) -> Glass {
   @pen_memory.forget_if_stale(stamp)
-  settle_all(edit @tracks, stamp, @grace)
+  end_grace_periods(edit @tracks, stamp, @grace)
   self
 }
 
@@ -108,7 +108,7 @@ internal spec fn Glass.after_lifts(self, ids: [ContactId]) -> Glass {
 }
 
 fn Glass.judged(take self, time: Duration, scene: Scene) -> Glass {
-  _ = judge_all(edit @tracks, time, @grace, scene)
+  _ = reject_palms(edit @tracks, time, @grace, scene)
   self
 }
 

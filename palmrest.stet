@@ -140,7 +140,7 @@ pub fn Sorter.pen(edit self, time: Duration, pen: Pen) -> List<Event> {
   @learn(pen)
   prove (@handedness.lean - old @handedness.lean).abs() <= 1
   scene = @scene()
-  endings = @review(time, scene)
+  endings = @weigh_all(time, scene)
   proof plain_cases_in(self, scene)
   prove @is_told_by(old self, endings)
   prove every start: Phase, stroke: StrokeId { phase_after(start, [:pen(pen)], stroke) == start }

@@ -31,7 +31,7 @@ fn Sorter.land(edit self, time: Duration, contact: Contact) -> List<Event> {
   trace = Trace(time, contact)
   var scene = @scene()
   scene.traces.push(trace)
-  var events = @review(time, scene)
+  var events = @weigh_all(time, scene)
   if scene.is_palm(trace) {
     @tracks[contact.id] = Track.rejected(trace)
   } else {
@@ -58,10 +58,10 @@ fn Sorter.follow(edit self, time: Duration, contact: Contact) -> List<Event> {
   claim @is_told_by(old self, result)
   claim identical(@glass(), (old self).glass().after_move(time, contact))
 
-  // The review comes before the move, so that a report that gives a palm away draws nothing.
+  // The weighing comes before the move, so that a report that gives a palm away draws nothing.
   @measure(contact)
   scene = @scene()
-  var events = @review(time, scene)
+  var events = @weigh_all(time, scene)
   proof plain_cases_in(self, scene)
   prove @spares_clear_fingers(old self)
   proof drawn_is_open(self, contact.id)
@@ -104,7 +104,7 @@ fn Sorter.pass_time(edit self, stamp: Stamp) -> List<Event> {
   claim identical(@glass(), (old self).glass().after_time(stamp))
 
   @pen_memory.forget_if_stale(stamp)
-  settle_all(edit @tracks, stamp, @grace)
+  end_grace_periods(edit @tracks, stamp, @grace)
   @release_due(stamp)
 }
 
@@ -127,9 +127,9 @@ fn Sorter.scene(self) -> Scene {
 
 fn traces_of(tracks: Tracks) -> List<Trace> { tracks.map((_, track) => track.trace) }
 
-// Releases the held strokes that are due. Then judges each held or provisional contact again, and
+// Releases the held strokes that are due. Then weighs each held or provisional contact again, and
 // cancels the strokes of those that are palms.
-fn Sorter.review(edit self, time: Duration, scene: Scene) -> List<Event> {
+fn Sorter.weigh_all(edit self, time: Duration, scene: Scene) -> List<Event> {
   claim every event in result { @is_due_ending(old self, event, time) }
   claim @has_reviewed_held(old self, time) and @heeds_for_held(old self, time, scene)
   claim every id: ContactId { identical(@trace(id), (old self).trace(id)) }
@@ -152,30 +152,16 @@ fn Sorter.review(edit self, time: Duration, scene: Scene) -> List<Event> {
     if trace.largest_size >= 30.0 { scene.is_palm(trace) }
   }
 
-  var events = @review_held(time, scene)
-  canceled = @review_glass(time, scene)
+  var events = @release_or_cancel_held(time, scene)
+  canceled = reject_palms(edit @tracks, time, @grace, scene)
   proof phases_join(events, canceled)
   events.append(canceled)
   events
 }
 
-fn Sorter.review_glass(edit self, time: Duration, scene: Scene) -> List<Event> {
-  claim every event in result { @is_due_cancellation(old self, event, time) }
-  claim every id: ContactId { identical(@trace(id), (old self).trace(id)) }
-  claim every id: ContactId {
-    @is_reviewed(old self, id, time) and @heeds(old self, id, scene)
-  }
-
-  claim identical(@glass(), (old self).glass().judged(time, scene))
-  claim @is_told_by(old self, result)
-  claim identical(self, Sorter { ..old self, tracks: @tracks })
-
-  judge_all(edit @tracks, time, @grace, scene)
-}
-
-// Ends the grace periods that are over. This and judge_all take just the tracks, so that nothing
+// Ends the grace periods that are over. This and reject_palms take just the tracks, so that nothing
 // that's held can affect them.
-fn settle_all(edit tracks: Tracks, stamp: Stamp, grace: Grace) {
+fn end_grace_periods(edit tracks: Tracks, stamp: Stamp, grace: Grace) {
   claim every id: ContactId {
     is_judged(tracks.get(id), (old tracks).get(id), stamp, grace, none)
   }
@@ -192,12 +178,13 @@ fn settle_all(edit tracks: Tracks, stamp: Stamp, grace: Grace) {
       }
     }
 
-    track.settle(stamp, grace)
+    track.end_grace_if_over(stamp, grace)
   }
 }
 
-// Ends those too, and rejects each contact that's still provisional and is a palm.
-fn judge_all(edit tracks: Tracks, time: Duration, grace: Grace, scene: Scene) -> List<Event> {
+// Rejects each contact on the glass that's a palm, and cancels its stroke, unless its grace period
+// is over, in which case it ends that.
+fn reject_palms(edit tracks: Tracks, time: Duration, grace: Grace, scene: Scene) -> List<Event> {
   claim never panics
   claim terminates
   claim every id: ContactId {
@@ -220,7 +207,7 @@ fn judge_all(edit tracks: Tracks, time: Duration, grace: Grace, scene: Scene) ->
       }
     }
 
-    track.settle(:tablet(time), grace)
+    track.end_grace_if_over(:tablet(time), grace)
     if track.verdict is :provisional(_) and scene.is_palm(track.trace) {
       if track.reject() is some(stroke) { events.push(:canceled(stroke)) }
     }
@@ -231,7 +218,7 @@ fn judge_all(edit tracks: Tracks, time: Duration, grace: Grace, scene: Scene) ->
 
 // Ending held strokes.
 
-fn Sorter.review_held(edit self, time: Duration, scene: Scene) -> List<Event> {
+fn Sorter.release_or_cancel_held(edit self, time: Duration, scene: Scene) -> List<Event> {
   claim every event in result { @is_due_ending(old self, event, time) }
   claim @has_reviewed_held(old self, time) and @heeds_for_held(old self, time, scene)
   claim @is_told_by(old self, result)

@@ -33,7 +33,7 @@ pub fn Track.rejected(trace: Trace) -> Track { Track { trace, verdict: :palm } }
 
 // Ends the grace period if its time is up. That's recorded, so that a report that comes late can't
 // reopen it.
-pub fn Track.settle(edit self, stamp: Stamp, grace: Duration) {
+pub fn Track.end_grace_if_over(edit self, stamp: Stamp, grace: Duration) {
   if @verdict is :provisional(stroke) and @trace.is_past_grace(stamp, grace) {
     @verdict = :finger(stroke)
   }
