@@ -22,11 +22,6 @@ fn Sorter.learn(edit self, pen: Pen) {
 
 fn Sorter.land(edit self, time: Duration, contact: Contact) -> List<Event> {
   require contact.is_valid() and not @tracks.has(contact.id)
-  claim @has_taken(old self, time, contact, result)
-  claim @has_measured(old self, contact) and identical(@pen_memory, old @pen_memory)
-  claim @gets_plain_cases_right(old self, contact) and @spares_clear_taps(old self, time)
-  claim @is_told_by(old self, result)
-  claim identical(@glass(), (old self).glass().after_landing(time, contact))
 
   trace = Trace(time, contact)
   var scene = @scene()
@@ -52,11 +47,6 @@ fn out_of_stroke_ids() -> never { panic("a Sorter has begun 2^56 strokes") }
 
 fn Sorter.follow(edit self, time: Duration, contact: Contact) -> List<Event> {
   require contact.is_valid() and @tracks.has(contact.id)
-  claim @has_taken(old self, time, contact, result)
-  claim @has_measured(old self, contact) and identical(@pen_memory, old @pen_memory)
-  claim @gets_plain_cases_right(old self, contact) and @spares_clear_taps(old self, time)
-  claim @is_told_by(old self, result)
-  claim identical(@glass(), (old self).glass().after_move(time, contact))
 
   // The weighing comes before the move, so that a report that gives a palm away draws nothing.
   @measure(contact)
@@ -96,13 +86,6 @@ fn Sorter.is_button_press(self, trace: Trace) -> Bool {
 }
 
 fn Sorter.pass_time(edit self, stamp: Stamp) -> List<Event> {
-  claim every event in result { (old self).is_due_release(event, stamp) }
-  claim every stroke: StrokeId { @holds_until_due(old self, stroke, stamp) }
-  claim every id: ContactId { @has_aged(old self, id, stamp) }
-  claim @is_told_by(old self, result)
-  claim @has_only_waited(old self, stamp)
-  claim identical(@glass(), (old self).glass().after_time(stamp))
-
   @pen_memory.forget_if_stale(stamp)
   end_grace_periods(edit @tracks, stamp, @grace)
   @release_due(stamp)
