@@ -115,9 +115,8 @@ fn traces_of(tracks: Tracks) -> List<Trace> { tracks.map((_, track) => track.tra
 fn Sorter.weigh_all(edit self, time: Duration, scene: Scene) -> List<Event> {
   claim every event in result { @is_due_ending(old self, event, time) }
   claim @has_reviewed_held(old self, time) and @heeds_for_held(old self, time, scene)
-  claim every id: ContactId { identical(@trace(id), (old self).trace(id)) }
   claim every id: ContactId {
-    @is_reviewed(old self, id, time) and @heeds(old self, id, scene)
+    is_judged(@tracks.get(id), (old @tracks).get(id), :tablet(time), @grace, scene)
   }
 
   claim identical(@glass(), (old self).glass().judged(time, scene))

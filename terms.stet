@@ -49,7 +49,7 @@ internal spec fn Sorter.is_due_cancellation(
     before.verdict(id) == :provisional(stroke)
       and @verdict(id) == :palm
       and before.landed(id) is some(landed)
-      and time - landed < before.grace
+      and not is_over(before.grace, landed, :tablet(time))
   }
 }
 
@@ -120,7 +120,8 @@ spec fn Sorter.has_palm_beside(self, trace: Trace) -> Bool {
 internal spec fn Sorter.due_after_lift(self, id: ContactId, time: Duration?) -> Duration? {
   now = try time
   trace = try @trace(id)
-  is_in_grace = @verdict(id) is some(:provisional(_)) and (now - trace.landed).abs() < @grace
+  is_in_grace =
+    @verdict(id) is some(:provisional(_)) and not is_over(@grace, trace.landed, :tablet(now))
   if not is_in_grace or @hold == 0s or not (trace.farthest < 10.0) { return none }
   if trace.largest_size <= 22.0 and @has_toolbar_at(trace.at) and not @has_palm_beside(trace) {
     return none
@@ -158,19 +159,40 @@ internal spec fn Sorter.has_lifted(
     }
 }
 
-// What a touch or the pen may do to a contact that it doesn't land. Only a provisional verdict
-// changes, and it becomes a finger exactly when the grace period is over.
-internal spec fn Sorter.is_reviewed(self, before: Sorter, id: ContactId, time: Duration) -> Bool {
-  if @landed(id) != before.landed(id) { return false }
-  if before.verdict(id) is some(:provisional(stroke)) and before.landed(id) is some(landed) {
-    if (time - landed).abs() >= before.grace {
-      @verdict(id) == :finger(stroke)
-    } else {
-      @verdict(id) == :provisional(stroke) or @verdict(id) == :palm
-    }
-  } else {
-    @verdict(id) == before.verdict(id)
-  }
+// What a timed report does to a verdict, given whether it finds the contact to be a palm. Only a
+// provisional verdict changes, and it becomes a finger exactly when the grace period is over.
+spec fn verdict_after(track: Track, stamp: Stamp, grace: Duration, is_palm: Bool) -> Verdict {
+  :provisional(stroke) = track.verdict else return track.verdict
+  if is_over(grace, track.trace.landed, stamp) { return :finger(stroke) }
+  if is_palm { :palm } else { track.verdict }
+}
+
+// A contact has that verdict, and the same trace. Without a scene, nothing is found to be a palm.
+spec fn is_judged(
+  after: Track?,
+  before: Track?,
+  stamp: Stamp,
+  grace: Duration,
+  scene: Scene?,
+) -> Bool {
+  earlier = before else return after is none
+  track = after else return false
+  is_palm = scene is some(seen) and seen.is_palm(earlier.trace)
+  identical(track.trace, earlier.trace)
+    and track.verdict == verdict_after(earlier, stamp, grace, is_palm)
+}
+
+// A touch or the pen has left a contact with that verdict, whichever way the weighing went.
+internal spec fn Sorter.has_allowed_verdict(
+  self,
+  before: Sorter,
+  id: ContactId,
+  time: Duration,
+) -> Bool {
+  earlier = before.tracks.get(id) else return @verdict(id) is none
+  as_finger = verdict_after(earlier, :tablet(time), before.grace, is_palm: false)
+  as_palm = verdict_after(earlier, :tablet(time), before.grace, is_palm: true)
+  @landed(id) == before.landed(id) and (@verdict(id) == as_finger or @verdict(id) == as_palm)
 }
 
 // What a lift or a tick does to a contact that it doesn't lift. With a time it may end the grace
@@ -188,31 +210,7 @@ internal spec fn Sorter.has_only_waited(self, before: Sorter, stamp: Stamp?) -> 
     and (@presence() == :unseen or identical(@pen_memory, before.pen_memory))
 }
 
-// What becomes of a contact at this time, as it's weighed against a scene if there is one.
-spec fn is_judged(
-  after: Track?,
-  before: Track?,
-  stamp: Stamp,
-  grace: Duration,
-  scene: Scene?,
-) -> Bool {
-  earlier = before else return after is none
-  track = after else return false
-  if not identical(track.trace, earlier.trace) { return false }
-  :provisional(stroke) = earlier.verdict else return track.verdict == earlier.verdict
-  if is_over(grace, track.trace.landed, stamp) { return track.verdict == :finger(stroke) }
-  track.verdict
-    == if scene is some(seen) and seen.is_palm(earlier.trace) { :palm } else { earlier.verdict }
-}
-
-// A contact that's in its grace period is rejected exactly if the evidence is against it.
-spec fn Sorter.heeds(self, before: Sorter, id: ContactId, scene: Scene) -> Bool {
-  if before.tracks.get(id) is some(track) and track.verdict is :provisional(_) {
-    @verdict(id) is some(:finger(_)) or (@verdict(id) == :palm) == scene.is_palm(track.trace)
-  }
-}
-
-// So is a held one that isn't due.
+// A held stroke that isn't due is canceled exactly if the scene makes it a palm's.
 spec fn Sorter.heeds_for_held(self, before: Sorter, time: Duration, scene: Scene) -> Bool {
   every stroke: StrokeId {
     if before.held.get(stroke) is some(held) and not before.is_due(stroke, :tablet(time)) {
@@ -346,7 +344,7 @@ internal spec fn Sorter.has_taken(
       and (@verdict(contact.id) == :palm or @verdict(contact.id) == :provisional(fresh))
   })
     and (every id: ContactId {
-      (is_landing and id == contact.id) or @is_reviewed(before, id, time)
+      (is_landing and id == contact.id) or @has_allowed_verdict(before, id, time)
     })
     and every at, event in events {
       match event {
@@ -471,7 +469,7 @@ spec fn cancels_palm(
   event is :canceled(stroke) and any id: ContactId {
     tracks.get(id) is some(track)
       and track.verdict == :provisional(stroke)
-      and (time - track.trace.landed).abs() < grace
+      and not is_over(grace, track.trace.landed, :tablet(time))
       and scene.is_palm(track.trace)
   }
 }
