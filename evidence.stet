@@ -109,8 +109,8 @@ fn within_reach(at: Point, tip: Point) -> Percent {
   nearness * toward_writer_ramp.at(at.y - tip.y) / 100
 }
 
-// With the hand unknown, a contact within reach is suspect beside a hovering pen, and a palm beside
-// one that's writing. As the hand is learned, hovering becomes enough on its side, and the other
+// With the hand unknown, a contact within reach is suspect while the pen hovers, and a palm while
+// it writes. As the hand is learned, hovering becomes enough on its side, and the other
 // side is freed for the other hand's fingers.
 fn pen_points(trace: Trace, tip: Tip, lean: Lean) -> Int {
   claim if is_under_pen_hand(trace, tip, lean) { result >= 100 }

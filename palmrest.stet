@@ -116,9 +116,9 @@ pub fn Sorter.pen(edit self, time: Duration, pen: Pen) -> List<Event> {
   claim never panics
   claim terminates
   claim result.size > 0 and identical(result[0], :pen(pen))
-  claim every event in result[1..] { @is_due_ending(old self, event, time) }
+  claim every event in result[1..] { @is_allowed_ending(old self, event, time) }
   claim every id: ContactId { @has_allowed_verdict(old self, id, time) }
-  claim @has_reviewed_held(old self, time)
+  claim @holds_nothing_new_or_due(old self, time)
   claim @is_told_by(old self, result)
   claim @grace == old @grace and @hold == old @hold and @stroke_count == old @stroke_count
   claim @presence() == presence_after((old self).presence(), time, pen)

@@ -77,10 +77,10 @@ fn Sorter.measure(edit self, contact: Contact) {
   @tracks[contact.id].trace.follow(contact)
 }
 
-// A finger on the toolbar isn't held, since the button would lag. But beside a palm it may well be
-// a knuckle.
+// A finger on the toolbar isn't held, since the button would lag. But near a palm it may well be a
+// knuckle.
 fn Sorter.is_button_press(self, trace: Trace) -> Bool {
-  claim result == (trace.is_finger_on(@toolbar) and not @has_palm_beside(trace))
+  claim result == (trace.is_finger_on(@toolbar) and not @has_palm_giving_points_to(trace))
 
   trace.is_finger_on(@toolbar) and edge_points(trace, @scene().traces) == 0
 }
@@ -113,8 +113,8 @@ fn traces_of(tracks: Tracks) -> List<Trace> { tracks.map((_, track) => track.tra
 // Releases the held strokes that are due. Then weighs each held or provisional contact again, and
 // cancels the strokes of those that are palms.
 fn Sorter.weigh_all(edit self, time: Duration, scene: Scene) -> List<Event> {
-  claim every event in result { @is_due_ending(old self, event, time) }
-  claim @has_reviewed_held(old self, time) and @heeds_for_held(old self, time, scene)
+  claim every event in result { @is_allowed_ending(old self, event, time) }
+  claim @holds_nothing_new_or_due(old self, time) and @has_weighed_held(old self, time, scene)
   claim every id: ContactId {
     is_judged(@tracks.get(id), (old @tracks).get(id), :tablet(time), @grace, scene)
   }
@@ -201,8 +201,8 @@ fn reject_palms(edit tracks: Tracks, time: Duration, grace: Grace, scene: Scene)
 // Ending held strokes.
 
 fn Sorter.release_or_cancel_held(edit self, time: Duration, scene: Scene) -> List<Event> {
-  claim every event in result { @is_due_ending(old self, event, time) }
-  claim @has_reviewed_held(old self, time) and @heeds_for_held(old self, time, scene)
+  claim every event in result { @is_allowed_ending(old self, event, time) }
+  claim @holds_nothing_new_or_due(old self, time) and @has_weighed_held(old self, time, scene)
   claim @is_told_by(old self, result)
   claim identical(self, Sorter { ..old self, held: @held })
 

@@ -39,7 +39,7 @@ internal spec fn Sorter.has_measured(self, before: Sorter, contact: Contact) -> 
 
 // Whether an event cancels a stroke that's still in its grace period, and whose contact has just
 // been rejected.
-internal spec fn Sorter.is_due_cancellation(
+internal spec fn Sorter.cancels_in_grace(
   self,
   before: Sorter,
   event: Event,
@@ -80,9 +80,14 @@ internal spec fn Sorter.is_due_release(self, event: Event, stamp: Stamp) -> Bool
 }
 
 // How a report may end a stroke. A held one is released if it's due, and only canceled if it isn't.
-internal spec fn Sorter.is_due_ending(self, before: Sorter, event: Event, time: Duration) -> Bool {
+internal spec fn Sorter.is_allowed_ending(
+  self,
+  before: Sorter,
+  event: Event,
+  time: Duration,
+) -> Bool {
   before.is_due_release(event, :tablet(time))
-    or @is_due_cancellation(before, event, time)
+    or @cancels_in_grace(before, event, time)
     or event is :canceled(stroke)
       and before.held.has(stroke)
       and not before.is_due(stroke, :tablet(time))
@@ -104,7 +109,7 @@ internal spec fn Sorter.holds_until_due(
 }
 
 // Whatever is held was held before, and wasn't due.
-internal spec fn Sorter.has_reviewed_held(self, before: Sorter, time: Duration) -> Bool {
+internal spec fn Sorter.holds_nothing_new_or_due(self, before: Sorter, time: Duration) -> Bool {
   every stroke: StrokeId {
     not @held.has(stroke) or @holds_until_due(before, stroke, :tablet(time))
   }
@@ -112,7 +117,7 @@ internal spec fn Sorter.has_reviewed_held(self, before: Sorter, time: Duration) 
 
 internal spec fn stamp_of_lift(time: Duration?) -> Stamp? { :tablet(try time) }
 
-spec fn Sorter.has_palm_beside(self, trace: Trace) -> Bool {
+spec fn Sorter.has_palm_giving_points_to(self, trace: Trace) -> Bool {
   any id: ContactId { @trace(id) is some(other) and gets_points_from(trace, other) }
 }
 
@@ -123,7 +128,9 @@ internal spec fn Sorter.due_after_lift(self, id: ContactId, time: Duration?) -> 
   is_in_grace =
     @verdict(id) is some(:provisional(_)) and not is_over(@grace, trace.landed, :tablet(now))
   if not is_in_grace or @hold == 0s or not (trace.farthest < 10.0) { return none }
-  if trace.largest_size <= 22.0 and @has_toolbar_at(trace.at) and not @has_palm_beside(trace) {
+  if trace.largest_size <= 22.0
+      and @has_toolbar_at(trace.at)
+      and not @has_palm_giving_points_to(trace) {
     return none
   }
 
@@ -211,7 +218,7 @@ internal spec fn Sorter.has_only_waited(self, before: Sorter, stamp: Stamp?) -> 
 }
 
 // A held stroke that isn't due is canceled exactly if the scene makes it a palm's.
-spec fn Sorter.heeds_for_held(self, before: Sorter, time: Duration, scene: Scene) -> Bool {
+spec fn Sorter.has_weighed_held(self, before: Sorter, time: Duration, scene: Scene) -> Bool {
   every stroke: StrokeId {
     if before.held.get(stroke) is some(held) and not before.is_due(stroke, :tablet(time)) {
       @held.has(stroke) != scene.is_palm(held.trace)
@@ -291,13 +298,13 @@ internal proof fn keeps_fingers(
   events: [Event],
 ) {
   require before.has_only_fingers() and contact.size <= 22.0 and after.presence() == :unseen
-  require after.has_measured(before, contact) and after.has_reviewed_held(before, time)
+  require after.has_measured(before, contact) and after.holds_nothing_new_or_due(before, time)
   require after.spares_clear_fingers(before) and after.spares_clear_taps(before, time)
 
   claim after.has_only_fingers()
   claim if before.holds_nothing() { after.holds_nothing() }
   claim every event in events {
-    if after.is_due_ending(before, event, time) {
+    if after.is_allowed_ending(before, event, time) {
       event is :released(_) and not before.holds_nothing()
     }
   }
@@ -337,7 +344,7 @@ internal spec fn Sorter.has_taken(
   fresh = StrokeId(before.stroke_count)
   if @grace != before.grace or @stroke_count < before.stroke_count { return false }
   if not identical(@handedness, before.handedness) { return false }
-  if @hold != before.hold or not @has_reviewed_held(before, time) { return false }
+  if @hold != before.hold or not @holds_nothing_new_or_due(before, time) { return false }
 
   (if is_landing {
     @landed(contact.id) == time
@@ -350,7 +357,7 @@ internal spec fn Sorter.has_taken(
       match event {
         :began(stroke, source) | :moved(stroke, source) =>
           at == events.size - 1 and identical(source, contact) and @stroke_of(contact.id) == stroke
-        else => @is_due_ending(before, event, time)
+        else => @is_allowed_ending(before, event, time)
       }
     }
 }
@@ -368,7 +375,7 @@ internal spec fn Sorter.may_have_palm_on(self, side: Hand, tip: Point) -> Bool {
 }
 
 // Whether a plain palm rests on that side of the tip, with nothing but fingers anywhere else.
-internal spec fn Sorter.has_clear_palm_on(self, side: Hand, tip: Point) -> Bool {
+internal spec fn Sorter.has_plain_palm_only_on(self, side: Hand, tip: Point) -> Bool {
   (any id: ContactId {
     @trace(id) is some(trace) and trace.largest_size >= 30.0 and rests_beside(trace.at, tip, side)
   })
@@ -383,7 +390,7 @@ internal spec fn Sorter.has_both_hands_beside(self, tip: Point) -> Bool {
   @may_have_palm_on(:left, tip) and @may_have_palm_on(:right, tip)
 }
 
-// The belief only moves toward a side where a palm may be, and it does move toward a clear one,
+// The belief only moves toward a side where a palm may be, and it does move toward a plain one,
 // once in each stroke. With a hand on each side it stays, and the stroke can still count later.
 internal spec fn Sorter.has_learned(self, before: Sorter, pen: Pen, side: Hand) -> Bool {
   :down(tip) = pen
@@ -394,7 +401,7 @@ internal spec fn Sorter.has_learned(self, before: Sorter, pen: Pen, side: Hand) 
   }
 
   (if @belief_in(side) > before.belief_in(side) { before.may_have_palm_on(side, tip) })
-    and if before.has_clear_palm_on(side, tip) and not before.handedness.has_counted_stroke {
+    and if before.has_plain_palm_only_on(side, tip) and not before.handedness.has_counted_stroke {
       @belief_in(side) == min(before.belief_in(side) + 1, 5)
     }
 }
@@ -419,7 +426,7 @@ internal spec fn learn_alike(one: Glass, other: Glass) -> Bool {
   identical(one.handedness, other.handedness) and have_same_traces(one.tracks, other.tracks)
 }
 
-// The glass is clear, and the pen's next stroke will count.
+// Nothing is on the glass, and the pen's next stroke will count.
 internal spec fn Sorter.is_between_strokes(self) -> Bool {
   @tracks.is_empty() and not @handedness.has_counted_stroke
 }
