@@ -4,7 +4,12 @@
 
 pub module
 
-part steps, glass, terms
+// The private steps of the calls below, and the copy of them that the proofs compare with.
+part steps, glass
+
+// The terms that the claims are written in, by subject. None of these is compiled.
+part terms/contacts, terms/strokes, terms/holds, terms/fingers, terms/hands, terms/calls
+part terms/learning_alike
 
 must only panic explicitly
 
