@@ -158,22 +158,17 @@ pub fn Sorter.touch(edit self, time: Duration, contact: Contact) -> List<Event>
     fails InvalidContact {
   claim never panics except [out_of_stroke_ids]
   claim terminates
+
+  // Only a report with a bad number is refused, and that changes nothing.
   claim succeeds == is_well_formed(contact)
   claim if fails { identical(self, old self) }
+
+  // Any other is forwarded unless it's a palm's, and has the contacts weighed again.
   claim if succeeds {
-    @presence() == presence_at((old self).presence(), :tablet(time))
+    @has_taken(old self, time, contact, result) and @has_aged_pen(old self, :tablet(time))
   }
 
-  claim @presence() == :unseen or identical(@pen_memory, old @pen_memory)
-  claim if succeeds { @has_measured(old self, contact) }
-  claim if succeeds {
-    @gets_plain_cases_right(old self, contact) and @spares_clear_taps(old self, time)
-  }
-
-  claim if succeeds {
-    @has_taken(old self, time, contact, result) and @is_told_by(old self, result)
-  }
-
+  // For the laws' proofs.
   claim identical(@glass(), (old self).glass().after_touch(time, contact))
 
   if not contact.is_valid() { fail InvalidContact { id: contact.id } }
@@ -224,11 +219,9 @@ pub fn Sorter.lift(edit self, id: ContactId, time: Duration? = none) -> List<Eve
 pub fn Sorter.tick(edit self, time: Duration) -> List<Event> {
   claim never panics
   claim terminates
-  claim every event in result { (old self).is_due_release(event, :timer(time)) }
-  claim every stroke: StrokeId { @holds_until_due(old self, stroke, :timer(time)) }
-  claim every id: ContactId { @has_aged(old self, id, :timer(time)) }
-  claim @is_told_by(old self, result)
-  claim @has_only_waited(old self, :timer(time))
+  claim @has_passed_time(old self, :timer(time), result)
+
+  // For the laws' proofs.
   claim identical(@glass(), (old self).glass().after_time(:timer(time)))
 
   @pass_time(:timer(time))

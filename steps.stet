@@ -22,6 +22,8 @@ fn Sorter.learn(edit self, pen: Pen) {
 
 fn Sorter.land(edit self, time: Duration, contact: Contact) -> List<Event> {
   require contact.is_valid() and not @tracks.has(contact.id)
+  claim @has_taken(old self, time, contact, result) and identical(@pen_memory, old @pen_memory)
+  claim identical(@glass(), (old self).glass().after_landing(time, contact))
 
   trace = Trace(time, contact)
   var scene = @scene()
@@ -47,6 +49,8 @@ fn out_of_stroke_ids() -> never { panic("a Sorter has begun 2^56 strokes") }
 
 fn Sorter.follow(edit self, time: Duration, contact: Contact) -> List<Event> {
   require contact.is_valid() and @tracks.has(contact.id)
+  claim @has_taken(old self, time, contact, result) and identical(@pen_memory, old @pen_memory)
+  claim identical(@glass(), (old self).glass().after_move(time, contact))
 
   // The weighing comes before the move, so that a report that gives a palm away draws nothing.
   @measure(contact)
@@ -86,6 +90,9 @@ fn Sorter.is_button_press(self, trace: Trace) -> Bool {
 }
 
 fn Sorter.pass_time(edit self, stamp: Stamp) -> List<Event> {
+  claim @has_passed_time(old self, stamp, result)
+  claim identical(@glass(), (old self).glass().after_time(stamp))
+
   @pen_memory.forget_if_stale(stamp)
   end_grace_periods(edit @tracks, stamp, @grace)
   @release_due(stamp)

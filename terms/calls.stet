@@ -4,6 +4,12 @@ part of palmrest
 
 internal spec fn Sorter.presence(self) -> Presence { @pen_memory.presence() }
 
+// The pen is forgotten if it's stale, and is otherwise remembered as it was.
+internal spec fn Sorter.has_aged_pen(self, before: Sorter, stamp: Stamp) -> Bool {
+  @presence() == presence_at(before.presence(), stamp)
+    and (@presence() == :unseen or identical(@pen_memory, before.pen_memory))
+}
+
 // How a report may end a stroke. A held one is released if it's due, and only canceled if it isn't.
 internal spec fn Sorter.is_allowed_ending(
   self,
@@ -19,8 +25,24 @@ internal spec fn Sorter.is_allowed_ending(
       and not @held.has(stroke)
 }
 
-// What the report of a contact does, whatever the evidence says.
+// What the report of a contact does to the contacts and the strokes, whether it lands or moves.
 internal spec fn Sorter.has_taken(
+  self,
+  before: Sorter,
+  time: Duration,
+  contact: Contact,
+  events: [Event],
+) -> Bool {
+  @has_tracked(before, time, contact, events)
+    and @has_measured(before, contact)
+    and @gets_plain_cases_right(before, contact)
+    and @spares_clear_taps(before, time)
+    and @is_told_by(before, events)
+}
+
+// The part of that which doesn't depend on the evidence. The report is forwarded, last of all,
+// unless its contact is rejected, and any other event is an allowed ending.
+internal spec fn Sorter.has_tracked(
   self,
   before: Sorter,
   time: Duration,
@@ -89,6 +111,20 @@ internal spec fn Sorter.has_lifted(
 internal spec fn Sorter.has_only_waited(self, before: Sorter, stamp: Stamp?) -> Bool {
   now = stamp else return identical(self, Sorter { ..before, tracks: @tracks, held: @held })
   identical(self, Sorter { ..before, tracks: @tracks, held: @held, pen_memory: @pen_memory })
-    and @presence() == presence_at(before.presence(), now)
-    and (@presence() == :unseen or identical(@pen_memory, before.pen_memory))
+    and @has_aged_pen(before, now)
+}
+
+// What time does as it passes. It releases the held strokes that are due, ends the grace periods
+// that are over and has a stale pen forgotten, but rejects nothing.
+internal spec fn Sorter.has_passed_time(
+  self,
+  before: Sorter,
+  stamp: Stamp,
+  events: [Event],
+) -> Bool {
+  (every event in events { before.is_due_release(event, stamp) })
+    and (every stroke: StrokeId { @holds_until_due(before, stroke, stamp) })
+    and (every id: ContactId { @has_aged(before, id, stamp) })
+    and @is_told_by(before, events)
+    and @has_only_waited(before, stamp)
 }
