@@ -7,7 +7,8 @@ pub module
 // The private steps of the calls below, and the copy of them that the proofs compare with.
 part steps, glass
 
-// The terms that the claims are written in, by subject. None of these is compiled.
+// The terms that the claims are written in, by subject. None of these is compiled. Each call's
+// promises to its caller come first, and the claims that only serve proved.stet's laws come last.
 part terms/contacts, terms/strokes, terms/holds, terms/fingers, terms/hands, terms/calls
 part terms/learning_alike
 
@@ -120,30 +121,26 @@ pub fn Sorter.new(
 pub fn Sorter.pen(edit self, time: Duration, pen: Pen) -> List<Event> {
   claim never panics
   claim terminates
+
+  // The report comes back first, and any other event ends a stroke that may end now.
   claim result.size > 0 and identical(result[0], :pen(pen))
   claim every event in result[1..] { @is_allowed_ending(old self, event, time) }
+  claim @is_told_by(old self, result) and @holds_nothing_new_or_due(old self, time)
+
+  // A contact is only rejected in its grace period, and never if it's a finger in the clear.
   claim every id: ContactId { @has_allowed_verdict(old self, id, time) }
-  claim @holds_nothing_new_or_due(old self, time)
-  claim @is_told_by(old self, result)
-  claim @grace == old @grace and @hold == old @hold and @stroke_count == old @stroke_count
-  claim @presence() == presence_after((old self).presence(), time, pen)
-  claim if @pen_memory.is_down() { pen is :down(_) }
   claim @spares_clear_fingers(old self) and @spares_clear_taps(old self, time)
 
-  // One pen stroke moves the belief about the hand by a step at most.
-  claim (@handedness.lean - old @handedness.lean).abs() <= 1
-  claim if @handedness.lean != old @handedness.lean {
-    @handedness.has_counted_stroke and not old @handedness.has_counted_stroke
-  }
+  // The pen is remembered, and may teach the hand.
+  claim @has_seen_pen(old self, time, pen) and @has_learned(old self, pen)
 
-  claim if pen is :down(_) and old @handedness.has_counted_stroke { @handedness.has_counted_stroke }
-  claim every side: Hand { @has_learned(old self, pen, side) }
+  // For the laws' proofs.
+  claim @grace == old @grace and @hold == old @hold and @stroke_count == old @stroke_count
   claim every id: ContactId { identical(@trace(id), (old self).trace(id)) }
   claim identical(@glass(), (old self).glass().after_pen(time, pen))
 
   @pen_memory.see(time, pen)
   @learn(pen)
-  prove (@handedness.lean - old @handedness.lean).abs() <= 1
   scene = @scene()
   endings = @weigh_all(time, scene)
   proof plain_cases_in(self, scene)
@@ -183,19 +180,23 @@ pub fn Sorter.touch(edit self, time: Duration, contact: Contact) -> List<Event>
 pub fn Sorter.lift(edit self, id: ContactId, time: Duration? = none) -> List<Event> {
   claim never panics
   claim terminates
+
+  // The contact is gone, and its stroke is held or released. With no time, that's all that happens.
+  claim @verdict(id) is none
+  claim @has_lifted(old self, id, time, result)
+  claim @is_told_by(old self, result)
+  claim if time is none { identical(@held, old @held) }
   claim if time is none {
     result == if (old self).stroke_of(id) is some(stroke) { [:released(stroke)] } else { [] }
   }
 
-  claim if time is none { identical(@held, old @held) }
-  claim @has_lifted(old self, id, time, result)
-  claim @verdict(id) is none
+  // For the other contacts and the pen, only time passes.
+  claim @has_only_waited(old self, stamp_of_lift(time))
   claim every other: ContactId {
     other == id or @has_aged(old self, other, stamp_of_lift(time))
   }
 
-  claim @is_told_by(old self, result)
-  claim @has_only_waited(old self, stamp_of_lift(time))
+  // For the laws' proofs.
   claim identical(@glass(), (old self).glass().after_lift(id, time))
 
   var events = if time is some(now) { @pass_time(:tablet(now)) } else { List<Event>() }
@@ -232,10 +233,14 @@ pub fn Sorter.tick(edit self, time: Duration) -> List<Event> {
 pub fn Sorter.lift_all(edit self) -> List<Event> {
   claim never panics
   claim terminates
+
+  // Every stroke is released, and the pen and the hand are left alone.
   claim @tracks.is_empty() and @held.is_empty()
   claim every event in result { event is :released(_) }
   claim @is_told_by(old self, result)
   claim identical(self, Sorter { ..old self, tracks: @tracks, held: @held })
+
+  // For the laws' proofs.
   claim identical(@glass(), (old self).glass().after_lifts((old @tracks).keys()))
 
   var events = @end_held(:release, _ => true)

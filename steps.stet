@@ -5,12 +5,7 @@ part of palmrest
 // What each kind of report does.
 
 fn Sorter.learn(edit self, pen: Pen) {
-  claim every side: Hand { @has_learned(old self, pen, side) }
-  claim @is_within_a_stroke_of(old self)
-  claim if old @handedness.has_counted_stroke {
-    @handedness.lean == old @handedness.lean and @handedness.has_counted_stroke == (pen is :down(_))
-  }
-
+  claim @has_learned(old self, pen)
   claim identical(self, Sorter { ..old self, handedness: @handedness })
   claim identical(@glass(), (old self).glass().taught(pen))
 

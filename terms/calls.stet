@@ -4,6 +4,12 @@ part of palmrest
 
 internal spec fn Sorter.presence(self) -> Presence { @pen_memory.presence() }
 
+// The pen is about for as long as this report of it says, and is down only if it says so.
+internal spec fn Sorter.has_seen_pen(self, before: Sorter, time: Duration, pen: Pen) -> Bool {
+  @presence() == presence_after(before.presence(), time, pen)
+    and if @pen_memory.is_down() { pen is :down(_) }
+}
+
 // The pen is forgotten if it's stale, and is otherwise remembered as it was.
 internal spec fn Sorter.has_aged_pen(self, before: Sorter, stamp: Stamp) -> Bool {
   @presence() == presence_at(before.presence(), stamp)

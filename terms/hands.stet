@@ -41,18 +41,21 @@ internal spec fn Sorter.is_within_a_stroke_of(self, before: Sorter) -> Bool {
   change == 0 or (change == 1 and @handedness.has_counted_stroke)
 }
 
-// The belief only moves toward a side where a palm may be, and it does move toward a plain one,
-// once in each stroke. With a hand on each side it stays, and the stroke can still count later.
-internal spec fn Sorter.has_learned(self, before: Sorter, pen: Pen, side: Hand) -> Bool {
+// What a pen report does to the belief. Raising the pen ends its stroke, and a stroke moves the
+// belief by one step at most. That's only toward a side where a palm may be, and always toward a
+// plain one. With a hand on each side the belief stays, and the stroke can still count later.
+internal spec fn Sorter.has_learned(self, before: Sorter, pen: Pen) -> Bool {
   :down(tip) = pen
-    else return @belief_in(side) == before.belief_in(side) and not @handedness.has_counted_stroke
+    else return @handedness.lean == before.handedness.lean and not @handedness.has_counted_stroke
 
-  if before.has_both_hands_beside(tip) and not identical(@handedness, before.handedness) {
-    return false
+  if before.handedness.has_counted_stroke or before.has_both_hands_beside(tip) {
+    return identical(@handedness, before.handedness)
   }
 
-  (if @belief_in(side) > before.belief_in(side) { before.may_have_palm_on(side, tip) })
-    and if before.has_plain_palm_only_on(side, tip) and not before.handedness.has_counted_stroke {
-      @belief_in(side) == min(before.belief_in(side) + 1, 5)
-    }
+  @is_within_a_stroke_of(before) and every side: Hand {
+    (if @belief_in(side) > before.belief_in(side) { before.may_have_palm_on(side, tip) })
+      and if before.has_plain_palm_only_on(side, tip) {
+        @belief_in(side) == min(before.belief_in(side) + 1, 5)
+      }
+  }
 }
