@@ -33,6 +33,7 @@ import ./palmrest {
   touches_agree,
 }
 import ./pen_memory { Presence, is_pen_about, presence_after, presence_at }
+import ./stamp as stamps { Stamp, is_over }
 import ./terms/distances { rests_beside }
 import ./toolbar { lies_between }
 
@@ -46,12 +47,13 @@ pub type Report =
   | set_toolbar(Point, Point)
   | remove_toolbar
 
-// When a report is stamped, unless it has no time or is refused.
-spec fn time_of(report: Report) -> Duration? {
+// How a report is stamped, unless it has no time or is refused.
+spec fn stamp_of(report: Report) -> Stamp? {
   match report {
-    :touch(time, contact) => if is_well_formed(contact) { time } else { none }
-    :pen(time, _) | :tick(time) => time
-    :lift(_, time) => time
+    :touch(time, contact) => if is_well_formed(contact) { :tablet(time) } else { none }
+    :pen(time, _) => :tablet(time)
+    :lift(_, time) => :tablet(try time)
+    :tick(time) => :timer(time)
     :lift_all | :set_toolbar(_, _) | :remove_toolbar => none
   }
 }
@@ -80,12 +82,9 @@ fn play(edit sorter: Sorter, report: Report) -> List<Event> {
 spec fn presence_in(reports: [Report]) -> Presence {
   last = reports.last() else return :unseen
   before = presence_in(reports[..reports.size - 1])
-  time = time_of(last) else return before
-  match last {
-    :pen(_, pen) => presence_after(before, time, pen)
-    :tick(_) => presence_at(before, :timer(time))
-    else => presence_at(before, :tablet(time))
-  }
+  if last is :pen(time, pen) { return presence_after(before, time, pen) }
+  stamp = stamp_of(last) else return before
+  presence_at(before, stamp)
 }
 
 // A Sorter that has been through any session, and has nothing on its glass or held.

@@ -50,7 +50,7 @@ pub fn play_without_holding(edit sorter: Sorter, report: Report) -> List<Event> 
 }
 
 spec fn stops_at_or_after(reports: [Report], due: Duration) -> Bool {
-  reports.last() is some(last) and time_of(last) is some(time) and time >= due
+  reports.last() is some(last) and stamp_of(last) is some(stamp) and stamp.time() >= due
 }
 
 spec fn is_ended_or_due_at(sorter: Sorter, stroke: StrokeId, due: Duration) -> Bool {
@@ -64,7 +64,7 @@ fn play_after_lift(edit sorter: Sorter, report: Report, stroke: StrokeId) -> Lis
   claim sorter.phase(stroke) == :ended
     or ((old sorter).phase(stroke) == :held and sorter.phase(stroke) == :held)
   claim if sorter.due(stroke) is some(due) {
-    (old sorter).due(stroke) == due and if time_of(report) is some(time) { time < due }
+    (old sorter).due(stroke) == due and if stamp_of(report) is some(stamp) { stamp.time() < due }
   }
 
   prove every id: ContactId { sorter.stroke_of(id) != stroke }

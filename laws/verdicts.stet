@@ -85,9 +85,9 @@ fn lifts(report: Report, id: ContactId) -> Bool {
   report is :lift_all or report is :lift(lifted, _) and lifted == id
 }
 
-// Whether a report is stamped a whole grace period or more after a landing.
+// Whether a report ends the grace period of a landing, by its time or as a jump of the clock.
 spec fn is_past_grace(report: Report, landed: Duration, grace: Duration) -> Bool {
-  time_of(report) is some(time) and time - landed >= grace
+  stamp_of(report) is some(stamp) and is_over(grace, landed, stamp)
 }
 
 // If the stroke can still be taken back, this is when its contact landed.
