@@ -122,21 +122,24 @@ spec fn draws(events: [Event], stroke: StrokeId, touches: [(Duration, Contact)])
   }
 }
 
+// Whether the last event forwards this contact, unchanged.
+spec fn forwards(events: [Event], contact: Contact) -> Bool {
+  events.last() is some(:began(_, sent) | :moved(_, sent)) and identical(sent, contact)
+}
+
+// A gesture's report is forwarded if it's a touch, and otherwise only holds or releases strokes.
 spec fn is_passed_on(report: Report, events: [Event]) -> Bool {
   if report is :touch(_, contact) {
-    events.last() is some(:began(_, sent) | :moved(_, sent))
-      and identical(sent, contact)
-      and every event in events[..events.size - 1] { event is :released(_) }
+    forwards(events, contact) and every event in events[..events.size - 1] { event is :released(_) }
   } else {
     every event in events { event is :lifted(_) | :released(_) }
   }
 }
 
+// On the toolbar a touch is forwarded too, and no stroke is canceled or even held.
 spec fn is_unhindered(report: Report, events: [Event]) -> Bool {
   (every event in events { event is not :canceled(_) | :lifted(_) })
-    and if report is :touch(_, contact) {
-      events.last() is some(:began(_, sent) | :moved(_, sent)) and identical(sent, contact)
-    }
+    and if report is :touch(_, contact) { forwards(events, contact) }
 }
 
 fn touch_among_fingers(edit sorter: Sorter, time: Duration, contact: Contact) -> List<Event> {
