@@ -18,7 +18,7 @@ pub fn compare_holds(
   for report in reports {
     invariant identical(one.glass(), other.glass())
 
-    play_to_both(edit one, edit other, report)
+    play_with_both_holds(edit one, edit other, report)
   }
 
   (one, other)
@@ -39,80 +39,41 @@ pub fn compare_toolbars(
     // A toolbar changes only verdicts, and the hand is learned without those.
     invariant learn_alike(one.glass(), other.glass())
 
-    teach_both(edit one, edit other, report)
+    play_with_and_without_toolbar(edit one, edit other, report)
   }
 
   (one, other)
 }
 
-// Glass's steps for a touch and for the pen could run out of memory. They're run here, so that
-// they're known to have returned.
-fn play_to_both(edit one: Sorter, edit other: Sorter, report: Report) {
+fn play_with_both_holds(edit one: Sorter, edit other: Sorter, report: Report) {
   proved require identical(one.glass(), other.glass())
 
   claim identical(one.glass(), other.glass())
 
-  match report {
-    :touch(time, contact) => {
-      after = one.glass().after_touch(time, contact)
-      _ = one.touch(time, contact) catch _ { [] }
-      prove identical(one.glass(), after)
-      _ = other.touch(time, contact) catch _ { [] }
-    }
-    :pen(time, pen) => {
-      _ = one.glass().after_pen(time, pen)
-      _ = one.pen(time, pen)
-      _ = other.pen(time, pen)
-    }
-    :lift(id, time) => _ = (one.lift(id, time), other.lift(id, time))
-    :tick(time) => _ = (one.tick(time), other.tick(time))
-    :lift_all => _ = (one.lift_all(), other.lift_all())
-    :set_toolbar(_, _) | :remove_toolbar => _ = (play(edit one, report), play(edit other, report))
+  play_with_glass(edit one, report)
+  play_with_glass(edit other, report)
+}
+
+fn play_with_and_without_toolbar(edit one: Sorter, edit other: Sorter, report: Report) {
+  proved require learn_alike(one.glass(), other.glass())
+
+  claim learn_alike(one.glass(), other.glass())
+
+  proof {
+    if report is :touch(time, contact) { touches_agree(one.glass(), other.glass(), time, contact) }
+    if report is :pen(time, pen) { pens_agree(one.glass(), other.glass(), time, pen) }
+    if report is :lift(id, time) { lifts_agree(one.glass(), other.glass(), id, time) }
   }
+
+  play_with_glass(edit one, report)
+  if report is not :set_toolbar(_, _) | :remove_toolbar { play_with_glass(edit other, report) }
 }
 
-// Only the first is told of toolbars.
-fn teach_both(edit one: Sorter, edit other: Sorter, report: Report) {
-  proved require learn_alike(one.glass(), other.glass())
-
-  claim learn_alike(one.glass(), other.glass())
-
-  match report {
-    :touch(time, contact) => touch_both(edit one, edit other, time, contact)
-    :pen(time, pen) => pen_both(edit one, edit other, time, pen)
-    :lift(id, time) => lift_both(edit one, edit other, id, time)
-    :tick(time) => _ = (one.tick(time), other.tick(time))
-    :lift_all => _ = (one.lift_all(), other.lift_all())
-    :set_toolbar(_, _) | :remove_toolbar => _ = play(edit one, report)
-  }
-}
-
-fn touch_both(edit one: Sorter, edit other: Sorter, time: Duration, contact: Contact) {
-  proved require learn_alike(one.glass(), other.glass())
-
-  claim learn_alike(one.glass(), other.glass())
-
-  _ = (one.glass().after_touch(time, contact), other.glass().after_touch(time, contact))
-  proof touches_agree(one.glass(), other.glass(), time, contact)
-  _ = one.touch(time, contact) catch _ { [] }
-  _ = other.touch(time, contact) catch _ { [] }
-}
-
-fn pen_both(edit one: Sorter, edit other: Sorter, time: Duration, pen: Pen) {
-  proved require learn_alike(one.glass(), other.glass())
-
-  claim learn_alike(one.glass(), other.glass())
-
-  _ = (one.glass().after_pen(time, pen), other.glass().after_pen(time, pen))
-  proof pens_agree(one.glass(), other.glass(), time, pen)
-  _ = (one.pen(time, pen), other.pen(time, pen))
-}
-
-fn lift_both(edit one: Sorter, edit other: Sorter, id: ContactId, time: Duration?) {
-  proved require learn_alike(one.glass(), other.glass())
-
-  claim learn_alike(one.glass(), other.glass())
-
-  proof lifts_agree(one.glass(), other.glass(), id, time)
-  _ = (one.lift(id, time), other.lift(id, time))
+// Each call claims to agree with a step of Glass, but a proof can only use a step that's known to
+// return, and those for a touch and for the pen could run out of memory. So they're run here, and
+// their results are thrown away.
+fn play_with_glass(edit sorter: Sorter, report: Report) {
+  if report is :touch(time, contact) { _ = sorter.glass().after_touch(time, contact) }
+  if report is :pen(time, pen) { _ = sorter.glass().after_pen(time, pen) }
+  _ = play(edit sorter, report)
 }
