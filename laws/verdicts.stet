@@ -15,7 +15,7 @@ pub fn rest_palm(edit sorter: Sorter, id: ContactId, reports: [Report]) -> List<
     invariant sorter.verdict(id) == :palm
     invariant every event in events { not draws_with(event, id) }
 
-    events.append(play(edit sorter, report))
+    events.append(play_with_palm(edit sorter, report, id))
   }
 
   events
@@ -85,6 +85,15 @@ fn lifts(report: Report, id: ContactId) -> Bool {
   report is :lift_all or report is :lift(lifted, _) and lifted == id
 }
 
+fn play_with_palm(edit sorter: Sorter, report: Report, id: ContactId) -> List<Event> {
+  proved require sorter.verdict(id) == :palm and not lifts(report, id)
+
+  claim sorter.verdict(id) == :palm
+  claim every event in result { not draws_with(event, id) }
+
+  play(edit sorter, report)
+}
+
 // Whether a report ends the grace period of a landing, by its time or as a jump of the clock.
 spec fn is_past_grace(report: Report, landed: Duration, grace: Duration) -> Bool {
   stamp_of(report) is some(stamp) and is_over(grace, landed, stamp)
@@ -116,15 +125,36 @@ fn play_after_landing(
     is_settled(sorter, stroke) and not result.has(:canceled(stroke))
   }
 
-  events = play(edit sorter, report)
+  play_in_grace(edit sorter, report)
+}
 
-  // A stroke that's provisional was so before, and is still in its grace period.
-  prove every id: ContactId {
-    if sorter.verdict(id) == :provisional(stroke) {
+// A stroke that can still be taken back, or just was, is in the grace period that it was in before.
+fn play_in_grace(edit sorter: Sorter, report: Report) -> List<Event> {
+  claim sorter.grace == old sorter.grace and sorter.strokes_begun() >= (old sorter).strokes_begun()
+  claim every id: ContactId {
+    if sorter.verdict(id) is some(:provisional(stroke)) and (old sorter).has_issued(stroke) {
       (old sorter).verdict(id) == :provisional(stroke)
-        and not is_past_grace(report, landed, old sorter.grace)
+        and sorter.landed(id) is some(landed)
+        and (old sorter).landed(id) == landed
+        and not is_past_grace(report, landed, sorter.grace)
     }
   }
 
-  events
+  claim every stroke: StrokeId {
+    if sorter.landing_of_held(stroke) is some(landed) {
+      not is_past_grace(report, landed, sorter.grace)
+        and ((old sorter).landing_of_held(stroke) == landed
+          or (report is :lift(id, _)
+            and (old sorter).verdict(id) == :provisional(stroke)
+            and (old sorter).landed(id) == landed))
+    }
+  }
+
+  claim every event in result {
+    if event is :canceled(_) {
+      stamp_of(report) is some(:tablet(time)) and sorter.is_allowed_ending(old sorter, event, time)
+    }
+  }
+
+  play(edit sorter, report)
 }
