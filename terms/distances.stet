@@ -1,10 +1,10 @@
 // Terms for how far a contact is from the pen and from other contacts. They have README.md's
 // lengths written out, so that a slip in the code's constants can't pass.
 
-import /handedness { Hand, Lean }
-import /input { Point }
-import /pen_memory { Tip }
-import /trace as tracing { Trace }
+import ../handedness { Hand, Lean }
+import ../input { Point }
+import ../pen_memory { Tip }
+import ../trace as tracing { Trace }
 
 pub spec fn length(from: Point, to: Point) -> F64 {
   (across, down) = (to.x - from.x, to.y - from.y)
