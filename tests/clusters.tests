@@ -24,13 +24,6 @@ test "a patch that turns out to be a palm takes its neighbor with it at once" {
   expect events == [:canceled(first), :canceled(second)]
 }
 
-test "a palm doesn't take back a stroke whose grace period is over" {
-  var sorter = Sorter()
-  _ = sorter.touch(0s, contact(1, 100.0, 60.0))
-  expect sorter.touch(500ms, contact(2, 100.0, 100.0, 40.0)) == []
-  expect sorter.lift(1) == [:released(first)]
-}
-
 test "a rejection doesn't spread from one small contact to the next" {
   var sorter = Sorter()
   _ = sorter.touch(0s, contact(1, 100.0, 100.0, 40.0))

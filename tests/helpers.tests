@@ -28,3 +28,9 @@ pub fn with_held_knuckle(take start: Sorter = Sorter()) -> Sorter {
   expect sorter.lift(1, 60ms) == [:lifted(first)]
   sorter
 }
+
+// Whether a patch where a hand would rest is rejected. Its size is too little by itself, but is
+// enough beside a hovering pen.
+pub fn rejects_patch(take sorter: Sorter, time: Duration) -> Bool {
+  sorter.touch(time, contact(1, 190.0, 140.0, 21.0)).is_empty()
+}

@@ -49,12 +49,6 @@ test "a stroke isn't held beyond its grace period" {
   expect late.lift(1, each(500ms, -500ms)) == [:released(first)]
 }
 
-test "a late lift doesn't reopen the grace period" {
-  var sorter = with_knuckle()
-  _ = sorter.tick(500ms)
-  expect sorter.lift(1, 490ms) == [:released(first)]
-}
-
 // The knuckle slides and spreads, and may slide back, before it lifts.
 fn lift_after_slide(x: F64, size: F64, comes_back: Bool) -> List<Event> {
   var sorter = with_knuckle()

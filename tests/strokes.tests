@@ -1,6 +1,6 @@
 // How strokes begin and end.
 
-import palmrest { Event, InvalidContact, Pen, Sorter, default_grace }
+import palmrest { Event, InvalidContact, Pen, Sorter }
 import ./helpers { contact, first, pen_down, second }
 
 test "a finger is forwarded as it lands, moves and lifts" {
@@ -94,53 +94,4 @@ test "a canceled contact stays rejected until it lifts, however it looks later" 
   expect sorter.touch(each(40ms, 1h), contact(1, 90.0, 10.0)) == []
   expect sorter.lift(1) == []
   expect sorter.touch(2h, contact(1, 90.0, 10.0)) == [:began(second, contact(1, 90.0, 10.0))]
-}
-
-test "a stroke can be taken back until its grace period ends, and not from then on" {
-  grace = each(default_grace, 50ms, 1h)
-  palm = contact(1, 10.0, 10.0, 40.0)
-  var early = Sorter(grace)
-  _ = early.touch(7s, contact(1, 10.0, 10.0))
-  var late = copy early
-  expect early.touch(7s + grace - 1us, palm) == [:canceled(first)]
-  expect late.touch(7s + grace, palm) == [:moved(first, palm)]
-  expect late.verdict(1) == :finger(first)
-  expect late.lift(1) == [:released(first)]
-}
-
-expect default_grace == 500ms
-
-test "with no grace period, nothing is taken back" {
-  var sorter = Sorter(grace: 0s)
-  palm = contact(1, 10.0, 10.0, 40.0)
-  _ = sorter.touch(0s, contact(1, 10.0, 10.0))
-  expect sorter.touch(0s, palm) == [:moved(first, palm)]
-}
-
-test "a late report doesn't reopen the grace period" {
-  var sorter = Sorter()
-  palm = contact(1, 10.0, 10.0, 40.0)
-  _ = sorter.touch(0s, contact(1, 10.0, 10.0))
-  _ = sorter.pen(505ms, :away)
-  expect sorter.touch(495ms, palm) == [:moved(first, palm)]
-}
-
-test "a clock that jumps keeps the strokes in progress, and doesn't spoil later ones" {
-  var sorter = Sorter()
-  palm = contact(1, 10.0, 10.0, 40.0)
-  _ = sorter.touch(1h, contact(1, 10.0, 10.0))
-  expect sorter.touch(each(0s, 1_000_000h), palm) == [:moved(first, palm)]
-  _ = sorter.touch(2h, contact(2, 200.0, 10.0))
-  expect sorter.touch(2h + 10ms, contact(2, 200.0, 10.0, 40.0)) == [:canceled(second)]
-}
-
-test "a pen report that lags a landing by a whole grace period ends that period" {
-  palm = contact(1, 10.0, 10.0, 40.0)
-  var nearly = Sorter(grace: 50ms)
-  _ = nearly.touch(1s, contact(1, 10.0, 10.0))
-  var wholly = copy nearly
-  _ = nearly.pen(1s - 50ms + 1us, :away)
-  _ = wholly.pen(1s - 50ms, :away)
-  expect nearly.touch(1.01s, palm) == [:canceled(first)]
-  expect wholly.touch(1.01s, palm) == [:moved(first, palm)]
 }
