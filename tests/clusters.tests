@@ -1,7 +1,7 @@
 // What the other contacts say about one.
 
-import palmrest { Sorter }
-import ./helpers { contact, first, second }
+import palmrest { Event, Sorter }
+import ./helpers { contact, first, press_thumb, second, with_knuckle }
 
 test "a knuckle that lands beside a palm is never forwarded, and a finger farther off is" {
   var sorter = Sorter()
@@ -14,6 +14,19 @@ test "a knuckle that landed first is taken back when the palm lands" {
   var sorter = Sorter()
   _ = sorter.touch(0s, contact(1, 100.0, 60.0))
   expect sorter.touch(300ms, contact(2, 100.0, 100.0, 40.0)) == [:canceled(first)]
+}
+
+// The knuckle slips this far, and a palm then lands beside it.
+fn palm_after_slip(slip: F64) -> List<Event> {
+  var sorter = with_knuckle(Sorter(hand: :right))
+  _ = sorter.touch(40ms, contact(1, 190.0 + slip, 115.0, 8.0))
+  sorter.touch(200ms, contact(2, 200.0, 140.0, 45.0))
+}
+
+test palm_after_slip {
+  3.0  => [:canceled(first)]
+  9.0  => [:canceled(first)]
+  10.0 => []
 }
 
 test "a patch that turns out to be a palm takes its neighbor with it at once" {
@@ -94,4 +107,12 @@ test "a kept thumb that has looked like a palm counts against a finger beside it
   _ = sorter.touch(900ms, contact(1, 100.0, 100.0, 10.0))
   expect sorter.touch(1s, contact(2, 125.0, 100.0)) == []
   expect sorter.lift(1) == [:released(first)]
+}
+
+test "a kept thumb that looks like a palm counts against a finger only until it lifts" {
+  lifts = each(true, false)
+  var sorter = Sorter()
+  press_thumb(edit sorter, 0s, lifts)
+  _ = sorter.touch(200ms, contact(2, 220.0, 115.0))
+  expect sorter.verdict(2) == if lifts { :provisional(second) } else { :palm }
 }

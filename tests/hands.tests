@@ -1,7 +1,7 @@
 // Learning which hand writes, and what that changes.
 
 import palmrest { Contact, Hand, Point, Sorter }
-import ./helpers { contact, first, pen_down, pen_hover, tip }
+import ./helpers { contact, first, pen_down, pen_hover, press_thumb, tip }
 
 fn other(hand: Hand) -> Hand {
   if hand == :left { :right } else { :left }
@@ -158,6 +158,17 @@ test "a kept contact that has looked like a palm teaches the hand" {
   expect sorter.verdict(1) is some(:finger(_))
   write(edit sorter, [], strokes: 3)
   expect sorter.hand() == :left
+}
+
+test "a kept thumb that looks like a palm teaches the hand only until it lifts" {
+  lifts = each(true, false)
+  var sorter = Sorter()
+  for time in [0s, 1s, 2s] {
+    press_thumb(edit sorter, time, lifts)
+    _ = sorter.pen(time + 100ms, pen_down) + sorter.pen(time + 200ms, :away)
+  }
+
+  expect sorter.hand() == if lifts { none } else { :right }
 }
 
 test "a palm that has no size, or a steady one under 30 mm, teaches nothing" {

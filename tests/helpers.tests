@@ -34,3 +34,10 @@ pub fn with_held_knuckle(take start: Sorter = Sorter()) -> Sorter {
 pub fn rejects_patch(take sorter: Sorter, time: Duration) -> Bool {
   sorter.touch(time, contact(1, 190.0, 140.0, 21.0)).is_empty()
 }
+
+// A thumb looks like a palm by its size and growth, and slides just enough to be kept. It may lift.
+pub fn press_thumb(edit sorter: Sorter, time: Duration, lifts: Bool) {
+  _ = sorter.touch(time, contact(1, 190.0, 115.0, 23.8))
+  _ = sorter.touch(time + 20ms, contact(1, 200.0, 115.0, 29.0))
+  if lifts { expect sorter.lift(1, time + 60ms) is [:released(_)] }
+}

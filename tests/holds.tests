@@ -65,6 +65,13 @@ test lift_after_slide {
   200.0, 20.0, false => [:released(first)]
 }
 
+test "a contact that looks like a palm and has only slipped is canceled, so it's never held" {
+  var sorter = Sorter()
+  _ = sorter.touch(0ms, contact(1, 190.0, 115.0, 23.8))
+  expect sorter.touch(20ms, contact(1, 199.0, 115.0, 29.0)) == [:canceled(first)]
+  expect sorter.lift(1, 60ms) == []
+}
+
 test "any timed report releases a stroke that's due, or whose grace period a jump has ended" {
   var sorter = with_held_knuckle()
   expect sorter.tick(-499ms) == []

@@ -1,7 +1,12 @@
-// What the pen's position says about a contact.
+// How the pen is forwarded, and what its position says about a contact.
 
-import palmrest { Hand, Pen, Point, Sorter }
+import palmrest { Event, Hand, Pen, Point, Sorter }
 import ./helpers { contact, first, pen_down, pen_hover, rejects_patch, tip }
+
+test "the pen is forwarded as it is" (pen: Pen) {
+  var sorter = Sorter()
+  expect "{sorter.pen(0s, pen)}" == "{[Event.pen(pen)]}"  // As text, since a NaN equals nothing.
+}
 
 test "a hand that landed first is taken back when the pen lands, after the pen's own event" {
   var sorter = Sorter()

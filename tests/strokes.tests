@@ -1,6 +1,6 @@
 // How strokes begin and end.
 
-import palmrest { Event, InvalidContact, Pen, Sorter }
+import palmrest { InvalidContact, Sorter }
 import ./helpers { contact, first, pen_down, second }
 
 test "a finger is forwarded as it lands, moves and lifts" {
@@ -55,11 +55,6 @@ test "a palm that stays on the glass through lift_all is judged afresh" {
   expect lifted.lift_all() == []
   expect lifted.touch(20ms, eased) == [:began(first, eased)]
   expect resting.touch(20ms, eased) == []
-}
-
-test "the pen is forwarded as it is" (pen: Pen) {
-  var sorter = Sorter()
-  expect "{sorter.pen(0s, pen)}" == "{[Event.pen(pen)]}"  // As text, since a NaN equals nothing.
 }
 
 test "a contact with a bad number is refused, and its stroke carries on" {

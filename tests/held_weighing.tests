@@ -94,52 +94,6 @@ test "held strokes are released, and then canceled, before any on the glass is c
   expect sorter.pen(210ms, pen_down) == [Event.pen(pen_down), :released(StrokeId(3))] + canceled
 }
 
-test "a contact that looks like a palm and has only slipped is canceled, so it's never held" {
-  var sorter = Sorter()
-  _ = sorter.touch(0ms, contact(1, 190.0, 115.0, 23.8))
-  expect sorter.touch(20ms, contact(1, 199.0, 115.0, 29.0)) == [:canceled(first)]
-  expect sorter.lift(1, 60ms) == []
-}
-
-// A thumb looks like a palm by its size and growth, and slides just enough to be kept. It may lift.
-fn press_thumb(edit sorter: Sorter, time: Duration, lifts: Bool) {
-  _ = sorter.touch(time, contact(1, 190.0, 115.0, 23.8))
-  _ = sorter.touch(time + 20ms, contact(1, 200.0, 115.0, 29.0))
-  if lifts { expect sorter.lift(1, time + 60ms) is [:released(_)] }
-}
-
-test "a lifted contact that looks like a palm doesn't count against a finger beside it" {
-  lifts = each(true, false)
-  var sorter = Sorter()
-  press_thumb(edit sorter, 0s, lifts)
-  _ = sorter.touch(200ms, contact(2, 220.0, 115.0))
-  expect sorter.verdict(2) == if lifts { :provisional(second) } else { :palm }
-}
-
-test "nor does it teach the hand" {
-  lifts = each(true, false)
-  var sorter = Sorter()
-  for time in [0s, 1s, 2s] {
-    press_thumb(edit sorter, time, lifts)
-    _ = sorter.pen(time + 100ms, pen_down) + sorter.pen(time + 200ms, :away)
-  }
-
-  expect sorter.hand() == if lifts { none } else { :right }
-}
-
-// The knuckle slips this far, and a palm then lands beside it.
-fn palm_after_slip(slip: F64) -> List<Event> {
-  var sorter = with_knuckle(Sorter(hand: :right))
-  _ = sorter.touch(40ms, contact(1, 190.0 + slip, 115.0, 8.0))
-  sorter.touch(200ms, contact(2, 200.0, 140.0, 45.0))
-}
-
-test palm_after_slip {
-  3.0  => [:canceled(first)]
-  9.0  => [:canceled(first)]
-  10.0 => []
-}
-
 test "the pen cancels a held knuckle that slipped" {
   var sorter = with_knuckle()
   _ = sorter.touch(40ms, contact(1, 193.0, 115.0, 8.0))
