@@ -47,7 +47,20 @@ test "three fingers that spread are kept while a palm rests far off" {
   expect lift_three(edit sorter) == three_released
 }
 
-test "three patches that spread are taken back if the pen comes down near them in time" {
+test "a tap of three fingertips is kept, even at the edge of the pen's reach" {
+  var sorter = Sorter()
+
+  // A finger can only be rejected if something is near, such as this pen at its reach's edge.
+  if each(false, true) { _ = sorter.pen(0s, :hover(Point { x: 17.0, y: -100.0 })) }
+  for id in 0..3 { _ = sorter.touch(0s, contact(id, F64(id) * 17.0, 50.0, 0.0)) }
+  for id in 0..3 {
+    _ = sorter.touch(10ms, contact(id, F64(id) * 17.0, 50.0, 12.0))
+  }
+
+  expect sorter.lift_all().count(event => event is :released(_)) == 3
+}
+
+test "three finger-sized patches are taken back if the pen comes down near them in time" {
   pen = Pen.down(Point { x: 60.0, y: 60.0 })
   var early = Sorter()
   press_three(edit early)
@@ -57,7 +70,7 @@ test "three patches that spread are taken back if the pen comes down near them i
   expect lift_three(edit late) == three_released
 }
 
-test "three patches that spread are taken back when one of them becomes a palm" {
+test "three finger-sized patches are taken back when one of them becomes a palm" {
   var sorter = Sorter()
   press_three(edit sorter)
   expect sorter.touch(100ms, one_of_three(2, 30.0)) == three_canceled

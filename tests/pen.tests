@@ -73,9 +73,12 @@ test "a pen that's raised isn't down, even if that report's position isn't a num
   expect sorter.touch(1.5s, finger) == [:began(first, finger)]
 }
 
-test "a hand that lifts before the pen gives it away keeps its mark" {
-  var sorter = Sorter()
-  _ = sorter.touch(0s, contact(1, 190.0, 140.0))
-  expect sorter.lift(1) == [:released(first)]
-  expect sorter.pen(100ms, pen_down) == [:pen(pen_down)]
+test "a hand keeps its mark if its stroke is released before the pen gives it away" {
+  var untimed = Sorter()
+  _ = untimed.touch(0s, contact(1, 190.0, 140.0))
+  var held = copy untimed
+  expect untimed.lift(1) == [:released(first)]
+  expect untimed.pen(100ms, pen_down) == [:pen(pen_down)]
+  expect held.lift(1, 60ms) + held.tick(260ms) == [:lifted(first), :released(first)]
+  expect held.pen(300ms, pen_down) == [:pen(pen_down)]
 }

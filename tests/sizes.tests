@@ -2,7 +2,7 @@
 
 import palmrest { Contact, Hand, Point, Sorter }
 import random
-import ./helpers { contact, first }
+import ./helpers { contact, first, pen_down }
 
 test "a steady thumb is kept if its first report has no size" {
   thumb = contact(1, 50.0, 50.0, each(22.0, 24.0))
@@ -11,17 +11,23 @@ test "a steady thumb is kept if its first report has no size" {
   expect sorter.touch(10ms, thumb) == [:moved(first, thumb)]
 }
 
-test "a tap of three fingers is kept if its first reports have no size" {
+test "a tap of three broad fingers is kept if its first reports have no size" {
   var sorter = Sorter()
-
-  // A finger can only be rejected if something is near, such as this pen at its reach's edge.
-  if each(false, true) { _ = sorter.pen(0s, :hover(Point { x: 17.0, y: -100.0 })) }
   for id in 0..3 { _ = sorter.touch(0s, contact(id, F64(id) * 17.0, 50.0, 0.0)) }
+
+  // Growth only counts over 22 mm. Each of these has 93 points, so growth from 0 would reject it.
   for id in 0..3 {
-    _ = sorter.touch(10ms, contact(id, F64(id) * 17.0, 50.0, 12.0))
+    _ = sorter.touch(10ms, contact(id, F64(id) * 17.0, 50.0, 23.0))
   }
 
   expect sorter.lift_all().count(event => event is :released(_)) == 3
+}
+
+test "a swipe's movement isn't put down to growth if its first report has no size" {
+  var sorter = Sorter()
+  _ = sorter.touch(0ms, contact(1, 190.0, 150.0, 0.0))
+  _ = sorter.touch(50ms, contact(1, 190.0, 140.0, 12.0))
+  expect sorter.pen(100ms, pen_down) == [:pen(pen_down)]
 }
 
 test "a steady thumb doesn't teach the hand if its first report has no size" {
