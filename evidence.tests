@@ -21,9 +21,9 @@ test "a ramp rises evenly, and is flat outside its ends" {
   expect [0.0, 10.0, 15.0, 20.0, F64.infinity()].map(x => ramp.at(x)) == [0, 0, 50, 100, 100]
 }
 
-fn for_size(size: F64) -> Int { size_points(spread(size, size)) }
+fn points_for_size(size: F64) -> Int { size_points(spread(size, size)) }
 
-test for_size {
+test points_for_size {
   0.0  => 0
   15.0 => 0
   15.2 => 1
@@ -33,9 +33,9 @@ test for_size {
   80.0 => 100
 }
 
-fn for_growth(growth: F64) -> Int { growth_points(spread(23.0, 23.0 + growth)) }
+fn points_for_growth(growth: F64) -> Int { growth_points(spread(23.0, 23.0 + growth)) }
 
-test for_growth {
+test points_for_growth {
   -5.0 => 0
   4.0  => 0
   4.2  => 1
@@ -49,11 +49,11 @@ test "growth gives no points up to 22 mm, and past that all of it counts" {
   expect growth_points(spread(3.0, 22.0)) == 0 and growth_points(spread(3.0, 22.001)) == 60
 }
 
-fn for_movement(slide: F64, growth: F64) -> Int {
+fn points_for_movement(slide: F64, growth: F64) -> Int {
   movement_points(spread(8.0, 8.0 + growth, slide))
 }
 
-test for_movement {
+test points_for_movement {
   0.0, 0.0  => 0
   2.0, 0.0  => 0
   2.2, 0.0  => 0
@@ -70,11 +70,11 @@ test for_movement {
 }
 
 // A fingertip that lands long after a 40 mm palm, this far off its edge.
-fn for_gap(gap: F64) -> Int {
+fn points_for_gap(gap: F64) -> Int {
   edge_points(Trace(1h, patch(2, 20.0 + gap, 0.0)), [spread(40.0, 40.0)])
 }
 
-test for_gap {
+test points_for_gap {
   -20.0 => 100
   25.0  => 100
   25.4  => 99
@@ -93,20 +93,20 @@ test "a finger-sized contact is never palm-shaped" {
   expect is_palm_shaped(spread(8.0, 22.001)) and not is_palm_shaped(spread(8.0, 22.0))
 }
 
-test "of two palms, the nearer counts" {
+test "of two palms, the nearer gives a contact its points" {
   palms = [Trace(0s, patch(1, 60.0, 0.0, 40.0)), Trace(0s, patch(2, -67.5, 0.0, 40.0))]
   finger = Trace(1h, patch(3, 0.0, 0.0))
   expect edge_points(finger, palms) == 50 and edge_points(finger, palms.reversed()) == 50
 }
 
 // A fingertip, and some others that land this far from it and this long after it.
-fn for_companions(count: Size, distance: F64, delay: Duration) -> Int {
+fn points_for_companions(count: Size, distance: F64, delay: Duration) -> Int {
   finger = Trace(0s, patch(-1, 0.0, 0.0))
   others = List.filled_by(count, id => Trace(delay, patch(id, distance, 0.0)))
   cluster_points(finger, others + [finger])
 }
 
-test for_companions {
+test points_for_companions {
   0, 0.0, 0ms      => 0
   1, 0.0, 0ms      => 20
   2, 0.0, 0ms      => 40
@@ -119,13 +119,15 @@ test for_companions {
 }
 
 // A fingertip this far to the right of the tip, and this far toward the writer.
-fn for_pen(across: F64, down: F64, is_down: Bool, lean: Lean) -> Int {
+fn points_for_pen(across: F64, down: F64, is_down: Bool, lean: Lean) -> Int {
   pen_points(Trace(0s, patch(1, across, down)), Tip { at: origin, is_down }, lean)
 }
 
-fn for_distance(distance: F64, is_down: Bool) -> Int { for_pen(0.0, distance, is_down, lean: 0) }
+fn points_for_distance(distance: F64, is_down: Bool) -> Int {
+  points_for_pen(0.0, distance, is_down, lean: 0)
+}
 
-test for_distance {
+test points_for_distance {
   0.0, true    => 100
   110.0, true  => 100
   110.6, true  => 99
@@ -138,9 +140,11 @@ test for_distance {
   160.0, false => 0
 }
 
-fn for_beyond_tip(beyond: F64) -> Int { for_pen(0.0, -beyond, is_down: true, lean: 0) }
+fn points_for_beyond_tip(beyond: F64) -> Int {
+  points_for_pen(0.0, -beyond, is_down: true, lean: 0)
+}
 
-test for_beyond_tip {
+test points_for_beyond_tip {
   40.0  => 100
   40.1  => 99
   60.0  => 50
@@ -149,13 +153,15 @@ test for_beyond_tip {
   100.0 => 0
 }
 
-test "the two fades multiply" {
-  expect for_pen(120.0, -50.0, is_down: true, lean: 0) == 45  // 60% at 130 mm, times 75%.
+test "the pen's fade with distance and its fade beyond the tip multiply" {
+  expect points_for_pen(120.0, -50.0, is_down: true, lean: 0) == 45  // 60% at 130 mm, times 75%.
 }
 
-fn for_side(across: F64, lean: Lean) -> Int { for_pen(across, 0.0, is_down: true, lean) - 100 }
+fn points_for_side(across: F64, lean: Lean) -> Int {
+  points_for_pen(across, 0.0, is_down: true, lean) - 100
+}
 
-test for_side {
+test points_for_side {
   -90.0, 5  => -50
   -20.0, 5  => -50
   -19.5, 5  => -49

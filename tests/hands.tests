@@ -70,7 +70,7 @@ test "a palm beside the tip teaches unless one straight below it is nearer" {
   expect sorter.hand() == hand
 }
 
-test "a palm that lands partway through a stroke counts" {
+test "a palm that lands partway through a pen stroke teaches the hand" {
   var sorter = Sorter()
   for _ in 0..3 {
     _ = sorter.pen(0s, pen_down)
@@ -105,7 +105,7 @@ test "a small patch just to the free side of the tip can draw, if the hand is kn
   expect unknown.touch(50ms, patch) == []
 }
 
-test "a broad one needs the belief's fifth step, however lightly it lands" {
+test "a broad finger of the free hand needs the belief's fifth step, however lightly it lands" {
   strokes = each(4, 5)
   var sorter = Sorter()
   write(edit sorter, [on_side(:right, 40.0)], strokes)
@@ -195,21 +195,21 @@ test "a palm that steadies the tablet teaches nothing while the writing hand res
   expect hands_with(none, 70.0, 120.0, 45.0).all(hand => hand is none)
 }
 
-test "a palm still teaches if the other contact is finger-sized, or on the same side" {
+test "a palm teaches the hand despite a contact that's finger-sized, or on the same side" {
   expect hands_with(:right, 70.0, 120.0, 22.0)[7] == :left
   expect hands_with(none, 220.0, 150.0, 28.0)[2] == :right
 }
 
 // What a palm on the left teaches, with a 28 mm contact this far to the right of the tip, and
 // toward the writer.
-fn taught_despite(across: F64, down: F64) -> Hand? {
+fn taught_despite_other_hand(across: F64, down: F64) -> Hand? {
   var sorter = Sorter()
   resting = [on_side(:left, 40.0), contact(2, tip.x + across, tip.y + down, 28.0)]
   write(edit sorter, resting, strokes: 3)
   sorter.hand()
 }
 
-test taught_despite {
+test taught_despite_other_hand {
   10.0, 50.0  => none
   9.9, 50.0   => :left
   110.0, 0.0  => none

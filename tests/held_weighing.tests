@@ -14,7 +14,7 @@ test "the pen cancels a held stroke, but not once it's due" {
   expect late.pen(each(260ms, -500ms), pen_down) == [:pen(pen_down), :released(first)]
 }
 
-test "nor once its grace period is over" {
+test "the pen cancels a held stroke, but not once its grace period is over" {
   var early = with_knuckle()
   expect early.lift(1, 400ms) == [:lifted(first)]
   var late = copy early
@@ -39,7 +39,7 @@ test "a contact that spreads into a palm cancels a held stroke, even if it has t
   expect sorter.lift(id, 900ms) == []
 }
 
-test "so does one that lands as a palm, but not once the stroke is due" {
+test "a contact that lands as a palm cancels a held stroke, but not once that's due" {
   var early = with_held_knuckle(), late = with_held_knuckle()
   palm = contact(each(1, 2), 200.0, 140.0, 30.0)
   expect early.touch(259ms, palm) == [:canceled(first)]

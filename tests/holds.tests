@@ -120,7 +120,7 @@ test "held strokes are released in the order of their lifts" {
   expect stopped.next_due() is none
 }
 
-test "that's the order in which the lifts were reported, however they're stamped" {
+test "held strokes are released as their lifts were reported, however those are stamped" {
   var sorter = Sorter()
   for id, lifted in [70ms, 10ms, 60ms, 50ms] {
     _ = sorter.touch(0s, contact(id, 50.0, 50.0))

@@ -93,7 +93,7 @@ test "a contact that rests on the toolbar through its grace period can slide off
   expect late.touch(600ms, slid) == [:moved(first, slid)]
 }
 
-test "so is a contact on the toolbar that passes 22 mm" {
+test "a contact on the toolbar is weighed against the pen once it passes 22 mm" {
   var sorter = with_toolbar()
   _ = sorter.pen(0ms, pen_down)
   landing = Contact { ..finger, size: each(22.0, 0.0) }
@@ -163,7 +163,7 @@ test "a toolbar that's put under a held stroke keeps it until it's due" {
   expect sorter.next_due() == 260ms and sorter.tick(260ms) == [:released(first)]
 }
 
-test "but not once a palm lands beside it, even with its id, or the toolbar is removed" {
+test "a stroke held on the toolbar is canceled by a palm of any id, or once the toolbar goes" {
   var beside_palm = with_held_tap(), removed = with_held_tap()
   _ = beside_palm.pen(100ms, pen_down)
   expect beside_palm.touch(130ms, contact(each(1, 2), 210.0, 120.0, 40.0)) == [:canceled(first)]
@@ -201,7 +201,7 @@ test "a lift goes by where the contact was last reported, and the largest that i
   expect sorter.lift(1, 60ms) == if is_held { [:lifted(first)] } else { [:released(first)] }
 }
 
-test "and by the toolbar as it is at the lift" {
+test "a lift goes by the toolbar as it is at that moment" {
   var popped_up = Sorter(), removed = with_toolbar()
   _ = popped_up.touch(0ms, finger) + removed.touch(0ms, finger)
   popped_up.set_toolbar(top_left, bottom_right)
@@ -226,14 +226,14 @@ test "a knuckle on the toolbar is held if a palm gives it points" {
   expect no_pen.tick(360ms) == [:released(first)]
 }
 
-test "a finger on the toolbar is released at once if the palm is too far off for that" {
+test "a finger on the toolbar is released at once if a palm is too far off to give it points" {
   // The last two palms' edges are 55 and 54.9 mm away.
   (x, y, is_held) = each((210.0, 160.0, false), (200.0, 145.0, false), (200.0, 144.9, true))
   var sorter = with_palm_at(x, y)
   expect sorter.lift(1, 160ms) == if is_held { [:lifted(first)] } else { [:released(first)] }
 }
 
-test "or if the palm has lifted, the lift has no time, or the neighbor doesn't look like a palm" {
+test "a finger on the toolbar isn't held for a lifted palm, for a thumb, or by an untimed lift" {
   var gone = with_palm_at(210.0, 120.0), no_time = with_palm_at(210.0, 120.0)
   expect gone.lift(2, 150ms) + gone.lift(1, 160ms) == [:released(first)]
   expect no_time.lift(1) == [:released(first)]
