@@ -1,7 +1,10 @@
 # palmrest
-Palm rejection for pen tablets, as a Stet package. Give it each report of the pen and of the contacts on the glass. It forwards the pen and deliberate fingers at once, ignores a resting hand, and tells you which strokes to take back when an early guess turns out wrong.
+palmrest is a Stet package that ignores the hand that a writer rests on a pen tablet. You give it each report of the pen and of the contacts on the glass. It forwards the pen and deliberate fingers at once, and tells you which strokes to take back when an early guess turns out wrong.
 
-Add it with `stet add PATH/TO/palmrest local/palmrest`, and then:
+**Its weights haven't been tried on a real tablet.** How well it tells a hand from a finger is only tested on simulated writers, so try it on yours, and read its [limits](#limits). It's [proved](#whats-proved) that the pen is never rejected or delayed, that every stroke ends exactly once, that a palm stays rejected until it lifts, and that no stroke is taken back after a short grace period.
+
+## Getting started
+In your program's folder, run `stet add PATH/TO/palmrest local/palmrest`. Then make a Sorter, pass it the tablet's reports, and act on the events that it returns.
 
 ```stet
 import local/palmrest { Contact, Event, Point, Sorter }
@@ -24,43 +27,51 @@ fn main() {
 
   // The edge of a hand lands, and looks like a fingertip.
   edge = Contact { id: 1, at: Point { x: 190.0, y: 140.0 }, size: 10.0 }
-  show(sorter.touch(0ms, edge))  // start stroke 0
+  show(sorter.touch(0ms, edge))
 
   // The pen lands beside it.
-  show(sorter.pen(150ms, :down(Point { x: 150.0, y: 90.0 })))  // ink at 150, 90; erase stroke 0
+  show(sorter.pen(150ms, :down(Point { x: 150.0, y: 90.0 })))
 
   show(sorter.pen(400ms, :away))
   show(sorter.lift(1, 450ms))
 }
 ```
+With that in src/main.stet, `stet run` prints:
+```text
+start stroke 0
+ink at 150, 90
+erase stroke 0
+```
 demo/main.stet is a longer example, a notepad that keeps and erases marks.
+
+## What every caller needs to know
+- **Lengths are in millimeters,** with x to the writer's right and y toward the writer. A contact's size is its longest diameter, or 0 if the tablet doesn't say. If yours uses another scale, convert it so that a fingertip is about 10 mm.
+- **Times are Durations** from any fixed start, on one clock for the pen, the contacts and your timer.
+- **Keep each contact's reports and its lift in order, and the pen's too.** Only the order between them may be a little off. A report that follows its contact's lift begins a new stroke, which stays open until that id lifts again.
+- **Keep marks by stroke,** and not by contact. A tablet reuses its contact ids, but a Sorter never uses a `StrokeId` twice. Every Sorter numbers its strokes from 0, so keep each one's marks apart.
+- **A stroke can be taken back only in its grace period,** which is 500 ms from its landing unless you pass another.
+- **You need a timer if you give lifts a time,** since [a brief touch is then held](#holding-a-brief-touch).
 
 | Call | What it does |
 |-|-|
-| `Sorter(grace: 500ms, hand: none, hold: 200ms)` | Starts sorting one tablet. Each argument is optional, and `hand` may be `:left` or `:right`. |
-| `touch(time, contact)` | Reports a contact that has landed or moved. It fails with `InvalidContact`, and changes nothing, if a number isn't finite or the size is negative. |
+| `Sorter(grace: 500ms, hand: none, hold: 200ms)` | Starts sorting one tablet. Each argument is optional, and `hand` may be `:left` or `:right`. A negative period panics. |
+| `touch(time, contact)` | Reports a contact that has landed or moved. It fails with `InvalidContact` if a number isn't finite or the size is negative. |
 | `pen(time, pen)` | Reports the pen as `:hover(point)`, `:down(point)` or `:away`. End each pen stroke with `:hover` or `:away`. |
-| `lift(id, time)` | Reports that a contact has left the glass. A brief touch's stroke is then held, as said below. Leave out the time to release it at once. |
-| `tick(time)` | Reports the time alone, which releases the held strokes that are due. It's never taken for a jump of the clock. |
-| `next_due()` | Gives the earliest time at which a held stroke is due, or none if nothing is held. |
-| `lift_all()` | Releases every held stroke and lifts every contact, for when reports stop, as when the window loses the focus. It leaves the pen alone, so report that as `:away` too. |
-| `set_toolbar(corner, opposite)` | Says where the toolbar is, in place of any earlier one. It fails with `InvalidToolbar`, and changes nothing, if a corner isn't finite. |
+| `lift(id, time)` | Reports that a contact has left the glass. Leave out the time to release its stroke at once. |
+| `tick(time)` | Reports the time alone, which releases the held strokes that are due. |
+| `lift_all()` | Releases every held stroke and lifts every contact. Call it when reports stop, as when the window loses the focus. It leaves the pen alone, so report that as `:away` too. |
+| `set_toolbar(corner, opposite)` | Says where the toolbar is, in place of any earlier one. It fails with `InvalidToolbar` if a corner isn't finite. |
 | `remove_toolbar()` | Says that there's no toolbar, as at first. |
+| `next_due()` | Gives the earliest time at which a held stroke is due, or none if nothing is held. |
 | `verdict(id)` | Says whether a contact is `:provisional`, a `:finger` for good, or a `:palm`. |
-| `hand()` | Says which hand is writing, or none while that's unclear. |
-
-- **Lengths are in millimeters,** with x to the writer's right and y toward the writer. A contact's size is its longest diameter, or 0 if the tablet doesn't say.
-- **Times are Durations** from any fixed start, on one clock for the pen, the contacts and the timer. You only need a timer if you give lifts a time.
-- **Keep each contact's reports and its lift in order, and the pen's too.** Only the order between them may be a little off. A report that follows its contact's lift begins a new stroke, which stays open until that id lifts again.
-- **Keep marks by stroke,** and not by contact. A tablet reuses its contact ids, but a Sorter never uses a `StrokeId` twice. Every Sorter numbers its strokes from 0, so keep each one's marks apart.
-- **The grace period is 500 ms** from a contact's landing, unless you pass another. A stroke can be taken back only within it.
+| `hand()` | Says which hand is writing, or none until that's learned. |
 
 ## Holding a brief touch
-A knuckle often brushes the glass and lifts just before the palm or the pen lands. So a lift with a time holds the stroke, if its grace period isn't over and its contact has never been 10 mm or more from where it landed. You get `:lifted` at once, which tells a double tap from two fingers, and `:released` or `:canceled` later. Wait for the release before you press a button. A flick isn't held, nor is a finger on the toolbar that no palm gives points to, and nothing is if `hold` is 0.
+A knuckle often brushes the glass and lifts just before the palm or the pen lands. So a lift with a time holds the stroke, if its grace period isn't over and its contact is *still*, which means that it has never been 10 mm or more from where it landed. You get `:lifted` at once, which tells a double tap from two fingers, and `:released` or `:canceled` later. Wait for the release before you press a button. A finger on the toolbar isn't held unless a palm gives it [points](#how-it-decides), and nothing is if `hold` is 0.
 
-A held stroke is due a hold period after its lift, or at the end of its grace period if that's earlier. The first report that's stamped then or later releases it. Until then it's weighed against the pen and the contacts on the glass, but counts for nothing itself, and its contact's id is free.
+A held stroke is due a hold period after its lift, or at the end of its grace period if that's earlier. The first report that's stamped then or later releases it. Until then it's weighed, as it was last reported, against the pen and the contacts on the glass. It counts for nothing itself, and its contact's id is free.
 
-The tablet may send nothing after a tap. So after each call, set a timer for `next_due()`, or stop it if that's none. When it fires, pass on any reports that are waiting, and then call `tick` with the due time, even if they were stamped long after it.
+The tablet may send nothing after a tap. So after each call, set a timer for `next_due()`, or stop it if that's none. When it fires, pass on any reports that are waiting, however late they're stamped, and then call `tick` with the due time.
 
 ```stet
 import local/palmrest { Contact, Point, Sorter }
@@ -71,20 +82,23 @@ fn main() {
   var sorter = Sorter()
 
   _ = sorter.touch(0ms, Contact { id: 1, at: Point { x: 50.0, y: 50.0 }, size: 9.0 })
-  Console.print("{sorter.lift(1, 60ms)}")  // [lifted(0)]
+  Console.print("{sorter.lift(1, 60ms)}")
 
   // A real application waits for the timer or the tablet's next report, whichever comes first.
   while sorter.next_due() is some(due) {
     _ = tasks.sleep(start + due - Clock.monotonic())
-    Console.print("{sorter.tick(due)} at {due}")  // [released(0)] at 260ms
+    Console.print("{sorter.tick(due)} at {due}")
   }
 }
 ```
-
-In one call's events, the pen's report comes first, and the reported contact's own `:began`, `:moved`, `:lifted` or `:released` comes last. Held strokes that are released together come in the order that their lifts were reported.
+It prints:
+```text
+[lifted(0)]
+[released(0)] at 260ms
+```
 
 ## The toolbar
-A writer finishes a word and taps Undo with a finger of the pen hand, just where a resting hand would be. Say where your toolbar is, and that finger works. The toolbar is an upright rectangle, given by any two opposite corners, and its edges count as inside, so it may be a line or a point.
+A writer finishes a word and taps Undo with a finger of the pen hand, just where a resting hand would be. Say where your toolbar is, and that finger works. The toolbar is an upright rectangle, given by any two opposite corners. Its edges count as inside, so it may be a line or a point.
 
 ```stet
 import local/palmrest { Contact, Point, Sorter }
@@ -97,16 +111,47 @@ fn main() {
   _ = sorter.pen(300ms, :away)
 
   _ = sorter.touch(600ms, Contact { id: 1, at: Point { x: 200.0, y: 70.0 }, size: 10.0 })
-  Console.print("{sorter.lift(1, 700ms)}")  // [released(0)]
+  Console.print("{sorter.lift(1, 700ms)}")
 }
 ```
+It prints:
+```text
+[released(0)]
+```
 
-- **A finger-sized contact inside it is forwarded whatever the pen does,** unless a palm gives it points. Its stroke, held or not, isn't taken back while that's so where it was last reported. Any other contact is weighed as usual, with the pen's points too.
-- **A finger-sized contact that lifts there is released at once,** so a button doesn't lag. But if a palm gives it points as it lifts, it's held just as it would be with no toolbar. A lift goes by the toolbar as it is then, and a stroke that was already held is still due when it was.
-- **Set, move or remove it at any time.** That gives no events, and counts from the next report.
+A contact inside it that has never been over 22 mm is kept whatever the pen does, and is released as it lifts, so a button doesn't lag. That goes by where the contact was last reported, even if it's held. But while a palm gives it points, it's weighed and held just as it would be with no toolbar.
+
+You can set, move or remove the toolbar at any time. That gives no events, and counts from the next report or lift.
+
+## Limits
+### A hand leaves a mark
+- A hand whose patches all stay at 22 mm or less looks like a gesture, so it keeps its marks unless the pen comes near in time.
+- A small knuckle's spreading doesn't give it away, since a finger that lands lightly spreads just as much.
+- A hand keeps its mark if it gives itself away only after the grace period, or after its stroke has been released.
+- Once the hand is known, a small patch just to the free side of the tip can draw, even if it's the writing hand's.
+- A pen that's silent for 2 s is forgotten, even if it was down, and so is one that left 500 ms ago. A hand that lands then is judged without it.
+- Any lift ends a rejection. So a palm that stays on the glass through `lift_all`, or gets a new id, is judged afresh and may draw.
+- A knuckle that touches the toolbar with no palm near it presses a button. It isn't held, so a palm that lands after it has lifted comes too late.
+- A hand that never looks like a palm can press buttons while the pen writes.
+- A knuckle that rests on the toolbar through its grace period is kept, so it can then slide off and draw.
+- A touch, a lift or a pen report that's stamped a whole grace period before a landing is taken for a *jump of the clock*, and ends that grace period. So with a grace period of 50 ms and a pen that lags by 50 ms, a hand that lands small keeps its mark. A tick is never taken for a jump.
+- A tick can end a grace period just before a lagging report gives a hand away. Only a held stroke calls for a tick, so in that way the hold period can change how a contact on the glass fares.
+
+### A finger is lost
+- A swipe can't be told from a knuckle that slips until it has gone 10 mm, so the pen or a palm can get it taken back.
+- A tap's release comes up to a hold period late, and the tap can be taken back if the pen or a palm comes near in that time. A shorter `hold` makes both less, and catches fewer knuckles.
+- With the pen near, a tap on the toolbar can be lost if it strays over the edge, or if a palm gives it even one point. Near a palm it's held too, so the pen can take it back after it lifts.
+- A rejected finger stays rejected if it slides onto the toolbar, or the toolbar is put under it. It has to lift and land again.
+- Only a lift ends a rejection. So a palm whose lift is lost keeps out its id, and fingers near it, for good.
+- A kept contact that has looked like a palm still counts against its neighbors until it lifts, and can teach the hand. So a thumb that spreads from 10 to 24 mm as it swipes gets a still finger near it rejected.
+
+### The hand isn't learned
+Pass `hand` in either of these cases.
+- The hand isn't learned if the palm never looks like one, as on a tablet that gives no sizes, or reports a resting hand at a steady size under 30 mm.
+- It isn't learned while both hands rest beside the pen, one on each side, as when a writer steadies the tablet.
 
 ## How it decides
-Each report of the pen or of a touch has every contact that's still in its grace period weighed again, whether it's on the glass or held. One that's 30 mm across, or has 100 points, is a palm, except as said below for one that's finger-sized. A contact's size here is the largest that it has had.
+At each report of the pen or of a touch, every contact that's still in its grace period is weighed again, whether it's on the glass or held. One that's 30 mm across, or has 100 points, is a palm. A contact's size here is the largest that it has had.
 
 | Sign | Points |
 |-|-|
@@ -118,30 +163,12 @@ Each report of the pen or of a touch has every contact that's still in its grace
 | Being near the pen. This fades out from 110 to 160 mm away, and from 40 to 80 mm beyond its tip | 70 if it hovers or has just left, 100 if it's down |
 | There, being from 0 to 20 mm to the writing hand's side, or to the other | up to 50 more, or 50 fewer |
 
-**A contact is finger-sized** until the report in which it passes 22 mm, and so is one with no size. It gets no points for growth, though all of its growth counts once it passes 22 mm. It can be rejected only while it has some points for being near the pen or off the edge of a palm, and it's then weighed by the whole table. On the toolbar, some of those have to be a palm's. Its size and the others that landed with it are never enough without one of those two, so a pen or a palm that's too far away to give it points changes nothing. It never counts as a palm against its neighbors, and doesn't teach the hand.
+A contact is *finger-sized* until the report in which it passes 22 mm, and so is one with no size. Whatever its total, such a contact is rejected only while the pen or a palm gives it some points, and on the toolbar only while a palm does. It never counts as a palm against its neighbors, and doesn't teach the hand.
 
-The hand is learned from the side of the pen that the palm rests on. The belief has five steps each way, each worth 10 of the last row's points, and a pen stroke moves it by one. `hand()` answers from the third step, so learning takes three strokes from scratch, and at most eight when the tablet changes hands. A pen report teaches nothing while each side of the tip has a contact beside it that has been over 22 mm, whether or not that looks like a palm. A later report of the same pen stroke still may. *Beside* the tip is within 110 mm, at least 10 mm to the side and no more than 40 mm beyond it.
-
-## Limits
-- **A hand whose patches all stay at 22 mm or less keeps its marks,** unless the pen comes near in time. Its reports can't be told from those of a gesture.
-- **A small knuckle's spreading doesn't give it away,** since a finger that lands lightly spreads just as much.
-- **A finger that has only begun to move is weighed as a still one.** Until it has gone 10 mm it can't be told from a knuckle that slips, so the pen or a palm can get a swipe taken back.
-- **A hand keeps its mark if it gives itself away too late:** after the grace period, or after its stroke has been released.
-- **A tap's release comes up to a hold period late, and a real tap can be taken back** if the pen or a palm comes near in that time. A shorter `hold` makes both less, and catches fewer knuckles.
-- **A knuckle that touches the toolbar with no palm near it presses a button.** It can't be told from a finger, and it isn't held, so a palm that lands after it has lifted comes too late. With a palm near, a real tap there is held too, and the pen can take it back.
-- **A hand that never looks like a palm can press buttons while the pen writes.** And a knuckle that rests on the toolbar through its grace period is kept, so it can then slide off and draw.
-- **A finger that's been rejected stays so on the toolbar,** whether it slides there or the toolbar is put under it. It has to lift and land again. So with the pen near, a tap can be lost if it strays over the toolbar's edge, or if a palm gives it even one point.
-- **Only a lift ends a rejection, and any lift does.** A palm whose lift is lost keeps out its id, and fingers near it, for good. One that stays on the glass through `lift_all`, or gets a new id, is judged afresh and may draw.
-- **Once the hand is known, a small patch just to the free side of the tip can draw,** even if it's the writing hand's.
-- **A kept contact of over 22 mm that has looked like a palm** by size and growth still counts against its neighbors until it lifts, and can teach the hand. So a thumb that spreads from 10 to 24 mm as it swipes gets a still finger beside it rejected.
-- **The pen and the contacts may lag each other only a little.** A touch, a lift or a pen report that's stamped a whole grace period before a landing is taken for a jump of the clock, and ends that grace period. So with a grace period of 50 ms and a pen that lags by 50 ms, a hand that lands small keeps its mark.
-- **A tick can end a grace period just before a lagging report gives a hand away.** Only a held stroke calls for a tick, so in that way the hold period can change how a contact on the glass fares.
-- **The hand isn't learned if the palm never looks like one,** as on a tablet that gives no sizes, or reports a resting hand at a steady size under 30 mm. Pass `hand` there.
-- **Nor is it learned while both hands rest beside the pen,** one on each side. Pass `hand` for a writer who always steadies the tablet like that.
-- **A pen that's silent for 2 s is forgotten, even if it was down,** and so is one that left 500 ms ago. A hand that lands then is judged without it.
+The hand is learned from the side of the pen where a contact rests that looks like a palm by its size and growth. The belief has five steps each way, each worth 10 of the last row's points, and a pen stroke moves it by one. `hand()` answers from the third step. A pen report teaches nothing while each side of the tip has a contact beside it that has been over 22 mm, though a later report of that stroke still may. *Beside* the tip is within 110 mm, at least 10 mm to the side and no more than 40 mm beyond it.
 
 ## What's proved
-These hold for any reports, in any order and with any times, periods and toolbars. The laws about whole sessions are in proved.stet.
+These hold for any reports, in any order and with any times, periods and toolbars. proved.stet says which law keeps each of NOTES.md's rules.
 
 **The pen**
 - A pen report never fails, and comes back unchanged as the first event of the same call.
@@ -172,8 +199,8 @@ These hold for any reports, in any order and with any times, periods and toolbar
 - A gesture of finger-sized contacts has every report forwarded and no stroke canceled, however many there are and however they spread, move and lift. That's so if it begins with nothing on the glass, nothing held and no pen about, and neither the pen nor anything larger is reported during it.
 - If such a gesture has just one finger, it makes one stroke with all of its reports, and a lift with no time releases it.
 
-**Still contacts,** which have never been 10 mm or more from where they landed
-- One is weighed just as if it hadn't moved at all, whatever is around it.
+**Still contacts**
+- A still contact is weighed just as if it hadn't moved at all, whatever is around it.
 - A finger-sized one is weighed just as if it had landed at its full size.
 - One is weighed as a palm within 25 mm of the edge of another contact that has been 30 mm or more.
 - So is one that's off the toolbar and beside the tip of a pen that's down, unless the belief leans toward the other hand.
@@ -196,21 +223,15 @@ These hold for any reports, in any order and with any times, periods and toolbar
 - Every call that takes a report ends, and `pen`, `lift`, `tick` and `lift_all` never panic. `touch` can panic only once a Sorter has begun 2^56 strokes, which would take 2,000 years at a million a second. That's the one call of `panic` that `stet add` mentions.
 
 ## What's only tested
-The proofs of a verdict stop at the two plain cases, a finger-sized contact in the clear and a 30 mm contact. Those about still contacts cover one weighing, and not the events that follow from it. These are only tested:
-- The points in the table, and how they add up. Each sign is tested at both ends of its range, and random sessions are compared with a plain model of the table (tests/model.tests). So a change to a weight has to be made in the table, the tests and the model too.
-- Which palms give a finger on the toolbar points, and so have it held. It's proved only that one of 30 mm or more does within 54.9 mm of its edge, and that nothing does from 55 mm, or while it's finger-sized.
-- What becomes of a finger-sized contact that isn't in the clear, such as one on the toolbar near something over 22 mm, and that a finger-sized one never counts as a palm against a larger one.
-- Measuring how far a contact has been from where it landed, which tells a flick from a brief touch or a still contact.
-- That a held stroke is weighed where its contact was last reported. The proofs go by the position that's kept for it.
-- Which held strokes that aren't in the clear get canceled, and the order of the held strokes that one call ends.
-- That leaving out a size doesn't count against a contact.
-- Which position of the pen is remembered, and that it counts as down while it writes. Being in the clear goes by the remembered position.
-- Which palm teaches the hand when another is nearly in line with the tip, and whether one of under 30 mm does.
+The proofs of a verdict stop at the two plain cases, a finger-sized contact in the clear and a 30 mm contact. Those about still contacts cover one weighing, and not the events that follow from it. The rest is only tested.
+- The points in the table, and how they add up, aren't proved. Each sign is tested at both ends of its range, and random sessions are compared with a plain model of the table (tests/model.tests). So a change to a weight has to be made in the table, the tests and the model too.
+- Only tests say which palms give a finger on the toolbar points, and so have it held. It's proved that one of 30 mm or more does within 54.9 mm of its edge, and that nothing does from 55 mm, or while it's finger-sized.
+- Only tests cover a finger-sized contact or a held stroke that isn't in the clear, and show that a finger-sized contact never counts as a palm against a larger one.
+- The proofs go by what a Sorter has recorded: how far a contact has moved, where a held one was last reported, where the pen is, and that it's down while it writes. Recording those is only tested.
+- The order of the held strokes that one call ends is only tested, and so is the rule that leaving out a size doesn't count against a contact.
+- Only tests say which palm teaches the hand when another is nearly in line with the tip, and whether one of under 30 mm does.
 
-A negative `grace` or `hold` is checked at run time, and panics.
+The simulated writers use either hand, on tablets with and without hover. test/readme.sh adds the package to a new program, and checks that this page's examples print what's shown.
 
-test/readme.sh adds the package to a new program, and runs this page's examples there.
-
-How well the signs tell a hand from a finger is tested on simulated writers of either hand, on tablets with and without hover. **The weights haven't been tried on recordings from a real tablet.** If yours reports sizes on another scale, convert them so that a fingertip is about 10 mm.
-
+## Speed
 A report takes about 1.5 µs with ten contacts in their grace period. That grows with the square of their number, to about 0.1 ms for a hundred. A held stroke costs a report about as much as one more contact.

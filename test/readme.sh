@@ -11,25 +11,14 @@ stet new "$scratch/app" tool empty
 cd "$scratch/app"
 stet add "$package" local/palmrest
 
-# Runs the example with this number, which has to print what's on standard input.
-check_example() {
-  awk -v wanted="$1" '/^```/ { inside = /stet/ && ++count == wanted; next } inside' \
-    "$package/README.md" > src/main.stet
-  stet run < /dev/null > ../printed
-  diff - ../printed
+# Prints the block of README.md that has this language, and this number among those that do.
+block() {
+  awk -v language="$1" -v wanted="$2" \
+    '/^```/ { inside = $0 ~ language && ++count == wanted; next } inside' "$package/README.md"
 }
 
-check_example 1 <<END
-start stroke 0
-ink at 150, 90
-erase stroke 0
-END
-
-check_example 2 <<END
-[lifted(0)]
-[released(0)] at 260ms
-END
-
-check_example 3 <<END
-[released(0)]
-END
+for example in 1 2 3; do
+  block stet "$example" > src/main.stet
+  stet run < /dev/null > ../printed
+  block text "$example" | diff - ../printed
+done
