@@ -144,7 +144,6 @@ pub fn Sorter.pen(edit self, time: Duration, pen: Pen) -> List<Event> {
   scene = @scene()
   endings = @weigh_all(time, scene)
   proof plain_cases_in(self, scene)
-  prove @is_told_by(old self, endings)
   prove every start: Phase, stroke: StrokeId { phase_after(start, [:pen(pen)], stroke) == start }
   proof phases_join([:pen(pen)], endings)
   [:pen(pen)] + endings

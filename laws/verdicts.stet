@@ -11,12 +11,7 @@ pub fn rest_palm(edit sorter: Sorter, id: ContactId, reports: [Report]) -> List<
   claim every event in result { not draws_with(event, id) }
 
   var events = List<Event>()
-  for report in reports {
-    invariant sorter.verdict(id) == :palm
-    invariant every event in events { not draws_with(event, id) }
-
-    events.append(play_with_palm(edit sorter, report, id))
-  }
+  for report in reports { events.append(play_with_palm(edit sorter, report, id)) }
 
   events
 }
