@@ -168,59 +168,33 @@ A contact is *finger-sized* until the report in which it passes 22 mm, and so is
 The hand is learned from the side of the pen where a contact rests that looks like a palm by its size and growth. The belief has five steps each way, each worth 10 of the last row's points, and a pen stroke moves it by one. `hand()` answers from the third step. A pen report teaches nothing while each side of the tip has a contact beside it that has been over 22 mm, though a later report of that stroke still may. *Beside* the tip is within 110 mm, at least 10 mm to the side and no more than 40 mm beyond it.
 
 ## What's proved
-These hold for any reports, in any order and with any times, periods and toolbars. proved.stet says which law keeps each of NOTES.md's rules.
+These hold for any reports, in any order and with any times, periods and toolbars. For their exact terms, start at proved.stet, which says which law keeps each of NOTES.md's rules.
 
-**The pen**
-- A pen report never fails, and comes back unchanged as the first event of the same call.
-- The pen counts as down only if its last report said so.
-- *No pen is about* if none has been seen, if it left at least 500 ms ago, or if it hasn't left and its last position is at least 2 s old. Once a report has found no pen about, there's none until the pen is next seen, whatever the clock does.
-
-**Strokes**
-- Each valid report of a contact that isn't a palm is forwarded unchanged, and once, by the same call.
+**The pen and the strokes**
+- A pen report comes back unchanged, as the first event of the same call. Each valid report of a contact that isn't a palm is forwarded unchanged too.
 - Every stroke begins once, and ends in exactly one release or cancellation by the time it's neither on the glass nor held. Nothing is heard of it afterward.
-- Once a stroke has begun, it's never canceled by a valid report that's stamped at or after the end of its grace period, nor by any report that follows one.
-- A lift or a tick never cancels a stroke.
-- A tick ends a grace period, releases a held stroke or has the pen forgotten only by being stamped late enough. So it never ends the grace period of a contact that landed after its time.
+- No stroke is canceled once its grace period is over, and a lift or a tick never cancels one.
+- A tick ends a grace period, releases a held stroke or has the pen forgotten only by being stamped late enough. A forgotten pen stays so until it's next seen.
+- A lift holds just the strokes that this page says. Each ends no later than the first report that's stamped at or after its due time, and only `lift_all` or a jump of the clock releases it sooner.
+- Given the same calls, the hold period makes no difference to the contacts on the glass.
 
-**Held strokes**
-- A lift holds just the strokes that [Holding a brief touch](#holding-a-brief-touch) says, with the due time given there. `next_due()` is the earliest of those times.
-- A held stroke ends no later than the first report that's stamped at or after its due time. That report can't cancel it. Only `lift_all` or a jump of the clock releases it sooner.
-- If no lift is given a time, nothing is held, and only lifts release strokes.
-- Given the same calls, the hold period makes no difference to the verdicts and strokes of the contacts on the glass, to how the pen is remembered, or to which hand is learned.
-
-**Palms**
-- A report of 30 mm or more gets its contact rejected, unless its grace period is over. A jump of the clock can end that early.
-- A contact that's judged to be a palm stays one, and draws nothing, until it lifts.
-
-**Fingers**
-- No report rejects a finger-sized contact, or cancels its stroke, held or not, while it's *in the clear*. That takes both of these:
+**Palms and fingers**
+- A report of 30 mm or more gets its contact rejected, unless its grace period is over. A palm draws nothing until it lifts.
+- No report rejects a finger-sized contact, or cancels its stroke, while it's *in the clear*. That takes both of these:
   - It's at least 55 mm off the edge of everything on the glass that has been over 22 mm.
-  - It's inside the toolbar, or no pen is about, or it's at least 160 mm from the pen's tip or 80 mm beyond it.
-- A gesture of finger-sized contacts has every report forwarded and no stroke canceled, however many there are and however they spread, move and lift. That's so if it begins with nothing on the glass, nothing held and no pen about, and neither the pen nor anything larger is reported during it.
-- If such a gesture has just one finger, it makes one stroke with all of its reports, and a lift with no time releases it.
-
-**Still contacts**
-- A still contact is weighed just as if it hadn't moved at all, whatever is around it.
-- A finger-sized one is weighed just as if it had landed at its full size.
-- One is weighed as a palm within 25 mm of the edge of another contact that has been 30 mm or more.
-- So is one that's off the toolbar and beside the tip of a pen that's down, unless the belief leans toward the other hand.
-
-**The toolbar**
-- There's no toolbar at first or once it's removed. One that's set covers just the points between its corners, edges included. Setting or removing it changes nothing else.
-- Finger-sized contacts inside it have every report forwarded and no stroke canceled or held, whatever the pen does. That's so if it was set with nothing on the glass and nothing held, for as long as it stays and nothing but the pen and those fingers touches the glass.
-- Wherever the toolbar is, and whenever it's changed, the same hand is learned as with none.
+  - It's inside the toolbar, or no pen is remembered, or it's at least 160 mm from the pen's tip or 80 mm beyond it.
+- A still contact is weighed as if it hadn't moved at all, and if it's finger-sized, as if it had landed at its full size.
+- A still contact is weighed as a palm within 25 mm of the edge of one that has been 30 mm or more. So is one that's off the toolbar and beside a pen that's down, unless the belief leans toward the other hand.
 
 **Learning the hand**
-- One pen stroke never turns `hand()` from one hand to the other. A pen stroke lasts until `:hover` or `:away` is reported, however long the pen is silent.
-- The belief moves toward a hand only when the pen is down, and a contact that has been over 22 mm is beside the tip on that side. So fingers alone teach nothing, and a palm on the right never counts for the left hand.
-- The belief doesn't move while each side of the tip has such a contact beside it, and that doesn't use up the pen stroke's step.
-- A pen stroke that lands with a palm of 30 mm or more beside it moves the belief a step toward that side, up to the fifth step. That's so if everything else on the glass is finger-sized, or is beside the tip on the same side.
-- With such a palm alone, `hand()` gives its side after three taps of the pen from scratch. It takes eight at most after any earlier writing, once that writing's last stroke has ended.
+- One pen stroke, which lasts until `:hover` or `:away` is reported, never turns `hand()` from one hand to the other.
+- The belief moves toward a hand only when the pen is down, a contact that has been over 22 mm is beside the tip on that side, and none is on the other.
+- With just a palm of 30 mm or more beside the tip, its hand is learned in three taps of the pen from scratch, and in eight after any earlier writing has ended.
+- The same hand is learned whatever the hold period, and wherever the toolbar is.
 
 **Refusals and panics**
-- A contact's report is refused exactly if a number isn't finite or its size is negative, and a toolbar exactly if a corner isn't finite. Nothing changes then.
-- Only a size of exactly 0 is taken to mean that the tablet gave none.
-- Every call that takes a report ends, and `pen`, `lift`, `tick` and `lift_all` never panic. `touch` can panic only once a Sorter has begun 2^56 strokes, which would take 2,000 years at a million a second. That's the one call of `panic` that `stet add` mentions.
+- A contact or a toolbar is refused exactly when the table of calls says, and nothing changes then.
+- Every call that takes a report ends. None panics, except that `touch` does once a Sorter has begun 2^56 strokes, which would take 2,000 years at a million a second. That's the one call of `panic` that `stet add` mentions.
 
 ## What's only tested
 The proofs of a verdict stop at the two plain cases, a finger-sized contact in the clear and a 30 mm contact. Those about still contacts cover one weighing, and not the events that follow from it. The rest is only tested.
